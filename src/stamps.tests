@@ -1,0 +1,49 @@
+const new_year = Moment.from_seconds(1_798_761_600)  // 2027-01-01T00:00:00Z
+
+test "a line's time is its first word" {
+  line = each(
+    "2027-01-01T00:00:00Z",
+    "2027-01-01T00:00:00Z hello",
+    "2027-01-01T00:00:00Z\thello",
+    "2027-01-01T00:00:00Z\r",
+    "2027-01-01T02:00:00.000+02:00 1999-01-01T00:00:00Z",
+  )
+
+  expect stamp_of(line, "time") == :dated(new_year)
+}
+
+test "an object's time is in the chosen field, at its top level" {
+  line = `{"old":{"at":"1999-01-01T00:00:00Z"},"at":"2027-01-01T00:00:00Z"}`
+  expect stamp_of(line, "at") == :dated(new_year)
+  expect stamp_of(line + "\r", "at") == :dated(new_year)
+  expect stamp_of(line, "time") == :undated
+}
+
+test "a broken character in a message doesn't hide the time" {
+  broken: List<u8> = each([0xf0, 0x9f], copy `\ud83d`.bytes)
+  line = concat([`{"time":"2027-01-01T00:00:00Z","text":"`, broken, `"}`])
+  expect stamp_of(line, "time") == :dated(new_year)
+}
+
+test "a time is never guessed" {
+  line = each(
+    "",
+    "hello 2027-01-01T00:00:00Z",
+    "2027-01-01T00:00:00 has no zone",
+    "2027-02-30T00:00:00Z",
+    "1798761600 hello",
+    `{"time":1798761600}`,
+    `{"time":"1999-01-01T00:00:00Z","time":"2027-01-01T00:00:00Z"}`,
+    `{"time":"1999-01-01T00:00:00Z","te{"time":"2027-01-01T00:00:00Z"}`,
+  )
+
+  expect stamp_of(line, "time") == :undated
+}
+
+test "a line with a zero byte has no time" {
+  expect stamp_of(concat(["2027-01-01T00:00:00Z a", [u8(0)], "b"]), "time") == :zeroed
+}
+
+test "any bytes can be read" (line: List<u8>, is_object: Bool) {
+  _ = stamp_of(concat([if is_object { "\{" } else { "" }, line]), "time")
+}
