@@ -1,0 +1,94 @@
+// Finds the records in a log. A record is a line, and it's whole once its newline has been written.
+import io
+import ./stamps { Stamp, stamp_of }
+
+// How much of a log is read at once.
+pub type ChunkBytes = Int where 1 <= it <= 1 << 30
+
+pub const usual_chunk_bytes: ChunkBytes = 256 * 1024
+
+// `end` is the offset just past the record's newline.
+pub data Record { end: Size, stamp: Stamp }
+
+// Reads the whole records between two offsets, in order.
+pub type Cursor {
+  file: read io.File,
+  time_field: Str,
+  chunk_bytes: ChunkBytes,
+  limit: Size,
+  at: Size,         // where the next record begins
+  chunk: List<u8>,  // `chunk[used..]` is a copy of the file's bytes from `at` on
+  used: Size,
+}
+
+pub fn Cursor.new(
+  file: io.File,
+  from: Size,
+  limit: Size,
+  time_field: Str,
+  chunk_bytes: ChunkBytes = usual_chunk_bytes,
+) -> Cursor {
+  require from <= limit
+
+  Cursor { file, time_field, chunk_bytes, limit, at: from, chunk: [], used: 0 }
+}
+
+// Returns none if no whole record is left.
+pub fn Cursor.next(edit self) -> Record? {
+  if @next_in_chunk() is some(record) { return record }
+
+  (@chunk, @used) = (read_range(@file, @at, min(@at + @chunk_bytes, @limit)), 0)
+  @next_in_chunk() else @next_long_record()
+}
+
+fn Cursor.next_in_chunk(edit self) -> Record? {
+  size = try @chunk[@used..].find('\n')
+  stamp = stamp_of(@chunk[@used..@used + size], @time_field)
+  (@at, @used) = (@at + size + 1, @used + size + 1)
+  Record { end: @at, stamp }
+}
+
+// Looks before it loads the record, since a hole reads as one enormous line of zeros.
+fn Cursor.next_long_record(edit self) -> Record? {
+  newline = try find_byte(@file, '\n', @at, @limit, @chunk_bytes)
+  has_zero = find_byte(@file, 0, @at, newline, @chunk_bytes) is not none
+  stamp = if has_zero { :zeroed } else { stamp_of(read_range(@file, @at, newline), @time_field) }
+  (@at, @chunk, @used) = (newline + 1, [], 0)
+  Record { end: @at, stamp }
+}
+
+fn find_byte(file: io.File, byte: u8, from: Size, to: Size, chunk_bytes: ChunkBytes) -> Size? {
+  var at = from
+  while at < to {
+    chunk = read_range(file, at, min(at + chunk_bytes, to))
+    if chunk.find(byte) is some(index) { return at + index }
+    at += chunk.size
+  }
+
+  none
+}
+
+// Returns where the record that holds `offset` begins. A record has to begin at `floor`, and
+// nothing below that is read.
+pub fn record_start(
+  file: io.File,
+  floor: Size,
+  offset: Size,
+  chunk_bytes: ChunkBytes = usual_chunk_bytes,
+) -> Size {
+  require floor <= offset
+
+  var to = offset
+  while to > floor {
+    from = max(to - chunk_bytes, floor)
+    if read_range(file, from, to).find_last('\n') is some(index) { return from + index + 1 }
+    to = from
+  }
+
+  floor
+}
+
+// A log only grows, so if bytes that were there have gone, something else has changed it.
+fn read_range(file: io.File, from: Size, to: Size) -> List<u8> {
+  file.read_exact(from, to - from) else fail file.error(:changed)
+}

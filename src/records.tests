@@ -1,0 +1,53 @@
+import system { FakeDisk }
+
+with Fs, Disk, FileInfo, FileControl = FakeDisk.new()
+
+table Piece | text: Str {
+  newline   | "\n"
+  time      | "2027-01-01T00:00:00Z "
+  word      | "hello"
+  zero      | "\u{0}"
+}
+
+// Small chunks put their edges everywhere, and make most records long ones.
+type SmallChunk = Int where 1 <= it <= 60
+
+fn log_of(contents: [u8]) -> io.File {
+  Fs.files["log"] = copy contents
+  io.open("log")
+}
+
+fn read_records(file: io.File, from: Size, limit: Size, chunk_bytes: ChunkBytes) -> List<Record> {
+  var cursor = Cursor.new(file, from, limit, "time", chunk_bytes), records = List<Record>()
+  while cursor.next() is some(record) { records.push(record) }
+  records
+}
+
+test "a cursor finds each whole record between its offsets" (
+  before: List<Piece>,
+  inside: List<Piece>,
+  after: List<Piece>,
+  chunk_bytes: SmallChunk,
+) {
+  parts = [before, inside, after].map(pieces => pieces.map(piece => piece.text).join(""))
+  lines = parts[1].split('\n').list()
+  var expected = List<Record>(), end = parts[0].size
+  for line in lines[..lines.size - 1] {
+    end += line.size + 1
+    expected.push(Record { end, stamp: stamp_of(line, "time") })
+  }
+
+  file = log_of(parts.join(""))
+  expect read_records(file, parts[0].size, parts[0].size + parts[1].size, chunk_bytes) == expected
+}
+
+test "an offset inside a record leads back to its start" {
+  file = log_of("ab\ncdef\n\ng")
+  chunk_bytes = each(1..12)
+  starts = [3, 4, 5, 6, 7, 8, 9, 10].map(offset => record_start(file, 3, offset, chunk_bytes))
+  expect starts == [3, 3, 3, 3, 3, 8, 9, 9]
+}
+
+test "a log that shrinks is an error, and not its end" {
+  expect read_records(log_of("a\nb\n"), 0, 9, 2) fails io.Error { reason: :changed, .. }
+}
