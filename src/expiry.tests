@@ -1,0 +1,40 @@
+import system { FakeDisk }
+
+with Fs, Disk, FileInfo, FileControl = FakeDisk.new()
+
+const cutoff = Moment.from_seconds(1_798_761_600)  // 2027-01-01T00:00:00Z
+const policy = Policy { cutoff, time_field: "time" }
+const old_line = "2026-12-31T23:59:59.999999999Z a\n"
+const new_line = "2027-01-01T00:00:00Z b\n"
+
+fn expired_in(contents: Str, start: Size = 0) -> Expired {
+  Fs.files["log"] = copy contents.bytes
+  find_expired(io.open("log"), start, contents.size, policy)
+}
+
+test "a record at the cutoff stops the trim, though older ones follow it" {
+  expect expired_in(old_line + new_line + old_line)
+    == Expired { end: old_line.size, stop: :unexpired(cutoff) }
+}
+
+test "a record from the far future stops the trim" {
+  expect expired_in("9999-12-31T23:59:59Z\n" + old_line) is Expired { end: 0, stop: :unexpired(_) }
+}
+
+test "a record with no time stops the trim" {
+  expect expired_in(old_line + each("\n", "hello\n", "\u{0}\n") + old_line)
+    == Expired { end: old_line.size, stop: :undated }
+}
+
+test "a record that's still being written stays, however old it is" {
+  expect expired_in(old_line + old_line.trim()) == Expired { end: old_line.size, stop: :end_of_log }
+}
+
+test "an empty log has nothing to trim" {
+  expect expired_in("") == Expired { end: 0, stop: :end_of_log }
+}
+
+test "what's below the start isn't looked at" {
+  expect expired_in(new_line + old_line, start: new_line.size)
+    == Expired { end: new_line.size + old_line.size, stop: :end_of_log }
+}
