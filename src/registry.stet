@@ -1,0 +1,105 @@
+// Keeps a log's first surviving offset and its readers' positions. Other programs use these files
+// too, so each is just a decimal number and a newline:
+//
+//     .logtrim/LOG/start
+//     .logtrim/LOG/readers/READER
+import io
+
+// A log's name or a reader's. Those that begin with a dot are left for temporary files.
+pub type Name = Text
+  where not it.is_empty() and not it.starts_with(".") and not it.has('/'),
+    "has to be a name that has no slash and doesn't begin with a dot"
+
+pub type Problem =
+  | not_an_offset(path: Text)
+  | not_registered(reader: Text)
+  | before_start(reader: Text, position: Size, start: Size)
+  | past_end(reader: Text, position: Size, size: Size)
+
+pub Problem is Shown {
+  fn text(self) -> LogLine {
+    match self {
+      :not_an_offset(path) => "{path} doesn't hold an offset"
+      :not_registered(reader) => "reader {reader} isn't registered"
+      :before_start(reader, position, start) =>
+        "reader {reader} can't be at {position}, since the first surviving offset is {start}"
+      :past_end(reader, position, size) =>
+        "reader {reader} can't be at {position}, since the log ends at {size}"
+    }
+  }
+}
+
+pub data Reader { name: Text, position: Size }
+
+pub fn Reader.check_inside(self, start: Size, size: Size) {
+  if @position < start { fail Problem.before_start(@name, @position, start) }
+  if @position > size { fail Problem.past_end(@name, @position, size) }
+}
+
+pub type Registry { logs: read io.Folder, log: Name }
+
+pub fn Registry.new(logs: io.Folder, log: Name) -> Registry { Registry { logs, log } }
+
+fn Registry.folder_path(self) -> Text { ".logtrim/{@log}" }
+fn Registry.start_path(self) -> Text { "{@folder_path()}/start" }
+fn Registry.readers_path(self) -> Text { "{@folder_path()}/readers" }
+fn Registry.reader_path(self, reader: Str) -> Text { "{@readers_path()}/{reader}" }
+
+// Makes whichever of the registry's files are missing.
+fn Registry.create(self) {
+  @logs.make_folders(@readers_path())
+  _lock = @lock_readers()
+  if not @logs.exists(@start_path()) { @save_offset(@start_path(), 0) }
+}
+
+// While this is held, no reader joins or moves back, and nobody else moves the start.
+fn Registry.lock_readers(self) -> io.Lock { @logs.subfolder(@readers_path()).lock() }
+
+// Returns the first surviving offset.
+pub fn Registry.start(self) -> Size { @read_offset(@start_path()) else 0 }
+
+// Returns the reader's position. A new reader begins at the first surviving offset.
+pub fn Registry.register(self, reader: Name) -> Size {
+  @create()
+  _lock = @lock_readers()
+  if @read_offset(@reader_path(reader)) is some(position) {
+    // The run that registered it may have been killed before it synced.
+    @logs.sync(@readers_path())
+    return position
+  }
+
+  start = @start()
+  @save_offset(@reader_path(reader), start)
+  start
+}
+
+pub fn Registry.save_position(self, reader: Reader, log_size: Size) {
+  _lock = @lock_registered(reader.name)
+  reader.check_inside(@start(), log_size)
+  @save_offset(@reader_path(reader.name), reader.position)
+}
+
+pub fn Registry.unregister(self, reader: Name) {
+  _lock = @lock_registered(reader)
+  @logs.remove(@reader_path(reader))
+}
+
+// Takes the readers' lock, and fails unless this is one of them.
+fn Registry.lock_registered(self, reader: Str) -> io.Lock {
+  lock = @lock_readers() catch io.Error { reason: :missing, .. } {
+    fail Problem.not_registered(reader)
+  }
+
+  if not @logs.exists(@reader_path(reader)) { fail Problem.not_registered(reader) }
+  lock
+}
+
+// Returns none if the file is missing.
+fn Registry.read_offset(self, path: Str) -> Size? {
+  contents = @logs.read(path) catch io.Error { reason: :missing, .. } { return none }
+  parse_offset(contents) else fail Problem.not_an_offset(@logs.name_of(path))
+}
+
+fn Registry.save_offset(self, path: Str, offset: Size) { @logs.save(path, "{offset}\n") }
+
+fn parse_offset(contents: [u8]) -> Size? { Size.of(try contents.trim().parse_digits(10)) }
