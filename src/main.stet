@@ -1,23 +1,59 @@
 import cli
+import grants
 import io
 import system
+import ./expiry { Policy }
 import ./registry { Name, Reader, Registry }
+import ./report
+import ./trimming
 
 // Frees the old beginnings of logs that are still being appended to, by punching holes in them.
 // Each LOG is the name of a file in FOLDER.
 data Options { folder: cli.File, command: Command }
 
 type Command =
-  | register(log: Name, reader: Name)            // add a reader if it's new, and print its position
+  | trim(logs: Names, TrimOptions)  // erase the records that have expired and been read
+  | register(log: Name, reader: Name)  // add a reader if it's new, and print its position
   | save(log: Name, reader: Name, offset: Size)  // save how far a reader has read
-  | unregister(log: Name, reader: Name)          // stop keeping records for a reader
-  | start(log: Name)                             // print the first surviving offset
+  | unregister(log: Name, reader: Name)  // stop keeping records for a reader
+  | start(log: Name)  // print the first surviving offset
+
+type Names = List<Name> where it.size > 0
+
+data TrimOptions {
+  keep: Duration,             // how long a record lasts, such as 30d or 12h
+  time_field: Text = "time",  // the field of a JSON record that holds its time
+}
 
 Options is cli.Cli { folder as "FOLDER", command as "COMMAND" }
+TrimOptions is cli.Cli { time_field as "--time-field NAME" }
 
-fn run(folder: Path, command: Command) {
+// One log's failure doesn't keep the others from being trimmed. Returns the exit code.
+fn trim_logs(logs: io.Folder, grant: grants.Writable, names: [Name], options: TrimOptions) -> u8 {
+  policy = Policy { cutoff: Clock.now() - options.keep, time_field: options.time_field }
+  var exit_code: u8 = 0
+  for name in names {
+    outcome = trimming.trim(logs, grant, name, policy) catch e {
+      exit_code = io.report(1, "logtrim: {name}: {e}")
+      continue
+    }
+
+    for line in report.lines(name, outcome) { Console.print(line) }
+
+    // Time won't move such a record out of the way, so someone has to look at it.
+    if outcome.expired.stop is :undated {
+      exit_code =
+        io.report(1, "logtrim: {name}: the record at {outcome.expired.end} has no readable time")
+    }
+  }
+
+  exit_code
+}
+
+fn run(folder: Path, command: Command) -> u8 {
   logs = io.Folder.open_to_edit(folder)
   match command {
+    :trim(names, options) => return trim_logs(logs, grants.writable(folder), names, options)
     :register(log, reader) => {
       _ = logs.open(log)  // A reader of a mistyped log would protect nothing.
       Console.print("{Registry.new(logs, log).register(reader)}")
@@ -32,10 +68,11 @@ fn run(folder: Path, command: Command) {
       Console.print("{Registry.new(logs, log).start()}")
     }
   }
+
+  0
 }
 
 fn main() -> u8 {
   options = cli.read<Options>("logtrim") catch e { return cli.report(e) }
-  run(options.folder.path(), options.command) catch e { return io.report(1, "logtrim: {e}") }
-  0
+  run(options.folder.path(), options.command) catch e { io.report(1, "logtrim: {e}") }
 }

@@ -1,4 +1,6 @@
 // These tests run the real main on a simulated machine.
+import glue
+import ./holes { FileId, Holes }
 import server/scenarios {
   CommandResult, check_all_or_nothing, check_concurrent, read_file, run_command, write_file,
 }
@@ -11,8 +13,34 @@ const chat = old_record.repeat(4) + new_record + old_record
 const start_file = "logs/.logtrim/chat/start"
 const ann_file = "logs/.logtrim/chat/readers/ann"
 
+// The simulated disk has no holes, so this writes zeros, and counts a zero as taking no space.
+type FakeHoles {}
+
+fn with_file<T: Owned>(id: FileId, f: fn(io.File) -> T fails io.Error) -> T {
+  f(io.Folder.open_to_edit("logs").open_to_write(id.name.utf8_lossy(), create: false)) catch e {
+    fail glue.LibraryError { message: "{e}" }
+  }
+}
+
+FakeHoles is Holes {
+  fn stored_bytes(self, _folder: grants.Writable, id: FileId, end: Size) -> Size {
+    with_file(id, file => {
+      contents = file.read_exact(0, min(end, file.size())) else panic("the log shrank")
+      contents.count(byte => byte != 0)
+    })
+  }
+
+  fn punch(self, _folder: grants.Writable, id: FileId, end: Size) {
+    with_file(id, file => file.write_at(0, List.filled(end, u8(0))))
+  }
+}
+
+fn main_with_fake_holes() -> u8 {
+  with Holes = FakeHoles {} { main() }
+}
+
 fn with_log(contents: Str, scene: fn()) {
-  scenarios.run(main, autostart: false, files: [("logs/chat", contents)], scene)
+  scenarios.run(main_with_fake_holes, autostart: false, files: [("logs/chat", contents)], scene)
 }
 
 // Runs a command that has to succeed, and returns what it prints.
@@ -25,6 +53,17 @@ fn logtrim(arguments: Str) -> Text {
 fn expect_refusal(arguments: Str, message: Str) {
   expect run_command("logs {arguments}")
     == CommandResult { exit_code: 1, stderr: "logtrim: {message}\n" }
+}
+
+fn add_reader(name: Str, position: Int) {
+  write_file("logs/.logtrim/chat/readers/{name}", "{position}\n")
+}
+
+fn erased(contents: Str, start: Size) -> Text { "\u{0}".repeat(start) + contents[start..] }
+
+fn expect_trimmed(contents: Str, start: Size) {
+  expect logtrim("start chat") == "{start}\n"
+  expect read_file("logs/chat") == erased(contents, start)
 }
 
 test "a reader registers, saves its place and leaves" with scenarios {
@@ -71,6 +110,80 @@ test "a damaged position isn't replaced by a guess" with scenarios {
   with_log(chat, () => {
     write_file(ann_file, each("", "-1\n", "12 34\n", "99999999999999999999\n"))
     expect_refusal("register chat ann", "\"{ann_file}\" doesn't hold an offset")
+  })
+}
+
+test "a trim follows the slowest reader by whole records, up to an unexpired one" with scenarios {
+  with_log(chat, () => {
+    add_reader("bob", 180)
+    for (position, start) in [(0, 0), (29, 0), (30, 30), (89, 60), (180, 120), (180, 120)] {
+      add_reader("ann", position)
+      _ = logtrim("trim chat --keep 30d")
+      expect_trimmed(chat, start)
+    }
+  })
+}
+
+test "the report gives the space freed, and each reader that holds back more" with scenarios {
+  with_log(old_record.repeat(100) + new_record, () => {
+    add_reader("ann", 2990)
+    add_reader("bob", 1510)
+    add_reader("eve", 3000)
+    expect logtrim("trim chat --keep 30d").lines() == [
+      "chat: freed 1500 bytes (1.5 KiB)",
+      "  first surviving offset: 1500 (was 0)",
+      "  expired records end at 3000, before a record from 2027-03-01T00:00:00Z",
+      "  held back by bob at 1510: 1490 bytes (1.5 KiB) expired but unread",
+      "  held back by ann at 2990: 10 bytes expired but unread",
+    ]
+
+    _ = logtrim("unregister chat bob")
+    _ = logtrim("save chat ann 3030")
+    _ = logtrim("save chat eve 3030")
+    expect logtrim("trim chat --keep 1h").lines() == [
+      "chat: freed 1530 bytes (1.5 KiB)",
+      "  first surviving offset: 3030 (was 1500)",
+      "  expired records end at 3030, after the last whole record",
+    ]
+  })
+}
+
+test "a record with no readable time stops the trim, and is reported" with scenarios {
+  contents = `{"at":"2020-01-01T00:00:00Z"}` + "\noops\n" + old_record
+  with_log(contents, () => {
+    add_reader("ann", contents.size)
+    outcome = run_command("logs trim chat --keep 30d --time-field at")
+    expect outcome.exit_code == 1
+    expect outcome.stdout.ends_with("end at 30, before a record whose time can't be read\n")
+    expect outcome.stderr == "logtrim: chat: the record at 30 has no readable time\n"
+    expect_trimmed(contents, 30)
+  })
+}
+
+test "nothing is erased unless every reader's position makes sense" with scenarios {
+  with_log(erased(chat, 30), () => {
+    write_file(start_file, "30\n")
+    add_reader("bob", 180)
+    (position, message) = each(
+      ("", "\"{ann_file}\" doesn't hold an offset"),
+      ("29", "reader ann can't be at 29, since the first surviving offset is 30"),
+      ("181", "reader ann can't be at 181, since the log ends at 180"),
+    )
+
+    write_file(ann_file, position)
+    expect_refusal("trim chat --keep 30d", "chat: {message}")
+    expect_trimmed(chat, 30)
+  })
+}
+
+test "a log that fails doesn't hold up the next one" with scenarios {
+  with_log(chat, () => {
+    add_reader("ann", 180)
+    add_reader(".ann.new", 0)  // A reader's temporary file isn't a reader.
+    outcome = run_command("logs trim gone chat --keep 30d")
+    expect outcome.exit_code == 1
+    expect outcome.stderr == "logtrim: gone: \"logs/gone\": no such file or folder\n"
+    expect_trimmed(chat, 120)
   })
 }
 

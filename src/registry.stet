@@ -12,6 +12,7 @@ pub type Name = Text
 
 pub type Problem =
   | not_an_offset(path: Text)
+  | being_trimmed
   | not_registered(reader: Text)
   | before_start(reader: Text, position: Size, start: Size)
   | past_end(reader: Text, position: Size, size: Size)
@@ -20,6 +21,7 @@ pub Problem is Shown {
   fn text(self) -> LogLine {
     match self {
       :not_an_offset(path) => "{path} doesn't hold an offset"
+      :being_trimmed => "another trim of this log is running"
       :not_registered(reader) => "reader {reader} isn't registered"
       :before_start(reader, position, start) =>
         "reader {reader} can't be at {position}, since the first surviving offset is {start}"
@@ -46,17 +48,46 @@ fn Registry.readers_path(self) -> Text { "{@folder_path()}/readers" }
 fn Registry.reader_path(self, reader: Str) -> Text { "{@readers_path()}/{reader}" }
 
 // Makes whichever of the registry's files are missing.
-fn Registry.create(self) {
+pub fn Registry.create(self) {
   @logs.make_folders(@readers_path())
   _lock = @lock_readers()
   if not @logs.exists(@start_path()) { @save_offset(@start_path(), 0) }
 }
 
+// This is held for a whole trim. It doesn't hold up the readers or the log's writers.
+pub fn Registry.lock_trim(self) -> io.Lock {
+  @logs.subfolder(@folder_path()).lock(0s) catch io.Error { reason: :busy, .. } {
+    fail Problem.being_trimmed
+  }
+}
+
 // While this is held, no reader joins or moves back, and nobody else moves the start.
-fn Registry.lock_readers(self) -> io.Lock { @logs.subfolder(@readers_path()).lock() }
+pub fn Registry.lock_readers(self) -> io.Lock { @logs.subfolder(@readers_path()).lock() }
 
 // Returns the first surviving offset.
 pub fn Registry.start(self) -> Size { @read_offset(@start_path()) else 0 }
+
+pub fn Registry.publish(self, start: Size) { @save_offset(@start_path(), start) }
+
+// Returns every reader, by name. It fails if it can't tell where one of them is.
+pub fn Registry.readers(self) -> List<Reader> {
+  var readers = List<Reader>()
+  for name in @logs.list_names(@readers_path()) {
+    if name.starts_with(".") { continue }
+    path = @reader_path(name)
+    position = @read_offset(path) else fail @logs.error(path, :missing)
+    readers.push(Reader { name, position })
+  }
+
+  readers
+}
+
+// A reader that writes its own file may not have synced it, and a power cut would then take the
+// reader back to records that are gone.
+pub fn Registry.sync_positions(self, readers: [Reader]) {
+  for reader in readers { @logs.sync(@reader_path(reader.name)) }
+  @logs.sync(@readers_path())
+}
 
 // Returns the reader's position. A new reader begins at the first surviving offset.
 pub fn Registry.register(self, reader: Name) -> Size {

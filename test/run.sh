@@ -6,8 +6,37 @@ expect_equal() {
   [ "$1" = "$2" ] || { echo "expected '$2', but got '$1'"; exit 1; }
 }
 
+disk_bytes() { echo $(($(stat -c '%b * %B' "$1"))); }
+
+# Checks that the log is zeros up to this offset, and the original from there on.
+expect_trimmed() {
+  expect_equal "$(cat logs/.logtrim/chat/start)" "$1"
+  cmp -n "$1" logs/chat /dev/zero
+  cmp -i "$1" logs/chat original
+}
+
+# Trims the log to this offset, and checks that the report agrees with the disk.
+trim_to() {
+  before=$(disk_bytes logs/chat)
+  "$PROGRAM" logs trim chat --keep 30d > report
+  expect_trimmed "$1"
+  freed=$((before - $(disk_bytes logs/chat)))
+  [ "$freed" -gt 0 ]
+  expect_equal "$(head -n 1 report | cut -d ' ' -f 1-4)" "chat: freed $freed bytes"
+}
+
+# Each record has 50 bytes. The first 20,000 have expired, and so have the last 1,000.
 mkdir logs
-echo '2020-01-01T00:00:00Z hello' > logs/chat
+{
+  seq -f '{"time":"2020-01-01T00:00:00Z","id":"%010g"}' 20000
+  seq -f '{"time":"2999-01-01T00:00:00Z","id":"%010g"}' 1
+  seq -f '{"time":"2020-01-01T00:00:00Z","id":"%010g"}' 1000
+} > original
+cat original > logs/chat
+sync logs/chat
+
 expect_equal "$("$PROGRAM" logs register chat ann)" 0
-"$PROGRAM" logs save chat ann 27
-expect_equal "$(cat logs/.logtrim/chat/readers/ann)" 27
+"$PROGRAM" logs save chat ann 500025
+trim_to 500000
+"$PROGRAM" logs save chat ann 1050050
+trim_to 1000000

@@ -1,0 +1,81 @@
+// The C side of holes.stet.
+#include <errno.h>
+#include <fcntl.h>
+#include <stdio.h>
+#include <string.h>
+#include <sys/stat.h>
+#include <unistd.h>
+#include "stet.h"
+
+// Returns a descriptor, or -1 with errno set. That's ESTALE if the file has been replaced.
+static int open_same_file(Text folder, FileId file, int access) {
+  size_t path_size = folder.size + file.name.size + 2;
+  char *path = stet_allocate(path_size);
+  snprintf(path, path_size, "%s/%.*s", folder.data, (int)file.name.size, (const char *)file.name.data);
+
+  // Without O_NONBLOCK, a pipe that has taken the name would block this call.
+  int fd = open(path, access | O_NOFOLLOW | O_NONBLOCK | O_CLOEXEC);
+  if (fd < 0) return -1;
+
+  struct stat status;
+  int error = 0;
+  if (fstat(fd, &status) != 0) {
+    error = errno;
+  } else if ((int64_t)status.st_dev != file.device || (int64_t)status.st_ino != file.inode) {
+    error = ESTALE;
+  }
+  if (error == 0) return fd;
+
+  close(fd);
+  errno = error;
+  return -1;
+}
+
+static StetOutcome fail_with_errno(int error) {
+  if (error == ESTALE) return stet_fail("the log has been replaced by another file");
+  if (error == EOPNOTSUPP) return stet_fail("this file system can't punch holes");
+  return stet_fail("%s", strerror(error));
+}
+
+// Returns where the next stretch of data or the next hole begins, and `end` if there's none below that.
+// Returns -1 on a failure.
+static int64_t seek_below(int fd, int64_t from, int whence, int64_t end) {
+  off_t found = lseek(fd, from, whence);
+  if (found < 0) return errno == ENXIO ? end : -1;
+  return found < end ? found : end;
+}
+
+static int64_t count_stored(int fd, int64_t end) {
+  int64_t total = 0;
+  for (int64_t at = 0; at < end;) {
+    int64_t data = seek_below(fd, at, SEEK_DATA, end);
+    if (data < 0) return -1;
+    at = seek_below(fd, data, SEEK_HOLE, end);
+    if (at < 0) return -1;
+    total += at - data;
+  }
+  return total;
+}
+
+static StetOutcome holes_stored_bytes(Text folder, FileId file, int64_t end, StetOutcome ok(int64_t result)) {
+  int fd = open_same_file(folder, file, O_RDONLY);
+  if (fd < 0) return fail_with_errno(errno);
+
+  int64_t total = count_stored(fd, end);
+  int error = errno;
+  close(fd);
+  return total < 0 ? fail_with_errno(error) : ok(total);
+}
+
+static StetOutcome holes_punch(Text folder, FileId file, int64_t end, StetOutcome ok(void)) {
+  int fd = open_same_file(folder, file, O_WRONLY);
+  if (fd < 0) return fail_with_errno(errno);
+
+  int outcome;
+  do {
+    outcome = fallocate(fd, FALLOC_FL_PUNCH_HOLE | FALLOC_FL_KEEP_SIZE, 0, end);
+  } while (outcome != 0 && errno == EINTR);
+  int error = errno;
+  close(fd);
+  return outcome != 0 ? fail_with_errno(error) : ok();
+}

@@ -1,0 +1,35 @@
+// Words what a trim did.
+import printf
+import time
+import ./expiry { Stop }
+import ./trimming { Outcome }
+
+pub fn lines(log: Str, outcome: Outcome) -> List<Text> {
+  expired = outcome.expired
+  var all: List<Text> = [
+    "{printf.replace_control_chars(log)}: freed {amount(outcome.freed_bytes)}",
+    "  first surviving offset: {outcome.start} (was {outcome.old_start})",
+    "  expired records end at {expired.end}, {describe(expired.stop)}",
+  ]
+
+  for reader in outcome.slow_readers {
+    name = printf.replace_control_chars(reader.name)
+    unread = amount(expired.end - reader.position)
+    all.push("  held back by {name} at {reader.position}: {unread} expired but unread")
+  }
+
+  all
+}
+
+fn describe(stop: Stop) -> Text {
+  match stop {
+    :unexpired(moment) => "before a record from {time.Timestamp.of(moment)}"
+    :undated => "before a record whose time can't be read"
+    :end_of_log => "after the last whole record"
+  }
+}
+
+fn amount(bytes: Int) -> Text {
+  if bytes < 1024 { return "{bytes} bytes" }
+  "{bytes} bytes ({printf.format_size(bytes, :binary)})"
+}

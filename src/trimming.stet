@@ -1,0 +1,77 @@
+// Trims one log.
+import file_details
+import grants
+import io
+import system
+import ./expiry { Expired, Policy, find_expired }
+import ./holes { FileId, Holes }
+import ./plan
+import ./records { record_start }
+import ./registry { Name, Reader, Registry }
+
+pub type Refusal = shorter_than_start(size: Size, start: Size)
+
+pub Refusal is Shown {
+  fn text(self) -> LogLine {
+    match self {
+      :shorter_than_start(size, start) =>
+        "the log ends at {size}, which is below its first surviving offset, {start}"
+    }
+  }
+}
+
+pub data Outcome {
+  old_start: Size,
+  start: Size,
+  expired: Expired,
+  slow_readers: List<Reader>,
+  freed_bytes: Int,
+}
+
+pub fn trim(logs: io.Folder, grant: grants.Writable, name: Name, policy: Policy) -> Outcome {
+  file = logs.open_to_write(name, create: false)
+  id = identify(file, name)
+  registry = Registry.new(logs, name)
+  registry.create()
+  _turn = registry.lock_trim()
+
+  (old_start, size) = (registry.start(), file.size())
+  if size < old_start { fail Refusal.shorter_than_start(size, old_start) }
+  expired = find_expired(file, old_start, size, policy)
+
+  // Otherwise a power cut could shorten the log, and new records would land below the new start.
+  file.sync()
+
+  // The scan may take minutes, so the readers are only locked out after it.
+  lock = registry.lock_readers()
+  readers = registry.readers()
+  start = choose_start(file, old_start, expired.end, readers)
+  registry.sync_positions(readers)
+  registry.publish(start)
+  _ = take lock
+
+  freed_bytes = erase(file, grant, id, start)
+  slow_readers = plan.slow_readers(expired.end, readers)
+  Outcome { old_start, start, expired, slow_readers, freed_bytes }
+}
+
+fn identify(file: io.File, name: Name) -> FileId {
+  metadata = file_details.metadata_of(file)
+  FileId { name: system.raw_name_bytes(name), device: metadata.device, inode: metadata.inode }
+}
+
+// Returns the new first surviving offset.
+fn choose_start(file: io.File, old_start: Size, expired_end: Size, readers: [Reader]) -> Size {
+  size = file.size()  // A reader may have read what was appended during the scan.
+  for reader in readers { reader.check_inside(old_start, size) }
+  record_start(file, old_start, plan.finished_end(expired_end, readers))
+}
+
+// Returns the number of bytes freed. The hole always begins at 0, so that it takes in the block
+// where the last one ended, which was only zeroed.
+fn erase(file: io.File, grant: grants.Writable, id: FileId, start: Size) -> Int {
+  stored_before = Holes.stored_bytes(grant, id, start)
+  if start > 0 { Holes.punch(grant, id, start) }
+  file.sync()
+  stored_before - Holes.stored_bytes(grant, id, start)
+}
