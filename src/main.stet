@@ -23,6 +23,7 @@ type Names = List<Name> where it.size > 0
 data TrimOptions {
   keep: Duration,             // how long a record lasts, such as 30d or 12h
   time_field: Text = "time",  // the field of a JSON record that holds its time
+  allow_no_readers: Bool,     // trim a log that has no registered reader
 }
 
 Options is cli.Cli { folder as "FOLDER", command as "COMMAND" }
@@ -31,9 +32,10 @@ TrimOptions is cli.Cli { time_field as "--time-field NAME" }
 // One log's failure doesn't keep the others from being trimmed. Returns the exit code.
 fn trim_logs(logs: io.Folder, grant: grants.Writable, names: [Name], options: TrimOptions) -> u8 {
   policy = Policy { cutoff: Clock.now() - options.keep, time_field: options.time_field }
+  settings = trimming.Settings { policy, allows_no_readers: options.allow_no_readers }
   var exit_code: u8 = 0
   for name in names {
-    outcome = trimming.trim(logs, grant, name, policy) catch e {
+    outcome = trimming.trim(logs, grant, name, settings) catch e {
       exit_code = io.report(1, "logtrim: {name}: {e}")
       continue
     }

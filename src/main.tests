@@ -176,6 +176,19 @@ test "nothing is erased unless every reader's position makes sense" with scenari
   })
 }
 
+test "a log with no readers is only trimmed on request" with scenarios {
+  with_log(chat, () => {
+    expect_refusal(
+      "trim chat --keep 30d",
+      "chat: no reader is registered (to trim by age alone, pass --allow-no-readers)",
+    )
+    expect_trimmed(chat, 0)
+
+    _ = logtrim("trim chat --keep 30d --allow-no-readers")
+    expect_trimmed(chat, 120)
+  })
+}
+
 test "a log that fails doesn't hold up the next one" with scenarios {
   with_log(chat, () => {
     add_reader("ann", 180)

@@ -9,11 +9,15 @@ import ./plan
 import ./records { record_start }
 import ./registry { Name, Reader, Registry }
 
-pub type Refusal = shorter_than_start(size: Size, start: Size)
+pub data Settings { policy: Policy, allows_no_readers: Bool }
+
+pub type Refusal = no_readers | has_other_names | shorter_than_start(size: Size, start: Size)
 
 pub Refusal is Shown {
   fn text(self) -> LogLine {
     match self {
+      :no_readers => "no reader is registered (to trim by age alone, pass --allow-no-readers)"
+      :has_other_names => "the log has another hard link, which would lose the same records"
       :shorter_than_start(size, start) =>
         "the log ends at {size}, which is below its first surviving offset, {start}"
     }
@@ -28,7 +32,7 @@ pub data Outcome {
   freed_bytes: Int,
 }
 
-pub fn trim(logs: io.Folder, grant: grants.Writable, name: Name, policy: Policy) -> Outcome {
+pub fn trim(logs: io.Folder, grant: grants.Writable, name: Name, settings: Settings) -> Outcome {
   file = logs.open_to_write(name, create: false)
   id = identify(file, name)
   registry = Registry.new(logs, name)
@@ -37,7 +41,7 @@ pub fn trim(logs: io.Folder, grant: grants.Writable, name: Name, policy: Policy)
 
   (old_start, size) = (registry.start(), file.size())
   if size < old_start { fail Refusal.shorter_than_start(size, old_start) }
-  expired = find_expired(file, old_start, size, policy)
+  expired = find_expired(file, old_start, size, settings.policy)
 
   // Otherwise a power cut could shorten the log, and new records would land below the new start.
   file.sync()
@@ -45,6 +49,9 @@ pub fn trim(logs: io.Folder, grant: grants.Writable, name: Name, policy: Policy)
   // The scan may take minutes, so the readers are only locked out after it.
   lock = registry.lock_readers()
   readers = registry.readers()
+
+  // The readers may be still to come, or be registered under a name that the log once had.
+  if readers.is_empty() and not settings.allows_no_readers { fail Refusal.no_readers }
   start = choose_start(file, old_start, expired.end, readers)
   registry.sync_positions(readers)
   registry.publish(start)
@@ -57,6 +64,7 @@ pub fn trim(logs: io.Folder, grant: grants.Writable, name: Name, policy: Policy)
 
 fn identify(file: io.File, name: Name) -> FileId {
   metadata = file_details.metadata_of(file)
+  if metadata.links > 1 { fail Refusal.has_other_names }
   FileId { name: system.raw_name_bytes(name), device: metadata.device, inode: metadata.inode }
 }
 

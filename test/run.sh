@@ -40,3 +40,21 @@ expect_equal "$("$PROGRAM" logs register chat ann)" 0
 trim_to 500000
 "$PROGRAM" logs save chat ann 1050050
 trim_to 1000000
+
+# Another name for the log has none of its readers, so it can't be used to get around them.
+expect_refusal() {
+  code=0
+  "$PROGRAM" logs trim "$1" --keep 1s --allow-no-readers 2> error || code=$?
+  expect_equal "$code" 1
+  grep -q "$2" error || { cat error; exit 1; }
+  cmp logs/chat original
+}
+
+rm -r logs/.logtrim
+cat original > logs/chat
+ln -s chat logs/soft
+expect_refusal soft 'link'
+ln logs/chat logs/hard
+expect_refusal hard 'another hard link'
+mkfifo logs/pipe
+expect_refusal pipe "it's a pipe"
