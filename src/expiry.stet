@@ -1,6 +1,6 @@
 // Finds where a log's expired records end.
 import io
-import ./records { Cursor }
+import ./records { Cursor, read_range }
 
 // A record has expired if its time is before `cutoff`.
 pub data Policy { cutoff: Moment, time_field: Text }
@@ -22,4 +22,24 @@ pub fn find_expired(file: io.File, start: Size, size: Size, policy: Policy) -> E
   }
 
   Expired { end, stop: :end_of_log }
+}
+
+// Returns true if what's still stored below `start` is only what a trim may leave there: zeros,
+// expired records, and records that its hole has torn. Anything else means that `start` wasn't
+// chosen for these bytes, or by this policy.
+pub fn has_only_leftovers(file: io.File, first_stored: Size, start: Size, policy: Policy) -> Bool {
+  if first_stored >= start { return true }
+  if read_range(file, start - 1, start)[0] is not 0 | '\n' { return false }
+
+  // The hole's last zero marks the record that it ends in as a torn one.
+  var cursor = Cursor.new(file, max(first_stored - 1, 0), start, policy.time_field)
+  while cursor.next() is some(record) {
+    match record.stamp {
+      :dated(time) if time < policy.cutoff => {}
+      :zeroed => {}
+      :dated(_) | :undated => return false
+    }
+  }
+
+  true
 }

@@ -38,3 +38,24 @@ test "what's below the start isn't looked at" {
   expect expired_in(new_line + old_line, start: new_line.size)
     == Expired { end: new_line.size + old_line.size, stop: :end_of_log }
 }
+
+fn is_leftover(contents: Str) -> Bool {
+  Fs.files["log"] = copy contents.bytes
+  first_stored = contents.bytes.find_where(byte => byte != 0) else contents.size
+  has_only_leftovers(io.open("log"), first_stored, contents.size, policy)
+}
+
+test "a power cut may have left any stretch of the expired records unerased" {
+  var contents = copy old_line.repeat(2).bytes
+  to = each(0..=contents.size)
+  for at in each(0..=to)..to { contents[at] = 0 }
+  expect is_leftover(contents.utf8_lossy())
+}
+
+test "a record that has to stay isn't a leftover" {
+  expect not is_leftover("\u{0}" + old_line + each(new_line, "hello\n") + old_line)
+}
+
+test "a start in the middle of a record wasn't chosen for this log" {
+  expect not is_leftover(old_line + old_line.trim())
+}

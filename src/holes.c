@@ -57,6 +57,16 @@ static int64_t count_stored(int fd, int64_t end) {
   return total;
 }
 
+static StetOutcome holes_first_stored(Text folder, FileId file, int64_t end, StetOutcome ok(int64_t result)) {
+  int fd = open_same_file(folder, file, O_RDONLY);
+  if (fd < 0) return fail_with_errno(errno);
+
+  int64_t first = seek_below(fd, 0, SEEK_DATA, end);
+  int error = errno;
+  close(fd);
+  return first < 0 ? fail_with_errno(error) : ok(first);
+}
+
 static StetOutcome holes_stored_bytes(Text folder, FileId file, int64_t end, StetOutcome ok(int64_t result)) {
   int fd = open_same_file(folder, file, O_RDONLY);
   if (fd < 0) return fail_with_errno(errno);

@@ -1,4 +1,4 @@
-// The two Linux calls that the standard library lacks. holes.c makes them.
+// Finds holes in a file and makes them, which the standard library can't. holes.c has the calls.
 import glue
 import grants
 
@@ -6,6 +6,10 @@ import grants
 pub data FileId { name: List<u8>, device: Int, inode: Int }
 
 pub port Holes {
+  // Returns the first offset that isn't in a hole, or `end` if there's none below that.
+  first_stored(folder: grants.Writable, file: FileId, end: Size) -> Size fails glue.LibraryError
+    guarded claim if succeeds { result <= end }
+
   // Returns how many of the bytes below `end` take up space on the disk.
   stored_bytes(folder: grants.Writable, file: FileId, end: Size) -> Size fails glue.LibraryError
 

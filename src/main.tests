@@ -22,12 +22,17 @@ fn with_file<T: Owned>(id: FileId, f: fn(io.File) -> T fails io.Error) -> T {
   }
 }
 
+fn bytes_below(id: FileId, end: Size) -> List<u8> {
+  with_file(id, file => file.read_exact(0, min(end, file.size())) else panic("the log shrank"))
+}
+
 FakeHoles is Holes {
+  fn first_stored(self, _folder: grants.Writable, id: FileId, end: Size) -> Size {
+    bytes_below(id, end).find_where(byte => byte != 0) else end
+  }
+
   fn stored_bytes(self, _folder: grants.Writable, id: FileId, end: Size) -> Size {
-    with_file(id, file => {
-      contents = file.read_exact(0, min(end, file.size())) else panic("the log shrank")
-      contents.count(byte => byte != 0)
-    })
+    bytes_below(id, end).count(byte => byte != 0)
   }
 
   fn punch(self, _folder: grants.Writable, id: FileId, end: Size) {
@@ -186,6 +191,30 @@ test "a log with no readers is only trimmed on request" with scenarios {
 
     _ = logtrim("trim chat --keep 30d --allow-no-readers")
     expect_trimmed(chat, 120)
+  })
+}
+
+test "the next trim finishes a hole that was cut short anywhere" with scenarios {
+  with_log(erased(chat, each(0, 1, 29, 30, 45, 119)), () => {
+    write_file(start_file, "120\n")
+    add_reader("ann", 120)
+    _ = logtrim("trim chat --keep 30d")
+    expect_trimmed(chat, 120)
+  })
+}
+
+test "a log that has been emptied and written again isn't erased by its old start" with scenarios {
+  (contents, message) = each(
+    (new_record, "the log ends at 30, which is below its first surviving offset, 60"),
+    (new_record.repeat(6), "isn't all expired records"),
+  )
+
+  with_log(contents, () => {
+    write_file(start_file, "60\n")
+    add_reader("ann", 60)
+    outcome = run_command("logs trim chat --keep 30d")
+    expect outcome.exit_code == 1 and outcome.stderr.contains(message)
+    expect read_file("logs/chat") == contents
   })
 }
 

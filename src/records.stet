@@ -89,6 +89,6 @@ pub fn record_start(
 }
 
 // A log only grows, so if bytes that were there have gone, something else has changed it.
-fn read_range(file: io.File, from: Size, to: Size) -> List<u8> {
+pub fn read_range(file: io.File, from: Size, to: Size) -> List<u8> {
   file.read_exact(from, to - from) else fail file.error(:changed)
 }

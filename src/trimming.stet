@@ -3,7 +3,7 @@ import file_details
 import grants
 import io
 import system
-import ./expiry { Expired, Policy, find_expired }
+import ./expiry { Expired, Policy, find_expired, has_only_leftovers }
 import ./holes { FileId, Holes }
 import ./plan
 import ./records { record_start }
@@ -11,7 +11,11 @@ import ./registry { Name, Reader, Registry }
 
 pub data Settings { policy: Policy, allows_no_readers: Bool }
 
-pub type Refusal = no_readers | has_other_names | shorter_than_start(size: Size, start: Size)
+pub type Refusal =
+  | no_readers
+  | has_other_names
+  | shorter_than_start(size: Size, start: Size)
+  | live_below_start(start: Size)
 
 pub Refusal is Shown {
   fn text(self) -> LogLine {
@@ -20,6 +24,7 @@ pub Refusal is Shown {
       :has_other_names => "the log has another hard link, which would lose the same records"
       :shorter_than_start(size, start) =>
         "the log ends at {size}, which is below its first surviving offset, {start}"
+      :live_below_start(start) => "what's below the first surviving offset, {start}, isn't all expired records: either the log has been replaced, or a trim with other options didn't finish"
     }
   }
 }
@@ -41,6 +46,11 @@ pub fn trim(logs: io.Folder, grant: grants.Writable, name: Name, settings: Setti
 
   (old_start, size) = (registry.start(), file.size())
   if size < old_start { fail Refusal.shorter_than_start(size, old_start) }
+  first_stored = Holes.first_stored(grant, id, old_start)
+  if not has_only_leftovers(file, first_stored, old_start, settings.policy) {
+    fail Refusal.live_below_start(old_start)
+  }
+
   expired = find_expired(file, old_start, size, settings.policy)
 
   // Otherwise a power cut could shorten the log, and new records would land below the new start.

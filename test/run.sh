@@ -41,6 +41,14 @@ trim_to 500000
 "$PROGRAM" logs save chat ann 1050050
 trim_to 1000000
 
+# A copy that has filled in the hole, or has the erased records again, gets the hole back.
+cp --sparse=never logs/chat filled
+for copy in filled original; do
+  cat "$copy" > logs/chat
+  sync logs/chat
+  trim_to 1000000
+done
+
 # Another name for the log has none of its readers, so it can't be used to get around them.
 expect_refusal() {
   code=0
