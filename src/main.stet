@@ -2,7 +2,7 @@ import cli
 import grants
 import io
 import system
-import ./expiry { Policy }
+import ./expiry { Expired, Policy }
 import ./registry { Name, Reader, Registry }
 import ./report
 import ./trimming
@@ -24,6 +24,7 @@ data TrimOptions {
   keep: Duration,             // how long a record lasts, such as 30d or 12h
   time_field: Text = "time",  // the field of a JSON record that holds its time
   allow_no_readers: Bool,     // trim a log that has no registered reader
+  dry_run: Bool,              // report what a trim would do, and change nothing
 }
 
 Options is cli.Cli { folder as "FOLDER", command as "COMMAND" }
@@ -35,17 +36,20 @@ fn trim_logs(logs: io.Folder, grant: grants.Writable, names: [Name], options: Tr
   settings = trimming.Settings { policy, allows_no_readers: options.allow_no_readers }
   var exit_code: u8 = 0
   for name in names {
-    outcome = trimming.trim(logs, grant, name, settings) catch e {
+    outcome = (if options.dry_run {
+      trimming.preview(logs, grant, name, settings)
+    } else {
+      trimming.trim(logs, grant, name, settings)
+    }) catch e {
       exit_code = io.report(1, "logtrim: {name}: {e}")
       continue
     }
 
-    for line in report.lines(name, outcome) { Console.print(line) }
+    for line in report.lines(name, outcome, options.dry_run) { Console.print(line) }
 
     // Time won't move such a record out of the way, so someone has to look at it.
-    if outcome.expired.stop is :undated {
-      exit_code =
-        io.report(1, "logtrim: {name}: the record at {outcome.expired.end} has no readable time")
+    if outcome.plan.expired is Expired { end, stop: :undated } {
+      exit_code = io.report(1, "logtrim: {name}: the record at {end} has no readable time")
     }
   }
 

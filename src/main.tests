@@ -136,7 +136,7 @@ test "the report gives the space freed, and each reader that holds back more" wi
     add_reader("eve", 3000)
     expect logtrim("trim chat --keep 30d").lines() == [
       "chat: freed 1500 bytes (1.5 KiB)",
-      "  first surviving offset: 1500 (was 0)",
+      "  first surviving offset is 1500 (was 0)",
       "  expired records end at 3000, before a record from 2027-03-01T00:00:00Z",
       "  held back by bob at 1510: 1490 bytes (1.5 KiB) expired but unread",
       "  held back by ann at 2990: 10 bytes expired but unread",
@@ -147,9 +147,26 @@ test "the report gives the space freed, and each reader that holds back more" wi
     _ = logtrim("save chat eve 3030")
     expect logtrim("trim chat --keep 1h").lines() == [
       "chat: freed 1530 bytes (1.5 KiB)",
-      "  first surviving offset: 3030 (was 1500)",
+      "  first surviving offset is 3030 (was 1500)",
       "  expired records end at 3030, after the last whole record",
     ]
+  })
+}
+
+test "a dry run reports what a trim would do, and changes nothing" with scenarios {
+  contents = old_record.repeat(200)
+  with_log(contents, () => {
+    expect logtrim("trim chat --keep 30d --dry-run --allow-no-readers").contains("would be 6000")
+    add_reader("ann", 5000)
+    expect logtrim("trim chat --keep 30d --dry-run").lines() == [
+      "chat: would free about 4096 bytes (4.0 KiB)",
+      "  first surviving offset would be 4980 (was 0)",
+      "  expired records end at 6000, after the last whole record",
+      "  held back by ann at 5000: 1000 bytes expired but unread",
+    ]
+
+    expect read_file("logs/chat") == contents
+    expect read_file(start_file) is none
   })
 }
 

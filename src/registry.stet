@@ -47,6 +47,8 @@ fn Registry.start_path(self) -> Text { "{@folder_path()}/start" }
 fn Registry.readers_path(self) -> Text { "{@folder_path()}/readers" }
 fn Registry.reader_path(self, reader: Str) -> Text { "{@readers_path()}/{reader}" }
 
+pub fn Registry.exists(self) -> Bool { @logs.exists(@readers_path()) }
+
 // Makes whichever of the registry's files are missing.
 pub fn Registry.create(self) {
   @logs.make_folders(@readers_path())

@@ -4,15 +4,16 @@ import time
 import ./expiry { Stop }
 import ./trimming { Outcome }
 
-pub fn lines(log: Str, outcome: Outcome) -> List<Text> {
-  expired = outcome.expired
+pub fn lines(log: Str, outcome: Outcome, is_dry_run: Bool) -> List<Text> {
+  (plan, expired) = (outcome.plan, outcome.plan.expired)
+  (freed, starts) = if is_dry_run { ("would free about", "would be") } else { ("freed", "is") }
   var all: List<Text> = [
-    "{printf.replace_control_chars(log)}: freed {amount(outcome.freed_bytes)}",
-    "  first surviving offset: {outcome.start} (was {outcome.old_start})",
+    "{printf.replace_control_chars(log)}: {freed} {amount(outcome.freed_bytes)}",
+    "  first surviving offset {starts} {plan.start} (was {plan.old_start})",
     "  expired records end at {expired.end}, {describe(expired.stop)}",
   ]
 
-  for reader in outcome.slow_readers {
+  for reader in plan.slow_readers {
     name = printf.replace_control_chars(reader.name)
     unread = amount(expired.end - reader.position)
     all.push("  held back by {name} at {reader.position}: {unread} expired but unread")

@@ -5,7 +5,7 @@ import io
 import system
 import ./expiry { Expired, Policy, find_expired, has_only_leftovers }
 import ./holes { FileId, Holes }
-import ./plan
+import ./progress { finished_end, slow_readers }
 import ./records { record_start }
 import ./registry { Name, Reader, Registry }
 
@@ -29,13 +29,10 @@ pub Refusal is Shown {
   }
 }
 
-pub data Outcome {
-  old_start: Size,
-  start: Size,
-  expired: Expired,
-  slow_readers: List<Reader>,
-  freed_bytes: Int,
-}
+// What a trim is to do, and why it goes no further.
+pub data Plan { old_start: Size, start: Size, expired: Expired, slow_readers: List<Reader> }
+
+pub data Outcome { plan: Plan, freed_bytes: Int }
 
 pub fn trim(logs: io.Folder, grant: grants.Writable, name: Name, settings: Settings) -> Outcome {
   file = logs.open_to_write(name, create: false)
@@ -44,14 +41,8 @@ pub fn trim(logs: io.Folder, grant: grants.Writable, name: Name, settings: Setti
   registry.create()
   _turn = registry.lock_trim()
 
-  (old_start, size) = (registry.start(), file.size())
-  if size < old_start { fail Refusal.shorter_than_start(size, old_start) }
-  first_stored = Holes.first_stored(grant, id, old_start)
-  if not has_only_leftovers(file, first_stored, old_start, settings.policy) {
-    fail Refusal.live_below_start(old_start)
-  }
-
-  expired = find_expired(file, old_start, size, settings.policy)
+  old_start = registry.start()
+  expired = scan(file, grant, id, old_start, settings.policy)
 
   // Otherwise a power cut could shorten the log, and new records would land below the new start.
   file.sync()
@@ -59,17 +50,29 @@ pub fn trim(logs: io.Folder, grant: grants.Writable, name: Name, settings: Setti
   // The scan may take minutes, so the readers are only locked out after it.
   lock = registry.lock_readers()
   readers = registry.readers()
-
-  // The readers may be still to come, or be registered under a name that the log once had.
-  if readers.is_empty() and not settings.allows_no_readers { fail Refusal.no_readers }
-  start = choose_start(file, old_start, expired.end, readers)
+  plan = make_plan(file, old_start, expired, readers, settings)
   registry.sync_positions(readers)
-  registry.publish(start)
+  registry.publish(plan.start)
   _ = take lock
 
-  freed_bytes = erase(file, grant, id, start)
-  slow_readers = plan.slow_readers(expired.end, readers)
-  Outcome { old_start, start, expired, slow_readers, freed_bytes }
+  Outcome { plan, freed_bytes: erase(file, grant, id, plan.start) }
+}
+
+// Returns what `trim` would do, with an estimate of the space.
+pub fn preview(logs: io.Folder, grant: grants.Writable, name: Name, settings: Settings) -> Outcome {
+  file = logs.open(name)
+  id = identify(file, name)
+  registry = Registry.new(logs, name)
+  is_registered = registry.exists()
+  _turn = if is_registered { some(registry.lock_trim()) } else { none }
+
+  old_start = registry.start()
+  expired = scan(file, grant, id, old_start, settings.policy)
+  readers = if is_registered { registry.readers() } else { [] }
+  plan = make_plan(file, old_start, expired, readers, settings)
+
+  block_size = file_details.metadata_of(file).block_size
+  Outcome { plan, freed_bytes: Holes.stored_bytes(grant, id, plan.start - plan.start % block_size) }
 }
 
 fn identify(file: io.File, name: Name) -> FileId {
@@ -78,11 +81,31 @@ fn identify(file: io.File, name: Name) -> FileId {
   FileId { name: system.raw_name_bytes(name), device: metadata.device, inode: metadata.inode }
 }
 
-// Returns the new first surviving offset.
-fn choose_start(file: io.File, old_start: Size, expired_end: Size, readers: [Reader]) -> Size {
+// Checks that `start` fits this log, and finds the expired records that follow it.
+fn scan(file: io.File, grant: grants.Writable, id: FileId, start: Size, policy: Policy) -> Expired {
+  size = file.size()
+  if size < start { fail Refusal.shorter_than_start(size, start) }
+  if not has_only_leftovers(file, Holes.first_stored(grant, id, start), start, policy) {
+    fail Refusal.live_below_start(start)
+  }
+
+  find_expired(file, start, size, policy)
+}
+
+fn make_plan(
+  file: io.File,
+  old_start: Size,
+  expired: Expired,
+  readers: [Reader],
+  settings: Settings,
+) -> Plan {
+  // The readers may be still to come, or be registered under a name that the log once had.
+  if readers.is_empty() and not settings.allows_no_readers { fail Refusal.no_readers }
   size = file.size()  // A reader may have read what was appended during the scan.
   for reader in readers { reader.check_inside(old_start, size) }
-  record_start(file, old_start, plan.finished_end(expired_end, readers))
+
+  start = record_start(file, old_start, finished_end(expired.end, readers))
+  Plan { old_start, start, expired, slow_readers: slow_readers(expired.end, readers) }
 }
 
 // Returns the number of bytes freed. The hole always begins at 0, so that it takes in the block

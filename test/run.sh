@@ -15,14 +15,16 @@ expect_trimmed() {
   cmp -i "$1" logs/chat original
 }
 
-# Trims the log to this offset, and checks that the report agrees with the disk.
+# Trims the log to this offset, and checks that the report and the dry run's estimate agree with the disk.
 trim_to() {
   before=$(disk_bytes logs/chat)
+  "$PROGRAM" logs trim chat --keep 30d --dry-run > estimate
   "$PROGRAM" logs trim chat --keep 30d > report
   expect_trimmed "$1"
   freed=$((before - $(disk_bytes logs/chat)))
   [ "$freed" -gt 0 ]
   expect_equal "$(head -n 1 report | cut -d ' ' -f 1-4)" "chat: freed $freed bytes"
+  expect_equal "$(head -n 1 estimate | cut -d ' ' -f 1-6)" "chat: would free about $freed bytes"
 }
 
 # Each record has 50 bytes. The first 20,000 have expired, and so have the last 1,000.
