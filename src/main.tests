@@ -1,8 +1,10 @@
 // These tests run the real main on a simulated machine.
 import glue
+import sim
 import ./holes { FileId, Holes }
 import server/scenarios {
-  CommandResult, check_all_or_nothing, check_concurrent, read_file, run_command, write_file,
+  CommandResult, check_all_or_nothing, check_concurrent, main_host, power_loss, read_file,
+  run_command, write_file,
 }
 
 // A test's clock starts in March 2027. Each of these records has 30 bytes.
@@ -250,6 +252,7 @@ table Concurrent | arguments: Str {
   register_ann   | "logs register chat ann"
   register_bob   | "logs register chat bob"
   save           | "logs save chat ann 30"
+  trim           | "logs trim chat --keep 30d"
   unregister     | "logs unregister chat ann"
 }
 
@@ -260,7 +263,7 @@ test "two commands at once act as if one ran after the other" (
   with_log(chat, () => {
     _ = logtrim("register chat ann")
     _ = logtrim("save chat ann 90")
-    check_concurrent(first.arguments, second.arguments)
+    check_concurrent(first.arguments, second.arguments, busy: ["another trim"])
   })
 }
 
@@ -268,5 +271,117 @@ test "whatever fails, a reader's file is the old one or the new one" with scenar
   with_log(chat, () => {
     _ = logtrim("register chat ann")
     check_all_or_nothing(each("logs save chat ann 30", "logs register chat bob"))
+  })
+}
+
+test "whatever fails, the published start leads to intact records" with scenarios {
+  with_log(chat, () => {
+    _ = logtrim("register chat ann")
+    _ = logtrim("save chat ann 30")
+    _ = logtrim("trim chat --keep 30d")
+    _ = logtrim("save chat ann 100")
+
+    // The second run has to cope with what the first one left.
+    simulate(() => for _ in 0..2 { _ = run_command("logs trim chat --keep 30d") })
+    power_loss()
+    start = logtrim("start chat").trim().to_int() else panic("the start is damaged")
+    expect start is 30 | 90
+    expect read_file("logs/chat")?.slice(start, chat.size) == chat[start..]
+
+    _ = logtrim("trim chat --keep 30d")
+    expect_trimmed(chat, 90)
+  })
+}
+
+fn append_unsynced(record: Str) {
+  main_host().run_function(() => {
+    io.open_to_write("logs/chat", create: false).add(record) catch e { panic("{e}") }
+  })
+}
+
+test "a power cut after a trim leaves the log and the readers at or past the start" with scenarios {
+  with_log(old_record, () => {
+    _ = logtrim("register chat ann")
+    append_unsynced(old_record)
+    main_host()
+      .run_function(
+        () => io.save("logs/.logtrim/chat/readers/ann", "60\n", durable: false) catch e {
+          panic("{e}")
+        }
+      )
+
+    _ = logtrim("trim chat --keep 30d")
+    main_host().edit_disk(disk => disk.restart(each(0..10)))
+    expect read_file(ann_file) == "60\n"
+    expect_trimmed(old_record.repeat(2), 60)
+  })
+}
+
+test "a writer and two readers can act at any point of a trim" with scenarios {
+  with_log(chat, () => {
+    _ = logtrim("register chat ann")
+    _ = logtrim("save chat ann 90")
+    operation = each(1..=150)
+    (trim, others) = sim.pause_at_file_operation(
+      operation,
+      5s,  // The others wait this long if the trim has the lock. A file call times out at 30s.
+      () => run_command("logs trim chat --keep 30d"),
+      _ => {
+        append_unsynced(new_record)
+        rewind = run_command("logs save chat ann 60")
+        (rewind.exit_code == 0, run_command("logs register chat bob").stdout)
+      },
+    )
+
+    if operation == 150 { expect others is none }  // So no operation was left out.
+    (was_rewound, bob_position) = others else return
+    expect trim.exit_code == 0
+    start = match (was_rewound, bob_position) {
+      (true, "0\n") => 0
+      (true, "60\n") => 60
+      (false, "90\n") => 90
+      else => panic("no order of the three commands gives that")
+    }
+
+    expect_trimmed(chat + new_record, start)
+  })
+}
+
+type Age = expired | unexpired | undated
+type Line { age: Age, padding: u8 }
+
+fn Line.text(self) -> Text {
+  time = match @age {
+    :expired => "2027-01-01T00:00:00Z"
+    :unexpired => "2027-02-28T00:00:00Z"
+    :undated => "yesterday"
+  }
+
+  if @padding % 2 == 0 { "{time} {"x".repeat(@padding)}\n" } else { "\{\"time\":\"{time}\"}\n" }
+}
+
+test "trims match a simple model" (front: List<u8>, rest: List<Line>, rounds: List<(u8, u8)>)
+    with scenarios {
+  lines = front.map(padding => Line { age: :expired, padding }) + rest
+  contents = lines.map(line => line.text()).join("")
+  with_log(contents, () => {
+    var positions = [0, 0]
+    for (ann_reads, bob_reads) in rounds.first_items(4) {
+      positions[0] = min(positions[0] + 4 * Int(ann_reads), contents.size)
+      positions[1] = min(positions[1] + 4 * Int(bob_reads), contents.size)
+      add_reader("ann", positions[0])
+      add_reader("bob", positions[1])
+
+      var start = 0
+      for line in lines {
+        end = start + line.text().size
+        if line.age is not :expired or positions.any(position => position < end) { break }
+        start = end
+      }
+
+      is_stuck = lines.first_where(line => line.age is not :expired)?.age is some(:undated)
+      expect run_command("logs trim chat --keep 30d").exit_code == if is_stuck { 1 } else { 0 }
+      expect_trimmed(contents, start)
+    }
   })
 }
