@@ -68,24 +68,21 @@ fn find_byte(file: io.File, byte: u8, from: Size, to: Size, chunk_bytes: ChunkBy
   none
 }
 
-// Returns where the record that holds `offset` begins. A record has to begin at `floor`, and
-// nothing below that is read.
-pub fn record_start(
+// Returns the offset just past the last newline in `from..to`, or none if there isn't one.
+pub fn last_record_end(
   file: io.File,
-  floor: Size,
-  offset: Size,
+  from: Size,
+  to: Size,
   chunk_bytes: ChunkBytes = usual_chunk_bytes,
-) -> Size {
-  require floor <= offset
-
-  var to = offset
-  while to > floor {
-    from = max(to - chunk_bytes, floor)
-    if read_range(file, from, to).find_last('\n') is some(index) { return from + index + 1 }
-    to = from
+) -> Size? {
+  var end = to
+  while end > from {
+    at = max(end - chunk_bytes, from)
+    if read_range(file, at, end).find_last('\n') is some(index) { return at + index + 1 }
+    end = at
   }
 
-  floor
+  none
 }
 
 // A log only grows, so if bytes that were there have gone, something else has changed it.

@@ -44,8 +44,8 @@ test "a cursor finds each whole record between its offsets" (
 test "an offset inside a record leads back to its start" {
   file = log_of("ab\ncdef\n\ng")
   chunk_bytes = each(1..12)
-  starts = [3, 4, 5, 6, 7, 8, 9, 10].map(offset => record_start(file, 3, offset, chunk_bytes))
-  expect starts == [3, 3, 3, 3, 3, 8, 9, 9]
+  starts = [3, 4, 5, 6, 7, 8, 9, 10].map(offset => last_record_end(file, 3, offset, chunk_bytes))
+  expect starts == [none, none, none, none, none, 8, 9, 9]
 }
 
 test "a log that shrinks is an error, and not its end" {

@@ -3,10 +3,11 @@ import file_details
 import grants
 import io
 import system
+import ./erasing { erase }
 import ./expiry { Expired, Policy, find_expired, has_only_leftovers }
 import ./holes { FileId, Holes }
 import ./progress { finished_end, slow_readers }
-import ./records { record_start }
+import ./records { last_record_end }
 import ./registry { Name, Reader, Registry }
 
 pub data Settings { policy: Policy, allows_no_readers: Bool }
@@ -104,15 +105,6 @@ fn make_plan(
   size = file.size()  // A reader may have read what was appended during the scan.
   for reader in readers { reader.check_inside(old_start, size) }
 
-  start = record_start(file, old_start, finished_end(expired.end, readers))
+  start = last_record_end(file, old_start, finished_end(expired.end, readers)) else old_start
   Plan { old_start, start, expired, slow_readers: slow_readers(expired.end, readers) }
-}
-
-// Returns the number of bytes freed. The hole always begins at 0, so that it takes in the block
-// where the last one ended, which was only zeroed.
-fn erase(file: io.File, grant: grants.Writable, id: FileId, start: Size) -> Int {
-  stored_before = Holes.stored_bytes(grant, id, start)
-  if start > 0 { Holes.punch(grant, id, start) }
-  file.sync()
-  stored_before - Holes.stored_bytes(grant, id, start)
 }

@@ -1,0 +1,34 @@
+// Turns the beginning of a log into a hole.
+import grants
+import io
+import ./holes { FileId, Holes }
+import ./records { last_record_end }
+
+type StepBytes = Int where 1 <= it <= 1 << 30
+
+// The kernel keeps a log's writers waiting during a punch, for most of a second if it's 8 GB.
+const usual_step_bytes: StepBytes = 16 * 1024 * 1024
+
+// Erases everything below `start`, and returns the number of bytes freed. Each step ends where a
+// record does, so a run that's killed between two of them leaves none half erased. Each begins at
+// 0, so that it takes in the block where the last one ended, which was only zeroed.
+pub fn erase(
+  file: io.File,
+  grant: grants.Writable,
+  id: FileId,
+  start: Size,
+  step_bytes: StepBytes = usual_step_bytes,
+) -> Int {
+  if start == 0 { return 0 }
+  stored_before = Holes.stored_bytes(grant, id, start)
+
+  var at = Holes.first_stored(grant, id, start)
+  while start - at > step_bytes {
+    if last_record_end(file, at, at + step_bytes) is some(end) { Holes.punch(grant, id, end) }
+    at += step_bytes
+  }
+
+  Holes.punch(grant, id, start)
+  file.sync()
+  stored_before - Holes.stored_bytes(grant, id, start)
+}

@@ -1,0 +1,27 @@
+import system { FakeDisk }
+
+// Does nothing, so that a test can look at the calls.
+type IdleHoles {}
+
+IdleHoles is Holes {
+  fn first_stored(self, _folder: grants.Writable, _id: FileId, _end: Size) -> Size { 0 }
+  fn stored_bytes(self, _folder: grants.Writable, _id: FileId, _end: Size) -> Size { 0 }
+  fn punch(self, _folder: grants.Writable, _id: FileId, _end: Size) {}
+}
+
+with Holes = IdleHoles {}, Fs, Disk, FileInfo, FileControl = FakeDisk.new()
+
+fn punched_ends(contents: Str, start: Size, step_bytes: StepBytes) -> List<Size> {
+  Fs.files["log"] = copy contents.bytes
+  id = FileId { name: copy "log".bytes, device: 1, inode: 1 }
+  _ = erase(io.open_to_write("log"), grants.writable("."), id, start, step_bytes)
+  Holes.punch.calls.map(call => call.args.end)
+}
+
+test "a hole grows by whole records, even where one is longer than a step" {
+  expect punched_ends("ab\nc\nd\nefghijklmno\np\nkeep\n", 21, step_bytes: 4) == [3, 7, 19, 21]
+}
+
+test "nothing is punched if there's nothing to erase" {
+  expect punched_ends("ab\n", 0, step_bytes: 4).is_empty()
+}
