@@ -16,9 +16,10 @@ const start_file = "logs/.logtrim/chat/start"
 const ann_file = "logs/.logtrim/chat/readers/ann"
 
 // The simulated disk has no holes, so this writes zeros, and counts a zero as taking no space.
-type FakeHoles {}
+type FakeHoles { can_punch: Bool = true }
 
 fn with_file<T: Owned>(id: FileId, f: fn(io.File) -> T fails io.Error) -> T {
+  if sim.should_fail("holes") { fail glue.LibraryError { message: "Input/output error" } }
   f(io.Folder.open_to_edit("logs").open_to_write(id.name.utf8_lossy(), create: false)) catch e {
     fail glue.LibraryError { message: "{e}" }
   }
@@ -38,16 +39,17 @@ FakeHoles is Holes {
   }
 
   fn punch(self, _folder: grants.Writable, id: FileId, end: Size) {
+    if not @can_punch { fail glue.LibraryError { message: "unsupported" } }
     with_file(id, file => file.write_at(0, List.filled(end, u8(0))))
   }
 }
 
-fn main_with_fake_holes() -> u8 {
-  with Holes = FakeHoles {} { main() }
+fn main_with(holes: FakeHoles) -> u8 {
+  with Holes = holes { main() }
 }
 
-fn with_log(contents: Str, scene: fn()) {
-  scenarios.run(main_with_fake_holes, autostart: false, files: [("logs/chat", contents)], scene)
+fn with_log(contents: Str, holes: FakeHoles = FakeHoles {}, scene: fn()) {
+  scenarios.run(() => main_with(holes), autostart: false, files: [("logs/chat", contents)], scene)
 }
 
 // Runs a command that has to succeed, and returns what it prints.
@@ -234,6 +236,17 @@ test "a log that has been emptied and written again isn't erased by its old star
     outcome = run_command("logs trim chat --keep 30d")
     expect outcome.exit_code == 1 and outcome.stderr.contains(message)
     expect read_file("logs/chat") == contents
+  })
+}
+
+test "a failed punch is reported with the start that was published" with scenarios {
+  with_log(chat, holes: FakeHoles { can_punch: false }, () => {
+    add_reader("ann", 180)
+    expect_refusal(
+      "trim chat --keep 30d",
+      "chat: the first surviving offset is now 120, but erasing below it didn't finish: \"unsupported\"",
+    )
+    expect read_file(start_file) == "120\n"
   })
 }
 

@@ -30,6 +30,15 @@ pub Refusal is Shown {
   }
 }
 
+// Unlike other failures, this one comes after the readers have been told of the new start.
+pub data NotErased { start: Size, reason: LogLine }
+
+pub NotErased is Shown {
+  fn text(self) -> LogLine {
+    "the first surviving offset is now {@start}, but erasing below it didn't finish: {@reason}"
+  }
+}
+
 // What a trim is to do, and why it goes no further.
 pub data Plan { old_start: Size, start: Size, expired: Expired, slow_readers: List<Reader> }
 
@@ -56,7 +65,11 @@ pub fn trim(logs: io.Folder, grant: grants.Writable, name: Name, settings: Setti
   registry.publish(plan.start)
   _ = take lock
 
-  Outcome { plan, freed_bytes: erase(file, grant, id, plan.start) }
+  freed_bytes = erase(file, grant, id, plan.start) catch e {
+    fail NotErased { start: plan.start, reason: "{e}" }
+  }
+
+  Outcome { plan, freed_bytes }
 }
 
 // Returns what `trim` would do, with an estimate of the space.
