@@ -250,6 +250,19 @@ test "a failed punch is reported with the start that was published" with scenari
   })
 }
 
+test "a log can be trimmed on a full disk, again and again" with scenarios {
+  with_log(chat, () => {
+    for position in [30, 120] {
+      main_host().edit_disk(disk => disk.free_bytes = 1000)
+      _ = logtrim("register chat ann")
+      _ = logtrim("save chat ann {position}")
+      main_host().edit_disk(disk => disk.free_bytes = 0)
+      _ = logtrim("trim chat --keep 30d")
+      expect_trimmed(chat, position)
+    }
+  })
+}
+
 test "a log that fails doesn't hold up the next one" with scenarios {
   with_log(chat, () => {
     add_reader("ann", 180)

@@ -44,6 +44,7 @@ pub fn Registry.new(logs: io.Folder, log: Name) -> Registry { Registry { logs, l
 
 fn Registry.folder_path(self) -> Text { ".logtrim/{@log}" }
 fn Registry.start_path(self) -> Text { "{@folder_path()}/start" }
+fn Registry.spare_path(self) -> Text { "{@folder_path()}/spare" }
 fn Registry.readers_path(self) -> Text { "{@folder_path()}/readers" }
 fn Registry.reader_path(self, reader: Str) -> Text { "{@readers_path()}/{reader}" }
 
@@ -54,6 +55,14 @@ pub fn Registry.create(self) {
   @logs.make_folders(@readers_path())
   _lock = @lock_readers()
   if not @logs.exists(@start_path()) { @save_offset(@start_path(), 0) }
+  @keep_spare()
+}
+
+// Sets a block aside for `publish`. If there's no room for it now, a later run tries again.
+fn Registry.keep_spare(self) {
+  if @logs.exists(@spare_path()) { return }
+  longest = format_offset(1 << 56)
+  @logs.save(@spare_path(), longest) catch io.Error { reason: :full, .. } {}
 }
 
 // This is held for a whole trim. It doesn't hold up the readers or the log's writers.
@@ -69,7 +78,18 @@ pub fn Registry.lock_readers(self) -> io.Lock { @logs.subfolder(@readers_path())
 // Returns the first surviving offset.
 pub fn Registry.start(self) -> Size { @read_offset(@start_path()) else 0 }
 
-pub fn Registry.publish(self, start: Size) { @save_offset(@start_path(), start) }
+// A full disk is when a trim is needed most, so then this writes into the spare file's block.
+pub fn Registry.publish(self, start: Size) {
+  @save_offset(@start_path(), start) catch io.Error(e) {
+    if e.reason is not :full or not @logs.exists(@spare_path()) { fail e }
+    spare = @logs.open_to_write(@spare_path(), create: false)
+    contents = format_offset(start)
+    spare.write_at(0, contents)
+    spare.resize(contents.size)
+    spare.sync()
+    @logs.rename(@spare_path(), @start_path())
+  }
+}
 
 // Returns every reader, by name. It fails if it can't tell where one of them is.
 pub fn Registry.readers(self) -> List<Reader> {
@@ -133,6 +153,8 @@ fn Registry.read_offset(self, path: Str) -> Size? {
   parse_offset(contents) else fail Problem.not_an_offset(@logs.name_of(path))
 }
 
-fn Registry.save_offset(self, path: Str, offset: Size) { @logs.save(path, "{offset}\n") }
+fn Registry.save_offset(self, path: Str, offset: Size) { @logs.save(path, format_offset(offset)) }
+
+fn format_offset(offset: Size) -> Text { "{offset}\n" }
 
 fn parse_offset(contents: [u8]) -> Size? { Size.of(try contents.trim().parse_digits(10)) }

@@ -69,6 +69,7 @@ pub fn trim(logs: io.Folder, grant: grants.Writable, name: Name, settings: Setti
     fail NotErased { start: plan.start, reason: "{e}" }
   }
 
+  registry.create()  // On a full disk, publishing has used up the spare file.
   Outcome { plan, freed_bytes }
 }
 
