@@ -2,8 +2,9 @@
 import io
 import ./records { Cursor, read_range }
 
-// A record has expired if its time is before `cutoff`.
-pub data Policy { cutoff: Moment, time_field: Text }
+// A record has expired if its time is before `cutoff`. With `drops_undated`, one that has no
+// readable time expires along with the next one that does.
+pub data Policy { cutoff: Moment, time_field: Text, drops_undated: Bool = false }
 
 // What follows the expired records.
 pub type Stop = unexpired(Moment) | undated | end_of_log
@@ -12,16 +13,18 @@ pub data Expired { end: Size, stop: Stop }
 
 // Reads from `start`, where a record begins, to the first record that has to stay.
 pub fn find_expired(file: io.File, start: Size, size: Size, policy: Policy) -> Expired {
-  var cursor = Cursor.new(file, start, size, policy.time_field), end = start
+  var cursor = Cursor.new(file, start, size, policy.time_field)
+  var end = start, follows_undated = false
   while cursor.next() is some(record) {
     match record.stamp {
-      :dated(time) if time < policy.cutoff => end = record.end
-      :dated(time) => return Expired { end, stop: :unexpired(time) }
-      :undated | :zeroed => return Expired { end, stop: :undated }
+      :dated(time) if time < policy.cutoff => (end, follows_undated) = (record.end, false)
+      :dated(time) if not follows_undated => return Expired { end, stop: :unexpired(time) }
+      :undated | :zeroed if policy.drops_undated => follows_undated = true
+      :dated(_) | :undated | :zeroed => return Expired { end, stop: :undated }
     }
   }
 
-  Expired { end, stop: :end_of_log }
+  Expired { end, stop: if follows_undated { :undated } else { :end_of_log } }
 }
 
 // Returns true if what's still stored below `start` is only what a trim may leave there: zeros,
@@ -37,6 +40,7 @@ pub fn has_only_leftovers(file: io.File, first_stored: Size, start: Size, policy
     match record.stamp {
       :dated(time) if time < policy.cutoff => {}
       :zeroed => {}
+      :undated if policy.drops_undated => {}
       :dated(_) | :undated => return false
     }
   }

@@ -7,9 +7,9 @@ const policy = Policy { cutoff, time_field: "time" }
 const old_line = "2026-12-31T23:59:59.999999999Z a\n"
 const new_line = "2027-01-01T00:00:00Z b\n"
 
-fn expired_in(contents: Str, start: Size = 0) -> Expired {
+fn expired_in(contents: Str, start: Size = 0, drops_undated: Bool = false) -> Expired {
   Fs.files["log"] = copy contents.bytes
-  find_expired(io.open("log"), start, contents.size, policy)
+  find_expired(io.open("log"), start, contents.size, Policy { ..policy, drops_undated })
 }
 
 test "a record at the cutoff stops the trim, though older ones follow it" {
@@ -23,6 +23,14 @@ test "a record from the far future stops the trim" {
 
 test "a record with no time stops the trim" {
   expect expired_in(old_line + each("\n", "hello\n", "\u{0}\n") + old_line)
+    == Expired { end: old_line.size, stop: :undated }
+}
+
+test "on request, a record with no time goes once the next dated one has expired" {
+  front = old_line + "hello\n\u{0}\n"
+  expect expired_in(front + old_line + new_line, drops_undated: true)
+    == Expired { end: front.size + old_line.size, stop: :unexpired(cutoff) }
+  expect expired_in(front + each("", new_line + old_line), drops_undated: true)
     == Expired { end: old_line.size, stop: :undated }
 }
 

@@ -21,10 +21,11 @@ type Command =
 type Names = List<Name> where it.size > 0
 
 data TrimOptions {
-  keep: Duration,             // how long a record lasts, such as 30d or 12h
+  keep: Duration,  // how long a record lasts, such as 30d or 12h
   time_field: Text = "time",  // the field of a JSON record that holds its time
-  allow_no_readers: Bool,     // trim a log that has no registered reader
-  dry_run: Bool,              // report what a trim would do, and change nothing
+  drop_undated: Bool,  // erase a record that has no readable time once a later one has expired
+  allow_no_readers: Bool,  // trim a log that has no registered reader
+  dry_run: Bool,  // report what a trim would do, and change nothing
 }
 
 Options is cli.Cli { folder as "FOLDER", command as "COMMAND" }
@@ -32,7 +33,12 @@ TrimOptions is cli.Cli { time_field as "--time-field NAME" }
 
 // One log's failure doesn't keep the others from being trimmed. Returns the exit code.
 fn trim_logs(logs: io.Folder, grant: grants.Writable, names: [Name], options: TrimOptions) -> u8 {
-  policy = Policy { cutoff: Clock.now() - options.keep, time_field: options.time_field }
+  policy = Policy {
+    cutoff: Clock.now() - options.keep,
+    time_field: options.time_field,
+    drops_undated: options.drop_undated,
+  }
+
   settings = trimming.Settings { policy, allows_no_readers: options.allow_no_readers }
   var exit_code: u8 = 0
   for name in names {
@@ -48,7 +54,7 @@ fn trim_logs(logs: io.Folder, grant: grants.Writable, names: [Name], options: Tr
     for line in report.lines(name, outcome, options.dry_run) { Console.print(line) }
 
     // Time won't move such a record out of the way, so someone has to look at it.
-    if outcome.plan.expired is Expired { end, stop: :undated } {
+    if outcome.plan.expired is Expired { end, stop: :undated } and not options.drop_undated {
       exit_code = io.report(1, "logtrim: {name}: the record at {end} has no readable time")
     }
   }

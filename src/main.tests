@@ -183,6 +183,10 @@ test "a record with no readable time stops the trim, and is reported" with scena
     expect outcome.stdout.ends_with("end at 30, before a record whose time can't be read\n")
     expect outcome.stderr == "logtrim: chat: the record at 30 has no readable time\n"
     expect_trimmed(contents, 30)
+
+    write_file(start_file, "35\n")  // As if a trim with --drop-undated had been killed.
+    _ = logtrim("trim chat --keep 30d --time-field at --drop-undated")
+    expect_trimmed(contents, contents.size)
   })
 }
 
