@@ -1,6 +1,7 @@
 // Finds where a log's expired records end.
 import io
-import ./records { Cursor, read_range }
+import ./records { Cursor, is_boundary, is_line, read_range }
+import ./stamps { Stamp, stamp_of }
 
 // A record has expired if its time is before `cutoff`. With `drops_undated`, one that has no
 // readable time expires along with the next one that does.
@@ -11,11 +12,45 @@ pub type Stop = unexpired(Moment) | undated | end_of_log
 
 pub data Expired { end: Size, stop: Stop }
 
+spec fn may_go(stamp: Stamp, policy: Policy) -> Bool {
+  if stamp is :dated(time) { time < policy.cutoff } else { policy.drops_undated }
+}
+
+// Whether the policy lets go of every record that begins in `start..end`.
+pub spec fn all_may_go(contents: List<u8>, start: Int, end: Int, policy: Policy) -> Bool {
+  every from: Size, to: Size {
+    if from < end and is_boundary(contents, start, from) and is_line(contents, from, to) {
+      may_go(stamp_of(contents[from..to - 1], policy.time_field), policy)
+    }
+  }
+}
+
 // Reads from `start`, where a record begins, to the first record that has to stay.
 pub fn find_expired(file: io.File, start: Size, size: Size, policy: Policy) -> Expired {
+  claim never uses files except [files.read]
+  claim if succeeds { start <= result.end <= size }
+  claim every contents: List<u8> {
+    if succeeds and io.holds(file.name, contents) {
+      is_boundary(contents, start, result.end) and all_may_go(contents, start, result.end, policy)
+    }
+  }
+
   var cursor = Cursor.new(file, start, size, policy.time_field)
   var end = start, follows_undated = false
   while cursor.next() is some(record) {
+    invariant start <= end <= cursor.at <= size
+    invariant cursor.file.name == file.name
+      and cursor.time_field == policy.time_field
+      and cursor.limit == size
+    invariant every contents: List<u8> {
+      if io.holds(file.name, contents) {
+        cursor.agrees_with(contents)
+          and is_boundary(contents, start, end)
+          and is_boundary(contents, start, cursor.at)
+          and all_may_go(contents, start, cursor.at, policy)
+      }
+    }
+
     match record.stamp {
       :dated(time) if time < policy.cutoff => (end, follows_undated) = (record.end, false)
       :dated(time) if not follows_undated => return Expired { end, stop: :unexpired(time) }

@@ -10,15 +10,46 @@ pub const usual_chunk_bytes: ChunkBytes = 256 * 1024
 // `end` is the offset just past the record's newline.
 pub data Record { end: Size, stamp: Stamp }
 
+pub spec fn lacks(contents: [u8], byte: u8, from: Int, to: Int) -> Bool {
+  every at in from..to {
+    if 0 <= at < contents.size { contents[at] != byte }
+  }
+}
+
+pub spec fn follows_newline(contents: [u8], at: Int) -> Bool {
+  0 < at <= contents.size and contents[at - 1] == '\n'
+}
+
+// Whether a record begins at `at`, given that one begins at `start`.
+pub spec fn is_boundary(contents: [u8], start: Int, at: Int) -> Bool {
+  at == start or (at > start and follows_newline(contents, at))
+}
+
+// Whether `from..end` has one newline, which is its last byte.
+pub spec fn is_line(contents: [u8], from: Int, end: Int) -> Bool {
+  0 <= from < end and follows_newline(contents, end) and lacks(contents, '\n', from, end - 1)
+}
+
 // Reads the whole records between two offsets, in order.
 pub type Cursor {
-  file: read io.File,
-  time_field: Str,
+  pub readonly file: read io.File,
+  pub readonly time_field: Str,
   chunk_bytes: ChunkBytes,
-  limit: Size,
-  at: Size,         // where the next record begins
-  chunk: List<u8>,  // `chunk[used..]` is a copy of the file's bytes from `at` on
+  pub readonly limit: Size,
+  pub readonly at: Size,  // where the next record begins
+  chunk: List<u8>,        // `chunk[used..]` is a copy of the file's bytes from `at` on
   used: Size,
+}
+  claim @used <= @chunk.size and @at + @chunk.size - @used <= @limit
+
+pub spec fn Cursor.agrees_with(self, contents: [u8]) -> Bool {
+  every i in @used..@chunk.size {
+    @at + i - @used < contents.size and @chunk[i] == contents[@at + i - @used]
+  }
+}
+
+pub spec fn Cursor.reads_like(self, other: Cursor) -> Bool {
+  @file.name == other.file.name and @time_field == other.time_field and @limit == other.limit
 }
 
 pub fn Cursor.new(
@@ -35,6 +66,20 @@ pub fn Cursor.new(
 
 // Returns none if no whole record is left.
 pub fn Cursor.next(edit self) -> Record? {
+  claim never uses files except [files.read]
+  claim @reads_like(old self)
+  claim if succeeds and result is some(record) { old @at < record.end == @at }
+  claim every contents: List<u8> {
+    if succeeds
+        and result is some(record)
+        and io.holds(@file.name, contents)
+        and (old self).agrees_with(contents) {
+      @agrees_with(contents)
+        and is_line(contents, old @at, record.end)
+        and record.stamp == stamp_of(contents[old @at..record.end - 1], @time_field)
+    }
+  }
+
   if @next_in_chunk() is some(record) { return record }
 
   (@chunk, @used) = (read_range(@file, @at, min(@at + @chunk_bytes, @limit)), 0)
@@ -58,8 +103,20 @@ fn Cursor.next_long_record(edit self) -> Record? {
 }
 
 fn find_byte(file: io.File, byte: u8, from: Size, to: Size, chunk_bytes: ChunkBytes) -> Size? {
+  claim if succeeds and result is some(found) { from <= found < to }
+  claim every contents: List<u8> {
+    if succeeds and io.holds(file.name, contents) {
+      lacks(contents, byte, from, result else to)
+        and if result is some(found) { found < contents.size and contents[found] == byte }
+    }
+  }
+
   var at = from
   while at < to {
+    invariant every contents: List<u8> {
+      if io.holds(file.name, contents) { lacks(contents, byte, from, at) }
+    }
+
     chunk = read_range(file, at, min(at + chunk_bytes, to))
     if chunk.find(byte) is some(index) { return at + index }
     at += chunk.size
@@ -75,8 +132,21 @@ pub fn last_record_end(
   to: Size,
   chunk_bytes: ChunkBytes = usual_chunk_bytes,
 ) -> Size? {
+  claim never uses files except [files.read]
+  claim if succeeds and result is some(found) { from < found <= to }
+  claim every contents: List<u8> {
+    if succeeds and io.holds(file.name, contents) {
+      lacks(contents, '\n', result else from, to)
+        and if result is some(found) { follows_newline(contents, found) }
+    }
+  }
+
   var end = to
   while end > from {
+    invariant every contents: List<u8> {
+      if io.holds(file.name, contents) { lacks(contents, '\n', end, to) }
+    }
+
     at = max(end - chunk_bytes, from)
     if read_range(file, at, end).find_last('\n') is some(index) { return at + index + 1 }
     end = at

@@ -14,6 +14,8 @@ const blank = ascii_set(" \t\r")
 // `line` is a record without its newline. If it's a JSON object, its time is in `time_field`, and
 // otherwise that's its first word.
 pub fn stamp_of(line: [u8], time_field: Str) -> Stamp {
+  claim if line.has(0) { result is :zeroed }
+
   if line.has(0) { return :zeroed }
   found = if line.starts_with("\{") { json_time(line, time_field) } else { leading_time(line) }
   if found is some(moment) { :dated(moment) } else { :undated }
