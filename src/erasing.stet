@@ -19,6 +19,13 @@ pub fn erase(
   start: Size,
   step_bytes: StepBytes = usual_step_bytes,
 ) -> Int {
+  claim before Holes.punch(_, punched, end) { punched == id and end <= start }
+  claim before Holes.punch(_, _, end) {
+    end == start or last last_record_end returned some(found) and found == end
+  }
+
+  claim if succeeds and start > 0 { Holes.punch(end: start) returned _ }
+
   if start == 0 { return 0 }
   stored_before = Holes.stored_bytes(grant, id, start)
 

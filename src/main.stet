@@ -3,9 +3,14 @@ import grants
 import io
 import system
 import ./expiry { Expired, Policy }
+import ./holes { Holes }
 import ./registry { Name, Reader, Registry }
 import ./report
 import ./trimming
+
+// Only a trim moves a start or punches a hole.
+claim never uses Registry.publish except [trimming.trim]
+claim never uses Holes.punch except [trimming.trim]
 
 // Frees the old beginnings of logs that are still being appended to, by punching holes in them.
 // Each LOG is the name of a file in FOLDER.
@@ -33,6 +38,11 @@ TrimOptions is cli.Cli { time_field as "--time-field NAME" }
 
 // One log's failure doesn't keep the others from being trimmed. Returns the exit code.
 fn trim_logs(logs: io.Folder, grant: grants.Writable, names: [Name], options: TrimOptions) -> u8 {
+  claim if options.dry_run { trimming.trim never called }
+  claim before trimming.trim(_, _, _, settings) {
+    any Clock.now returned now { settings.policy.cutoff == now - options.keep }
+  }
+
   policy = Policy {
     cutoff: Clock.now() - options.keep,
     time_field: options.time_field,

@@ -7,7 +7,7 @@ import ./erasing { erase }
 import ./expiry { Expired, Policy, find_expired, has_only_leftovers }
 import ./holes { FileId, Holes }
 import ./progress { finished_end, slow_readers }
-import ./records { last_record_end }
+import ./records { is_boundary, lacks, last_record_end }
 import ./registry { Name, Reader, Registry }
 
 pub data Settings { policy: Policy, allows_no_readers: Bool }
@@ -45,6 +45,49 @@ pub data Plan { old_start: Size, start: Size, expired: Expired, slow_readers: Li
 pub data Outcome { plan: Plan, freed_bytes: Int }
 
 pub fn trim(logs: io.Folder, grant: grants.Writable, name: Name, settings: Settings) -> Outcome {
+  // Nothing is erased until a start at or past it has been published.
+  claim before Holes.punch(_, _, end) {
+    last Registry.publish(_, start) returned _ and end <= start
+  }
+
+  // The start never moves back, or past a reader.
+  claim before Registry.publish(_, start) {
+    (last Registry.start returned old_start and old_start <= start)
+      and (last Registry.readers returned readers
+        and readers.all(reader => start <= reader.position))
+  }
+
+  // It only moves over what the scan passed, to a place that `make_plan` chose.
+  claim before Registry.publish(_, start) {
+    last Registry.start returned old_start
+      and last find_expired(_, from, _, policy) returned expired
+      and from == old_start
+      and policy == settings.policy
+      and start <= expired.end
+      and last make_plan(_, floor, _, _, _) returned plan
+      and floor == old_start
+      and start == plan.start
+  }
+
+  claim before Registry.publish(_, _) {
+    io.File.sync returned _ and Registry.sync_positions returned _
+  }
+
+  // Outside the registry, a hole is the only change that it makes.
+  claim never uses files except [
+    files.read,
+    io.Folder.open_to_write,
+    io.File.sync,
+    Holes.first_stored,
+    Holes.stored_bytes,
+    Holes.punch,
+    Registry.create,
+    Registry.lock_trim,
+    Registry.lock_readers,
+    Registry.sync_positions,
+    Registry.publish,
+  ]
+
   file = logs.open_to_write(name, create: false)
   id = identify(file, name)
   registry = Registry.new(logs, name)
@@ -75,6 +118,14 @@ pub fn trim(logs: io.Folder, grant: grants.Writable, name: Name, settings: Setti
 
 // Returns what `trim` would do, with an estimate of the space.
 pub fn preview(logs: io.Folder, grant: grants.Writable, name: Name, settings: Settings) -> Outcome {
+  claim never uses files except [
+    files.read,
+    Holes.first_stored,
+    Holes.stored_bytes,
+    Registry.lock_trim,
+  ]
+  claim Holes.punch never called
+
   file = logs.open(name)
   id = identify(file, name)
   registry = Registry.new(logs, name)
@@ -114,6 +165,20 @@ fn make_plan(
   readers: [Reader],
   settings: Settings,
 ) -> Plan {
+  require old_start <= expired.end
+  claim if succeeds { old_start <= result.start <= expired.end }
+  claim if succeeds {
+    every reader in readers { result.start <= reader.position }
+  }
+
+  // The new start is where a record begins, and no finished record is left after it.
+  claim every contents: List<u8> {
+    if succeeds and io.holds(file.name, contents) {
+      is_boundary(contents, old_start, result.start)
+        and lacks(contents, '\n', result.start, finished_end(expired.end, readers))
+    }
+  }
+
   // The readers may be still to come, or be registered under a name that the log once had.
   if readers.is_empty() and not settings.allows_no_readers { fail Refusal.no_readers }
   size = file.size()  // A reader may have read what was appended during the scan.
