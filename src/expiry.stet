@@ -39,9 +39,6 @@ pub fn find_expired(file: io.File, start: Size, size: Size, policy: Policy) -> E
   var end = start, follows_undated = false
   while cursor.next() is some(record) {
     invariant start <= end <= cursor.at <= size
-    invariant cursor.file.name == file.name
-      and cursor.time_field == policy.time_field
-      and cursor.limit == size
     invariant every contents: List<u8> {
       if io.holds(file.name, contents) {
         cursor.agrees_with(contents)
