@@ -329,21 +329,37 @@ fn append_unsynced(record: Str) {
   })
 }
 
+fn save_unsynced(path: Path, contents: Str) {
+  main_host().run_function(() => io.save(path, contents, durable: false) catch e { panic("{e}") })
+}
+
 test "a power cut after a trim leaves the log and the readers at or past the start" with scenarios {
   with_log(old_record, () => {
     _ = logtrim("register chat ann")
     append_unsynced(old_record)
-    main_host()
-      .run_function(
-        () => io.save("logs/.logtrim/chat/readers/ann", "60\n", durable: false) catch e {
-          panic("{e}")
-        }
-      )
+    save_unsynced("logs/.logtrim/chat/readers/ann", "60\n")
 
     _ = logtrim("trim chat --keep 30d")
     main_host().edit_disk(disk => disk.restart(each(0..10)))
     expect read_file(ann_file) == "60\n"
     expect_trimmed(old_record.repeat(2), 60)
+  })
+}
+
+test "so does a power cut during a trim" with scenarios {
+  with_log(old_record, () => {
+    _ = logtrim("register chat ann")
+    append_unsynced(old_record)
+    save_unsynced("logs/.logtrim/chat/readers/ann", "60\n")
+
+    _ = simulate(only: [:power_loss], () => run_command("logs trim chat --keep 30d"))
+    main_host().edit_disk(disk => disk.restart(each(0..10)))
+    if read_file(start_file) == "0\n" {
+      expect read_file("logs/chat")?.first_bytes(30) == old_record
+    } else {
+      expect read_file(start_file) == "60\n" and read_file(ann_file) == "60\n"
+      expect read_file("logs/chat")?.size == 60
+    }
   })
 }
 
