@@ -6,12 +6,36 @@
   guess at its unit would expire everything.
 - **How do readers register and save their places?** SPEC.md doesn't say. Here each has a small file
   in a folder beside the log, which it can write by a command or by itself.
+- **When does a record with no readable time expire?** Here it never does, and the trim reports it.
+  `--drop-undated` lets it go, at a risk: a crash can glue an unexpired record to a damaged one, and
+  that line then goes as soon as the next record has expired.
 
 ## Rules that must always hold
 1. A surviving record keeps its exact bytes and its offset, even one that's appended during a trim.
 2. No record is left half erased: the surviving part of a log always begins where a record begins.
+   A power cut during a punch can tear records below that, and the next trim erases them.
 3. Nothing that a registered reader hasn't read is removed.
 4. An unexpired record stops the trim, even when older timestamps follow it.
 5. The first surviving offset is published, and safe from a power cut, before anything below it is
    erased. It never moves back.
-6. A dry run changes nothing.
+6. A dry run changes nothing in a log or in its .logtrim folder.
+
+## Other rules
+- A record that's exactly `--keep` old hasn't expired, and one from the future stops the trim.
+- A last line with no newline is still being written, and stays.
+- A line has no readable time if it's blank or has a zero byte, or is JSON that's invalid, repeats a
+  name or is 1 GiB or more. Bytes that aren't UTF-8 don't matter.
+- A reader in the middle of a record keeps all of that record.
+- If a reader's file is damaged, or is below the start or past the log's end, that log isn't trimmed.
+- A log that's a symbolic link or has a second hard link is refused. Names can't begin with a dot.
+- The start and the readers go with a log's name. To rename a log, rename its folder in .logtrim too.
+  After replacing a log with other contents, remove that folder and register the readers again.
+- A trim refuses a log that's shorter than its start, or has records below that which have to stay.
+  So an interrupted trim has to be finished with options that expire at least as much.
+- One log's failure doesn't stop the others. A second trim of a log fails at once, and doesn't wait.
+- If the punch fails, as on a file system that has no holes, the published start stands.
+- Space is freed in whole blocks, and the rest of the stretch is zeroed. The report counts what the
+  file has stopped storing, which a snapshot may still hold.
+- A trim works on a full disk, by a block set aside in `.logtrim/LOG/spare`. That needs an earlier
+  `register` or trim, and a file system that overwrites in place, as ext4 and XFS do.
+- A FOLDER that doesn't exist is created empty as the sandbox starts, and the command then fails.
