@@ -40,7 +40,9 @@ TrimOptions is cli.Cli { time_field as "--time-field NAME" }
 fn trim_logs(logs: io.Folder, grant: grants.Writable, names: [Name], options: TrimOptions) -> u8 {
   claim if options.dry_run { trimming.trim never called }
   claim before trimming.trim(_, _, _, settings) {
-    any Clock.now returned now { settings.policy.cutoff == now - options.keep }
+    settings.policy.drops_undated == options.drop_undated
+      and settings.policy.time_field == options.time_field
+      and any Clock.now returned now { settings.policy.cutoff == now - options.keep }
   }
 
   policy = Policy {

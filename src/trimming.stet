@@ -60,15 +60,18 @@ pub fn trim(logs: io.Folder, grant: grants.Writable, name: Name, settings: Setti
   // It only moves over what the scan passed, to a place that `make_plan` chose.
   claim before Registry.publish(_, start) {
     last Registry.start returned old_start
-      and last find_expired(_, from, _, policy) returned expired
+      and last find_expired(scanned, from, _, policy) returned expired
+      and scanned.name == logs.name_of(name)
       and from == old_start
       and policy == settings.policy
       and start <= expired.end
-      and last make_plan(_, floor, _, _, _) returned plan
+      and last make_plan(planned, floor, _, _, _) returned plan
+      and planned.name == scanned.name
       and floor == old_start
       and start == plan.start
   }
 
+  // What the new start relies on has been synced.
   claim before Registry.publish(_, _) {
     io.File.sync returned _ and Registry.sync_positions returned _
   }
