@@ -1,0 +1,78 @@
+#!/usr/bin/env python3
+"""Runs the built program as root, on a real disk, with logs that belong to another account."""
+import os
+import shutil
+import subprocess
+import sys
+from pathlib import Path
+
+if os.geteuid() != 0:
+    Path(os.environ["SKIP_FILE"]).write_text("only root can give a log to another account")
+    sys.exit()
+
+OWNER = (65534, 65534)
+RECORDS = b'{"time":"2020-01-01T00:00:00Z","text":"my order"}\n' * 1000
+FREED = 25000 - 25000 % os.stat(".").st_blksize
+TRIM = ["trim", "chat", "--keep", "30d"]
+LOG = Path("logs/chat")
+START = Path("logs/.logtrim/chat/start")
+
+
+def logtrim(*arguments):
+    """Runs a command that has to succeed, and returns what it prints."""
+    command = [os.environ["PROGRAM"], "logs", *arguments]
+    outcome = subprocess.run(command, capture_output=True, text=True)
+    assert (outcome.returncode, outcome.stderr) == (0, ""), outcome
+    return outcome.stdout
+
+
+def access(path):
+    status = os.lstat(path)
+    return (status.st_uid, status.st_gid), status.st_mode & 0o7777
+
+
+def set_access(path, owner, mode):
+    os.chown(path, *owner)
+    os.chmod(path, mode)
+
+
+def make_log(folder_access, log_access):
+    shutil.rmtree("logs", ignore_errors=True)
+    os.mkdir("logs")
+    LOG.write_bytes(RECORDS)
+    set_access("logs", *folder_access)
+    set_access(LOG, *log_access)
+
+
+def add_reader():
+    logtrim("register", "chat", "ann")
+    logtrim("save", "chat", "ann", "25000")
+
+
+def check_trim():
+    """Checks a dry run and a trim of the log, once its reader is halfway."""
+    before = access(LOG)
+    assert logtrim(*TRIM, "--dry-run").startswith(f"chat: would free about {FREED} bytes")
+    assert logtrim(*TRIM).startswith(f"chat: freed {FREED} bytes")
+    assert START.read_text() == "25000\n"
+    assert LOG.read_bytes() == bytes(25000) + RECORDS[25000:]
+    assert access(LOG) == before
+
+
+def test_root_trims_the_owners_log():
+    for folder_mode, log_mode in [(0o755, 0o644), (0o750, 0o640), (0o700, 0o600)]:
+        make_log((OWNER, folder_mode), (OWNER, log_mode))
+        add_reader()
+        check_trim()
+
+
+def test_root_finishes_a_trim_that_only_published():
+    make_log((OWNER, 0o755), (OWNER, 0o644))
+    add_reader()
+    START.write_text("25000\n")
+    check_trim()
+
+
+for name, test in list(globals().items()):
+    if name.startswith("test_"):
+        test()
