@@ -1,5 +1,6 @@
 #!/usr/bin/env python3
 """Runs the built program as root, on a real disk, with logs that belong to another account."""
+import itertools
 import os
 import shutil
 import subprocess
@@ -10,7 +11,7 @@ if os.geteuid() != 0:
     Path(os.environ["SKIP_FILE"]).write_text("only root can give a log to another account")
     sys.exit()
 
-OWNER = (65534, 65534)
+ROOT, OWNER, OTHER = (0, 0), (65534, 65534), (1234, 5678)
 RECORDS = b'{"time":"2020-01-01T00:00:00Z","text":"my order"}\n' * 1000
 FREED = 25000 - 25000 % os.stat(".").st_blksize
 TRIM = ["trim", "chat", "--keep", "30d"]
@@ -71,6 +72,15 @@ def test_root_finishes_a_trim_that_only_published():
     add_reader()
     START.write_text("25000\n")
     check_trim()
+
+
+def test_no_owner_or_mode_changes_what_root_gets():
+    folders = itertools.product([ROOT, OWNER, OTHER], [0o700, 0o711, 0o755, 0o2770, 0o777, 0o1777])
+    logs = itertools.product([ROOT, OWNER], [0o600, 0o644, 0o666])
+    for folder_access, log_access in itertools.product(folders, logs):
+        make_log(folder_access, log_access)
+        add_reader()
+        check_trim()
 
 
 for name, test in list(globals().items()):
