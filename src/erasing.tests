@@ -6,6 +6,7 @@ type IdleHoles {}
 IdleHoles is Holes {
   fn first_stored(self, _folder: grants.Writable, _id: FileId, _end: Size) -> Size { 0 }
   fn stored_bytes(self, _folder: grants.Writable, _id: FileId, _end: Size) -> Size { 0 }
+  fn may_punch(self, _folder: grants.Writable, _id: FileId) -> Bool { true }
   fn punch(self, _folder: grants.Writable, _id: FileId, _end: Size) {}
 }
 

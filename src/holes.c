@@ -77,6 +77,14 @@ static StetOutcome holes_stored_bytes(Text folder, FileId file, int64_t end, Ste
   return total < 0 ? fail_with_errno(error) : ok(total);
 }
 
+static StetOutcome holes_may_punch(Text folder, FileId file, StetOutcome ok(bool result)) {
+  int fd = open_same_file(folder, file, O_WRONLY);
+  if (fd < 0) return errno == EACCES || errno == EPERM ? ok(false) : fail_with_errno(errno);
+
+  close(fd);
+  return ok(true);
+}
+
 static StetOutcome holes_punch(Text folder, FileId file, int64_t end, StetOutcome ok(void)) {
   int fd = open_same_file(folder, file, O_WRONLY);
   if (fd < 0) return fail_with_errno(errno);

@@ -13,6 +13,9 @@ pub port Holes {
   // Returns how many of the bytes below `end` take up space on the disk.
   stored_bytes(folder: grants.Writable, file: FileId, end: Size) -> Size fails glue.LibraryError
 
+  // Returns false if this account isn't allowed to write the file.
+  may_punch(folder: grants.Writable, file: FileId) -> Bool fails glue.LibraryError
+
   // Turns the bytes below `end` into zeros, and frees the blocks that they fill. The file's size
   // and its other bytes stay as they are.
   punch(folder: grants.Writable, file: FileId, end: Size) fails glue.LibraryError

@@ -16,7 +16,7 @@ const start_file = "logs/.logtrim/chat/start"
 const ann_file = "logs/.logtrim/chat/readers/ann"
 
 // The simulated disk has no holes, so this writes zeros, and counts a zero as taking no space.
-type FakeHoles { can_punch: Bool = true }
+type FakeHoles { can_punch: Bool = true, may_write: Bool = true }
 
 fn with_file<T: Owned>(id: FileId, f: fn(io.File) -> T fails io.Error) -> T {
   if sim.should_fail("holes") { fail glue.LibraryError { message: "Input/output error" } }
@@ -36,6 +36,10 @@ FakeHoles is Holes {
 
   fn stored_bytes(self, _folder: grants.Writable, id: FileId, end: Size) -> Size {
     bytes_below(id, end).count(byte => byte != 0)
+  }
+
+  fn may_punch(self, _folder: grants.Writable, id: FileId) -> Bool {
+    with_file(id, _ => @may_write)
   }
 
   fn punch(self, _folder: grants.Writable, id: FileId, end: Size) {
@@ -251,6 +255,14 @@ test "a failed punch is reported with the start that was published" with scenari
       "chat: the first surviving offset is now 120, but erasing below it didn't finish: \"unsupported\"",
     )
     expect read_file(start_file) == "120\n"
+  })
+}
+
+test "an account that may not write the log is refused before the start moves" with scenarios {
+  with_log(chat, holes: FakeHoles { may_write: false }, () => {
+    add_reader("ann", 180)
+    expect_refusal("trim chat --keep 30d", `chat: "logs/chat": access is denied`)
+    expect read_file(start_file) is none
   })
 }
 

@@ -71,6 +71,9 @@ pub fn trim(logs: io.Folder, grant: grants.Writable, name: Name, settings: Setti
       and start == plan.start
   }
 
+  // The start stays where it is unless this account may erase below it.
+  claim before Registry.publish(_, _) { Holes.may_punch returned true }
+
   // What the new start relies on has been synced.
   claim before Registry.publish(_, _) {
     io.File.sync returned _ and Registry.sync_positions returned _
@@ -79,10 +82,10 @@ pub fn trim(logs: io.Folder, grant: grants.Writable, name: Name, settings: Setti
   // Outside the registry, a hole is the only change that it makes.
   claim never uses files except [
     files.read,
-    io.Folder.open_to_write,
     io.File.sync,
     Holes.first_stored,
     Holes.stored_bytes,
+    Holes.may_punch,
     Holes.punch,
     Registry.create,
     Registry.lock_trim,
@@ -91,8 +94,11 @@ pub fn trim(logs: io.Folder, grant: grants.Writable, name: Name, settings: Setti
     Registry.publish,
   ]
 
-  file = logs.open_to_write(name, create: false)
+  // Only `Holes` opens the log for writing. In a sticky folder, `io` wouldn't let root do that.
+  file = logs.open(name)
   id = identify(file, name)
+  if not Holes.may_punch(grant, id) { fail file.error(:denied) }
+
   registry = Registry.new(logs, name)
   registry.create()
   _turn = registry.lock_trim()

@@ -1,5 +1,6 @@
 #!/usr/bin/env python3
 """Runs the built program as root, on a real disk, with logs that belong to another account."""
+import ctypes
 import itertools
 import os
 import shutil
@@ -81,6 +82,22 @@ def test_no_owner_or_mode_changes_what_root_gets():
         make_log(folder_access, log_access)
         add_reader()
         check_trim()
+
+
+def obey_modes():
+    """Takes away root's right to write any file, from the program that's about to start."""
+    pr_capbset_drop, cap_dac_override = 24, 1
+    assert ctypes.CDLL(None).prctl(pr_capbset_drop, cap_dac_override, 0, 0, 0) == 0
+
+
+def test_a_log_that_cant_be_written_keeps_its_start():
+    make_log((ROOT, 0o755), (ROOT, 0o444))
+    add_reader()
+    command = [os.environ["PROGRAM"], "logs", *TRIM]
+    outcome = subprocess.run(command, capture_output=True, text=True, preexec_fn=obey_modes)
+    assert outcome.returncode == 1
+    assert outcome.stderr == 'logtrim: chat: "logs/chat": access is denied\n'
+    assert START.read_text() == "0\n"
 
 
 for name, test in list(globals().items()):
