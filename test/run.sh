@@ -68,3 +68,10 @@ ln logs/chat logs/hard
 expect_refusal hard 'another hard link'
 mkfifo logs/pipe
 expect_refusal pipe "it's a pipe"
+
+# A mistyped folder is reported, and isn't created.
+code=0
+"$PROGRAM" logz/a/b trim chat --keep 30d --dry-run 2> error || code=$?
+expect_equal "$code" 1
+[ ! -e logz ] || { echo "logz was created"; exit 1; }
+expect_equal "$(cat error)" 'logtrim: "logz/a/b": no such file or folder'
