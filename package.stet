@@ -6,3 +6,5 @@ foreign src/holes trusted
 // All that this program's Stet code may access. If its code needs more, stet check says what to add.
 limits src/main.stet
   may edit $1
+  // A folder that is granted to the C gets created before main starts, if it is missing.
+  nobody may use grants.writable
