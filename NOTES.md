@@ -18,7 +18,7 @@
 4. An unexpired record stops the trim, even when older timestamps follow it.
 5. The first surviving offset is published, and safe from a power cut, before anything below it is
    erased. It never moves back.
-6. A dry run changes nothing in a log or in its .logtrim folder.
+6. A dry run creates nothing and changes nothing, anywhere.
 
 ## Other rules
 - A record that's exactly `--keep` old hasn't expired, and one from the future stops the trim.
@@ -38,4 +38,3 @@
   file has stopped storing, which a snapshot may still hold.
 - A trim works on a full disk, by a block set aside in `.logtrim/LOG/spare`. That needs an earlier
   `register` or trim, and a file system that overwrites in place, as ext4 and XFS do.
-- A FOLDER that doesn't exist is created empty as the sandbox starts, and the command then fails.

@@ -1,5 +1,4 @@
 // Turns the beginning of a log into a hole.
-import grants
 import io
 import ./holes { FileId, Holes }
 import ./records { last_record_end }
@@ -14,28 +13,27 @@ const usual_step_bytes: StepBytes = 16 * 1024 * 1024
 // 0, so that it takes in the block where the last one ended, which was only zeroed.
 pub fn erase(
   file: io.File,
-  grant: grants.Writable,
   id: FileId,
   start: Size,
   step_bytes: StepBytes = usual_step_bytes,
 ) -> Int {
-  claim before Holes.punch(_, punched, end) { punched == id and end <= start }
-  claim before Holes.punch(_, _, end) {
+  claim before Holes.punch(punched, end) { punched == id and end <= start }
+  claim before Holes.punch(_, end) {
     end == start or last last_record_end returned some(found) and found == end
   }
 
   claim if succeeds and start > 0 { Holes.punch(end: start) returned _ }
 
   if start == 0 { return 0 }
-  stored_before = Holes.stored_bytes(grant, id, start)
+  stored_before = Holes.stored_bytes(id, start)
 
-  var at = Holes.first_stored(grant, id, start)
+  var at = Holes.first_stored(id, start)
   while start - at > step_bytes {
-    if last_record_end(file, at, at + step_bytes) is some(end) { Holes.punch(grant, id, end) }
+    if last_record_end(file, at, at + step_bytes) is some(end) { Holes.punch(id, end) }
     at += step_bytes
   }
 
-  Holes.punch(grant, id, start)
+  Holes.punch(id, start)
   file.sync()
-  stored_before - Holes.stored_bytes(grant, id, start)
+  stored_before - Holes.stored_bytes(id, start)
 }

@@ -4,18 +4,18 @@ import system { FakeDisk }
 type IdleHoles {}
 
 IdleHoles is Holes {
-  fn first_stored(self, _folder: grants.Writable, _id: FileId, _end: Size) -> Size { 0 }
-  fn stored_bytes(self, _folder: grants.Writable, _id: FileId, _end: Size) -> Size { 0 }
-  fn may_punch(self, _folder: grants.Writable, _id: FileId) -> Bool { true }
-  fn punch(self, _folder: grants.Writable, _id: FileId, _end: Size) {}
+  fn first_stored(self, _id: FileId, _end: Size) -> Size { 0 }
+  fn stored_bytes(self, _id: FileId, _end: Size) -> Size { 0 }
+  fn may_punch(self, _id: FileId) -> Bool { true }
+  fn punch(self, _id: FileId, _end: Size) {}
 }
 
 with Holes = IdleHoles {}, Fs, Disk, FileInfo, FileControl = FakeDisk.new()
 
 fn punched_ends(contents: Str, start: Size, step_bytes: StepBytes) -> List<Size> {
   Fs.files["log"] = copy contents.bytes
-  id = FileId { name: copy "log".bytes, device: 1, inode: 1 }
-  _ = erase(io.open_to_write("log"), grants.writable("."), id, start, step_bytes)
+  id = FileId { path: copy "log".bytes, device: 1, inode: 1 }
+  _ = erase(io.open_to_write("log"), id, start, step_bytes)
   Holes.punch.calls.map(call => call.args.end)
 }
 

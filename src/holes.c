@@ -1,17 +1,16 @@
 // The C side of holes.stet.
 #include <errno.h>
 #include <fcntl.h>
-#include <stdio.h>
 #include <string.h>
 #include <sys/stat.h>
 #include <unistd.h>
 #include "stet.h"
 
 // Returns a descriptor, or -1 with errno set. That's ESTALE if the file has been replaced.
-static int open_same_file(Text folder, FileId file, int access) {
-  size_t path_size = folder.size + file.name.size + 2;
-  char *path = stet_allocate(path_size);
-  snprintf(path, path_size, "%s/%.*s", folder.data, (int)file.name.size, (const char *)file.name.data);
+static int open_same_file(FileId file, int access) {
+  char *path = stet_allocate(file.path.size + 1);
+  memcpy(path, file.path.data, file.path.size);
+  path[file.path.size] = '\0';
 
   // Without O_NONBLOCK, a pipe that has taken the name would block this call.
   int fd = open(path, access | O_NOFOLLOW | O_NONBLOCK | O_CLOEXEC);
@@ -57,8 +56,8 @@ static int64_t count_stored(int fd, int64_t end) {
   return total;
 }
 
-static StetOutcome holes_first_stored(Text folder, FileId file, int64_t end, StetOutcome ok(int64_t result)) {
-  int fd = open_same_file(folder, file, O_RDONLY);
+static StetOutcome holes_first_stored(FileId file, int64_t end, StetOutcome ok(int64_t result)) {
+  int fd = open_same_file(file, O_RDONLY);
   if (fd < 0) return fail_with_errno(errno);
 
   int64_t first = seek_below(fd, 0, SEEK_DATA, end);
@@ -67,8 +66,8 @@ static StetOutcome holes_first_stored(Text folder, FileId file, int64_t end, Ste
   return first < 0 ? fail_with_errno(error) : ok(first);
 }
 
-static StetOutcome holes_stored_bytes(Text folder, FileId file, int64_t end, StetOutcome ok(int64_t result)) {
-  int fd = open_same_file(folder, file, O_RDONLY);
+static StetOutcome holes_stored_bytes(FileId file, int64_t end, StetOutcome ok(int64_t result)) {
+  int fd = open_same_file(file, O_RDONLY);
   if (fd < 0) return fail_with_errno(errno);
 
   int64_t total = count_stored(fd, end);
@@ -77,16 +76,16 @@ static StetOutcome holes_stored_bytes(Text folder, FileId file, int64_t end, Ste
   return total < 0 ? fail_with_errno(error) : ok(total);
 }
 
-static StetOutcome holes_may_punch(Text folder, FileId file, StetOutcome ok(bool result)) {
-  int fd = open_same_file(folder, file, O_WRONLY);
+static StetOutcome holes_may_punch(FileId file, StetOutcome ok(bool result)) {
+  int fd = open_same_file(file, O_WRONLY);
   if (fd < 0) return errno == EACCES || errno == EPERM ? ok(false) : fail_with_errno(errno);
 
   close(fd);
   return ok(true);
 }
 
-static StetOutcome holes_punch(Text folder, FileId file, int64_t end, StetOutcome ok(void)) {
-  int fd = open_same_file(folder, file, O_WRONLY);
+static StetOutcome holes_punch(FileId file, int64_t end, StetOutcome ok(void)) {
+  int fd = open_same_file(file, O_WRONLY);
   if (fd < 0) return fail_with_errno(errno);
 
   int outcome;

@@ -1,5 +1,4 @@
 import cli
-import grants
 import io
 import system
 import ./expiry { Expired, Policy }
@@ -37,9 +36,9 @@ Options is cli.Cli { folder as "FOLDER", command as "COMMAND" }
 TrimOptions is cli.Cli { time_field as "--time-field NAME" }
 
 // One log's failure doesn't keep the others from being trimmed. Returns the exit code.
-fn trim_logs(logs: io.Folder, grant: grants.Writable, names: [Name], options: TrimOptions) -> u8 {
+fn trim_logs(logs: io.Folder, names: [Name], options: TrimOptions) -> u8 {
   claim if options.dry_run { trimming.trim never called }
-  claim before trimming.trim(_, _, _, settings) {
+  claim before trimming.trim(_, _, settings) {
     settings.policy.drops_undated == options.drop_undated
       and settings.policy.time_field == options.time_field
       and any Clock.now returned now { settings.policy.cutoff == now - options.keep }
@@ -55,9 +54,9 @@ fn trim_logs(logs: io.Folder, grant: grants.Writable, names: [Name], options: Tr
   var exit_code: u8 = 0
   for name in names {
     outcome = (if options.dry_run {
-      trimming.preview(logs, grant, name, settings)
+      trimming.preview(logs, name, settings)
     } else {
-      trimming.trim(logs, grant, name, settings)
+      trimming.trim(logs, name, settings)
     }) catch e {
       exit_code = io.report(1, "logtrim: {name}: {e}")
       continue
@@ -77,7 +76,7 @@ fn trim_logs(logs: io.Folder, grant: grants.Writable, names: [Name], options: Tr
 fn run(folder: Path, command: Command) -> u8 {
   logs = io.Folder.open_to_edit(folder)
   match command {
-    :trim(names, options) => return trim_logs(logs, grants.writable(folder), names, options)
+    :trim(names, options) => return trim_logs(logs, names, options)
     :register(log, reader) => {
       _ = logs.open(log)  // A reader of a mistyped log would protect nothing.
       Console.print("{Registry.new(logs, log).register(reader)}")

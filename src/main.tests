@@ -20,7 +20,7 @@ type FakeHoles { can_punch: Bool = true, may_write: Bool = true }
 
 fn with_file<T: Owned>(id: FileId, f: fn(io.File) -> T fails io.Error) -> T {
   if sim.should_fail("holes") { fail glue.LibraryError { message: "Input/output error" } }
-  f(io.Folder.open_to_edit("logs").open_to_write(id.name.utf8_lossy(), create: false)) catch e {
+  f(io.Folder.open_to_edit(".").open_to_write(id.path.utf8_lossy(), create: false)) catch e {
     fail glue.LibraryError { message: "{e}" }
   }
 }
@@ -30,19 +30,17 @@ fn bytes_below(id: FileId, end: Size) -> List<u8> {
 }
 
 FakeHoles is Holes {
-  fn first_stored(self, _folder: grants.Writable, id: FileId, end: Size) -> Size {
+  fn first_stored(self, id: FileId, end: Size) -> Size {
     bytes_below(id, end).find_where(byte => byte != 0) else end
   }
 
-  fn stored_bytes(self, _folder: grants.Writable, id: FileId, end: Size) -> Size {
+  fn stored_bytes(self, id: FileId, end: Size) -> Size {
     bytes_below(id, end).count(byte => byte != 0)
   }
 
-  fn may_punch(self, _folder: grants.Writable, id: FileId) -> Bool {
-    with_file(id, _ => @may_write)
-  }
+  fn may_punch(self, id: FileId) -> Bool { with_file(id, _ => @may_write) }
 
-  fn punch(self, _folder: grants.Writable, id: FileId, end: Size) {
+  fn punch(self, id: FileId, end: Size) {
     if not @can_punch { fail glue.LibraryError { message: "unsupported" } }
     with_file(id, file => file.write_at(0, List.filled(end, u8(0))))
   }
@@ -116,6 +114,27 @@ test "a mistyped name is refused" with scenarios {
     expect_refusal("start chta", `"logs/chta": no such file or folder`)
     expect run_command("logs register {each("chat .ann", "chat a/b", "../chat ann")}").exit_code
       == 2
+  })
+}
+
+test "a mistyped folder is refused, and the right one works as before" with scenarios {
+  with_log(chat, () => {
+    expect run_command("logz/a/b trim chat --keep 30d --dry-run")
+      == CommandResult { exit_code: 1, stderr: "logtrim: \"logz/a/b\": no such file or folder\n" }
+    expect run_command("logz register chat ann")
+      == CommandResult { exit_code: 1, stderr: "logtrim: \"logz\": no such file or folder\n" }
+    expect run_command(". start logz")
+      == CommandResult { exit_code: 1, stderr: "logtrim: \"logz\": no such file or folder\n" }
+
+    write_file(start_file, "60\n")
+    add_reader("ann", 100)
+    expect logtrim("trim chat --keep 30d").lines()[1..] == [
+      "  first surviving offset is 90 (was 60)",
+      "  expired records end at 120, before a record from 2027-03-01T00:00:00Z",
+      "  held back by ann at 100: 20 bytes expired but unread",
+    ]
+
+    expect_trimmed(chat, 90)
   })
 }
 

@@ -1,6 +1,5 @@
 // Trims one log.
 import file_details
-import grants
 import io
 import system
 import ./erasing { erase }
@@ -44,11 +43,9 @@ pub data Plan { old_start: Size, start: Size, expired: Expired, slow_readers: Li
 
 pub data Outcome { plan: Plan, freed_bytes: Int }
 
-pub fn trim(logs: io.Folder, grant: grants.Writable, name: Name, settings: Settings) -> Outcome {
+pub fn trim(logs: io.Folder, name: Name, settings: Settings) -> Outcome {
   // Nothing is erased until a start at or past it has been published.
-  claim before Holes.punch(_, _, end) {
-    last Registry.publish(_, start) returned _ and end <= start
-  }
+  claim before Holes.punch(_, end) { last Registry.publish(_, start) returned _ and end <= start }
 
   // The start never moves back, or past a reader.
   claim before Registry.publish(_, start) {
@@ -96,15 +93,15 @@ pub fn trim(logs: io.Folder, grant: grants.Writable, name: Name, settings: Setti
 
   // Only `Holes` opens the log for writing. In a sticky folder, `io` wouldn't let root do that.
   file = logs.open(name)
-  id = identify(file, name)
-  if not Holes.may_punch(grant, id) { fail file.error(:denied) }
+  id = identify(file)
+  if not Holes.may_punch(id) { fail file.error(:denied) }
 
   registry = Registry.new(logs, name)
   registry.create()
   _turn = registry.lock_trim()
 
   old_start = registry.start()
-  expired = scan(file, grant, id, old_start, settings.policy)
+  expired = scan(file, id, old_start, settings.policy)
 
   // Otherwise a power cut could shorten the log, and new records would land below the new start.
   file.sync()
@@ -117,7 +114,7 @@ pub fn trim(logs: io.Folder, grant: grants.Writable, name: Name, settings: Setti
   registry.publish(plan.start)
   _ = take lock
 
-  freed_bytes = erase(file, grant, id, plan.start) catch e {
+  freed_bytes = erase(file, id, plan.start) catch e {
     fail NotErased { start: plan.start, reason: "{e}" }
   }
 
@@ -126,7 +123,7 @@ pub fn trim(logs: io.Folder, grant: grants.Writable, name: Name, settings: Setti
 }
 
 // Returns what `trim` would do, with an estimate of the space.
-pub fn preview(logs: io.Folder, grant: grants.Writable, name: Name, settings: Settings) -> Outcome {
+pub fn preview(logs: io.Folder, name: Name, settings: Settings) -> Outcome {
   claim never uses files except [
     files.read,
     Holes.first_stored,
@@ -136,31 +133,31 @@ pub fn preview(logs: io.Folder, grant: grants.Writable, name: Name, settings: Se
   claim Holes.punch never called
 
   file = logs.open(name)
-  id = identify(file, name)
+  id = identify(file)
   registry = Registry.new(logs, name)
   is_registered = registry.exists()
   _turn = if is_registered { some(registry.lock_trim()) } else { none }
 
   old_start = registry.start()
-  expired = scan(file, grant, id, old_start, settings.policy)
+  expired = scan(file, id, old_start, settings.policy)
   readers = if is_registered { registry.readers() } else { [] }
   plan = make_plan(file, old_start, expired, readers, settings)
 
   block_size = file_details.metadata_of(file).block_size
-  Outcome { plan, freed_bytes: Holes.stored_bytes(grant, id, plan.start - plan.start % block_size) }
+  Outcome { plan, freed_bytes: Holes.stored_bytes(id, plan.start - plan.start % block_size) }
 }
 
-fn identify(file: io.File, name: Name) -> FileId {
+fn identify(file: io.File) -> FileId {
   metadata = file_details.metadata_of(file)
   if metadata.links > 1 { fail Refusal.has_other_names }
-  FileId { name: system.raw_name_bytes(name), device: metadata.device, inode: metadata.inode }
+  FileId { path: system.raw_name_bytes(file.name), device: metadata.device, inode: metadata.inode }
 }
 
 // Checks that `start` fits this log, and finds the expired records that follow it.
-fn scan(file: io.File, grant: grants.Writable, id: FileId, start: Size, policy: Policy) -> Expired {
+fn scan(file: io.File, id: FileId, start: Size, policy: Policy) -> Expired {
   size = file.size()
   if size < start { fail Refusal.shorter_than_start(size, start) }
-  if not has_only_leftovers(file, Holes.first_stored(grant, id, start), start, policy) {
+  if not has_only_leftovers(file, Holes.first_stored(id, start), start, policy) {
     fail Refusal.live_below_start(start)
   }
 

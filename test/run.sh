@@ -75,3 +75,13 @@ code=0
 expect_equal "$code" 1
 [ ! -e logz ] || { echo "logz was created"; exit 1; }
 expect_equal "$(cat error)" 'logtrim: "logz/a/b": no such file or folder'
+
+# The C finds the log however the folder is spelled.
+rm logs/hard
+odd=$(printf 'not UTF-8: \377\n"\\ %0200d' 0)
+ln -s logs "$odd"
+for folder in logs/ ./logs/./ logs/../logs "$PWD/logs" "$odd" "$odd/../$odd/../$odd"; do
+  cat original > logs/chat
+  "$PROGRAM" "$folder" trim chat --keep 30d --allow-no-readers > report
+  expect_trimmed 1000000
+done
