@@ -1,4 +1,5 @@
 // These tests run the real main on a simulated machine.
+import file_details
 import glue
 import sim
 import ./holes { FileId, Holes }
@@ -421,6 +422,40 @@ test "a writer and two readers can act at any point of a trim" with scenarios {
     }
 
     expect_trimmed(chat + new_record, start)
+  })
+}
+
+const service = (65534, 65534)
+
+fn give(path: Path, owner: (Int, Int)) {
+  main_host().run_function(() => {
+    file_details.chown(path, owner.0, owner.1) catch e { panic("{e}") }
+  })
+}
+
+fn owner_of(path: Path) -> (Int, Int) {
+  main_host().run_function(() => {
+    found = file_details.metadata(path, follow: false) catch e { panic("{e}") }
+    metadata = found else panic("{path} is missing")
+    (metadata.user, metadata.group)
+  })
+}
+
+fn log_in_as(account: (Int, Int)) {
+  main_host().edit_disk(disk => (disk.user, disk.group) = account)
+}
+
+test "root's refused trim and its register leave the owner able to go on" with scenarios {
+  with_log(chat, () => {
+    give("logs", service)
+    give("logs/chat", service)
+    _ = run_command(each("logs trim chat --keep 30d", "logs register chat ann"))
+    expect owner_of("logs/.logtrim/chat/readers") == service
+
+    log_in_as(service)
+    expect logtrim("register chat ann") == "0\n"
+    expect logtrim("save chat ann 30") == ""
+    expect owner_of("logs/.logtrim/chat/readers/ann") == service
   })
 }
 

@@ -84,6 +84,15 @@ def test_no_owner_or_mode_changes_what_root_gets():
         check_trim()
 
 
+def test_what_root_creates_belongs_to_the_owner():
+    for command in [TRIM, ["register", "chat", "ann"]]:
+        make_log((OTHER, 0o755), (OWNER, 0o644))
+        subprocess.run([os.environ["PROGRAM"], "logs", *command], capture_output=True)
+        assert access("logs/.logtrim")[0] == OTHER
+        for path in [START.parent, *START.parent.rglob("*")]:
+            assert access(path)[0] == OWNER, path
+
+
 def obey_modes():
     """Takes away root's right to write any file, from the program that's about to start."""
     pr_capbset_drop, cap_dac_override = 24, 1
