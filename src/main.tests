@@ -425,20 +425,27 @@ test "a writer and two readers can act at any point of a trim" with scenarios {
   })
 }
 
+// Each account is a user and a group. Commands run as root until a test logs in as another.
+const root = (0, 0)
 const service = (65534, 65534)
 
-fn give(path: Path, owner: (Int, Int)) {
-  main_host().run_function(() => {
-    file_details.chown(path, owner.0, owner.1) catch e { panic("{e}") }
+data Access { owner: (Int, Int), mode: Int }
+
+fn in_logs<T: Owned>(f: fn(io.Folder) -> T fails io.Error) -> T {
+  main_host().run_function(() => f(io.Folder.open_to_edit("logs")) catch e { panic("{e}") })
+}
+
+fn set_access(path: Str, access: Access) {
+  (user, group) = access.owner
+  in_logs(logs => {
+    file_details.set_metadata(logs, path, mode: access.mode, user: user, group: group)
+    logs.sync(path)
   })
 }
 
-fn owner_of(path: Path) -> (Int, Int) {
-  main_host().run_function(() => {
-    found = file_details.metadata(path, follow: false) catch e { panic("{e}") }
-    metadata = found else panic("{path} is missing")
-    (metadata.user, metadata.group)
-  })
+fn access_of(path: Str) -> Access {
+  found = in_logs(logs => file_details.metadata_in(logs, path)) else panic("{path} is missing")
+  Access { owner: (found.user, found.group), mode: found.mode }
 }
 
 fn log_in_as(account: (Int, Int)) {
@@ -447,15 +454,101 @@ fn log_in_as(account: (Int, Int)) {
 
 test "root's refused trim and its register leave the owner able to go on" with scenarios {
   with_log(chat, () => {
-    give("logs", service)
-    give("logs/chat", service)
+    set_access("", Access { owner: service, mode: 0o755 })
+    set_access("chat", Access { owner: service, mode: 0o644 })
     _ = run_command(each("logs trim chat --keep 30d", "logs register chat ann"))
-    expect owner_of("logs/.logtrim/chat/readers") == service
+    expect access_of(".logtrim/chat/readers").owner == service
 
     log_in_as(service)
     expect logtrim("register chat ann") == "0\n"
     expect logtrim("save chat ann 30") == ""
-    expect owner_of("logs/.logtrim/chat/readers/ann") == service
+    expect access_of(".logtrim/chat/readers/ann").owner == service
+  })
+}
+
+const keeper = (1234, 5678)
+
+// Checks everything in the folder, so it also finds a temporary file that was left behind.
+fn expect_given_to_owners() {
+  entries = in_logs(logs => logs.walk(enter: _ => true))
+  for entry in entries {
+    expected = if entry.name == ".logtrim" { keeper } else { service }
+    expect entry.name is "chat" | ".logtrim" or entry.name.starts_with(".logtrim/chat")
+    expect not entry.name.contains("/.")
+    expect "{entry.name} {access_of(entry.name).owner}" == "{entry.name} {expected}"
+  }
+}
+
+fn with_owned_log(scene: fn()) {
+  with_log(chat, () => {
+    set_access("", Access { owner: keeper, mode: 0o755 })
+    set_access("chat", Access { owner: service, mode: 0o644 })
+    scene()
+  })
+}
+
+test "whoever runs which commands, the registry belongs to the owners" (
+  turns: List<(Bool, Concurrent)>,
+) with scenarios {
+  with_owned_log(() => {
+    _ = logtrim("register chat eve")
+    for (is_root, command) in turns.first_items(6) {
+      log_in_as(if is_root { root } else { service })
+      _ = run_command(command.arguments)
+      expect_given_to_owners()
+    }
+  })
+}
+
+test "so it does once root has repeated a command that was cut short" with scenarios {
+  with_owned_log(() => {
+    command = each("register chat ann", "trim chat --keep 30d --allow-no-readers")
+    _ = simulate(() => run_command("logs {command}"))
+    _ = logtrim(command)
+    main_host().edit_disk(disk => disk.restart(0))
+    expect_given_to_owners()
+  })
+}
+
+test "two of root's commands can create the registry at once" with scenarios {
+  with_owned_log(() => {
+    operation = each(1..=300)
+    (first, second) = sim.pause_at_file_operation(
+      operation,
+      5s,
+      () => run_command("logs register chat ann"),
+      _ => run_command("logs register chat bob"),
+    )
+
+    if operation == 300 { expect second is none }  // So no operation was left out.
+    expect first == CommandResult { stdout: "0\n" }
+    if second is some(outcome) { expect outcome == first }
+    expect_given_to_owners()
+  })
+}
+
+test "whoever can use the folder can use the .logtrim that root creates" (mode: u16)
+    with scenarios {
+  with_owned_log(() => {
+    folder_mode = Int(mode) & 0o1777
+    set_access("", Access { owner: keeper, mode: folder_mode })
+    main_host().edit_disk(disk => disk.default_umask = 0o077)
+    _ = logtrim("register chat ann")
+    expect access_of(".logtrim") == Access { owner: keeper, mode: folder_mode | 0o700 }
+  })
+}
+
+test "what existed before root's commands keeps its owner and mode" with scenarios {
+  with_owned_log(() => {
+    _ = logtrim("register chat ann")
+    names = ["", "/chat", "/chat/start", "/chat/readers", "/chat/readers/ann"]
+    access = Access { owner: (77, 88), mode: 0o750 }
+    for name in names { set_access(".logtrim{name}", access) }
+
+    _ = logtrim("register chat ann")
+    _ = logtrim("save chat ann 30")
+    _ = logtrim("trim chat --keep 30d")
+    for name in names { expect access_of(".logtrim{name}") == access }
   })
 }
 
