@@ -19,6 +19,7 @@
 5. The first surviving offset is published, and safe from a power cut, before anything below it is
    erased. It never moves back.
 6. A dry run creates nothing and changes nothing, anywhere.
+7. Root can trim any log that its owner can, with the same result, and doesn't lock the owner out.
 
 ## Other rules
 - A record that's exactly `--keep` old hasn't expired, and one from the future stops the trim.
@@ -36,5 +37,6 @@
 - If the punch fails, as on a file system that has no holes, the published start stands.
 - Space is freed in whole blocks, and the rest of the stretch is zeroed. The report counts what the
   file has stopped storing, which a snapshot may still hold.
+- A killed command of root's may leave a `.logtrim-draft-…` file or folder. Running it again clears it.
 - A trim works on a full disk, by a block set aside in `.logtrim/LOG/spare`. That needs an earlier
   `register` or trim, and a file system that overwrites in place, as ext4 and XFS do.

@@ -2,6 +2,7 @@
 import file_details
 import glue
 import sim
+import unix { FakeProcess, Process }
 import ./holes { FileId, Holes }
 import server/scenarios {
   CommandResult, check_all_or_nothing, check_concurrent, main_host, power_loss, read_file,
@@ -48,11 +49,20 @@ FakeHoles is Holes {
 }
 
 fn main_with(holes: FakeHoles) -> u8 {
-  with Holes = holes { main() }
+  (own_user, own_group) = main_host().edit_disk(disk => (disk.user, disk.group))
+  with Holes = holes, Process = FakeProcess { own_user, own_group } { main() }
 }
 
-fn with_log(contents: Str, holes: FakeHoles = FakeHoles {}, scene: fn()) {
+fn as_root_with_log(contents: Str, holes: FakeHoles = FakeHoles {}, scene: fn()) {
   scenarios.run(() => main_with(holes), autostart: false, files: [("logs/chat", contents)], scene)
+}
+
+// Root writes the registry's files in a way of its own, so a scene runs for both kinds of account.
+fn with_log(contents: Str, holes: FakeHoles = FakeHoles {}, scene: fn()) {
+  as_root_with_log(contents, holes, () => {
+    log_in_as(each(root, service))
+    scene()
+  })
 }
 
 // Runs a command that has to succeed, and returns what it prints.
@@ -425,7 +435,7 @@ test "a writer and two readers can act at any point of a trim" with scenarios {
   })
 }
 
-// Each account is a user and a group. Commands run as root until a test logs in as another.
+// Each account is a user and a group.
 const root = (0, 0)
 const service = (65534, 65534)
 
@@ -453,7 +463,7 @@ fn log_in_as(account: (Int, Int)) {
 }
 
 test "root's refused trim and its register leave the owner able to go on" with scenarios {
-  with_log(chat, () => {
+  as_root_with_log(chat, () => {
     set_access("", Access { owner: service, mode: 0o755 })
     set_access("chat", Access { owner: service, mode: 0o644 })
     _ = run_command(each("logs trim chat --keep 30d", "logs register chat ann"))
@@ -480,7 +490,7 @@ fn expect_given_to_owners() {
 }
 
 fn with_owned_log(scene: fn()) {
-  with_log(chat, () => {
+  as_root_with_log(chat, () => {
     set_access("", Access { owner: keeper, mode: 0o755 })
     set_access("chat", Access { owner: service, mode: 0o644 })
     scene()

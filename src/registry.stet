@@ -3,7 +3,10 @@
 //
 //     .logtrim/LOG/start
 //     .logtrim/LOG/readers/READER
+import file_details
 import io
+import unix { Metadata }
+import ./owners
 
 // A log's name or a reader's. Those that begin with a dot are left for temporary files.
 pub type Name = Text
@@ -50,19 +53,31 @@ fn Registry.reader_path(self, reader: Str) -> Text { "{@readers_path()}/{reader}
 
 pub fn Registry.exists(self) -> Bool { @logs.exists(@readers_path()) }
 
-// Makes whichever of the registry's files are missing.
+// Makes whichever of the registry's files are missing. Root makes them for the log's owner.
 pub fn Registry.create(self) {
-  @logs.make_folders(@readers_path())
+  @make_folders()
   _lock = @lock_readers()
   if not @logs.exists(@start_path()) { @save_offset(@start_path(), 0) }
   @keep_spare()
+}
+
+fn Registry.make_folders(self) {
+  if not owners.is_root() { return @logs.make_folders(@readers_path()) }
+  log = @log_metadata()
+  top = owners.shared_subfolder(@logs, ".logtrim")
+  folder = owners.own_subfolder(top, @log, like: log)
+  _ = owners.own_subfolder(folder, "readers", like: log)
+}
+
+fn Registry.log_metadata(self) -> Metadata {
+  file_details.metadata_in(@logs, @log) else fail @logs.error(@log, :missing)
 }
 
 // Sets a block aside for `publish`. If there's no room for it now, a later run tries again.
 fn Registry.keep_spare(self) {
   if @logs.exists(@spare_path()) { return }
   longest = format_offset(1 << 56)
-  @logs.save(@spare_path(), longest) catch io.Error { reason: :full, .. } {}
+  @save(@spare_path(), longest) catch io.Error { reason: :full, .. } {}
 }
 
 // This is held for a whole trim. It doesn't hold up the readers or the log's writers.
@@ -153,7 +168,15 @@ fn Registry.read_offset(self, path: Str) -> Size? {
   parse_offset(contents) else fail Problem.not_an_offset(@logs.name_of(path))
 }
 
-fn Registry.save_offset(self, path: Str, offset: Size) { @logs.save(path, format_offset(offset)) }
+fn Registry.save_offset(self, path: Str, offset: Size) { @save(path, format_offset(offset)) }
+
+// The caller holds the readers' lock. A file that exists keeps its owner and mode.
+fn Registry.save(self, path: Str, contents: [u8]) {
+  if not owners.is_root() { return @logs.save(path, contents) }
+  @logs.with_parent(path, (folder, name) => {
+    owners.save(folder, name, contents, like: @log_metadata())
+  })
+}
 
 fn format_offset(offset: Size) -> Text { "{offset}\n" }
 

@@ -93,6 +93,14 @@ def test_what_root_creates_belongs_to_the_owner():
             assert access(path)[0] == OWNER, path
 
 
+def test_a_name_can_be_as_long_as_for_the_owner():
+    make_log((OWNER, 0o755), (OWNER, 0o644))
+    longest = "x" * 255
+    LOG.rename(f"logs/{longest}")
+    logtrim("register", longest, longest)
+    assert access(f"logs/.logtrim/{longest}/readers/{longest}")[0] == OWNER
+
+
 def obey_modes():
     """Takes away root's right to write any file, from the program that's about to start."""
     pr_capbset_drop, cap_dac_override = 24, 1
