@@ -562,6 +562,38 @@ test "what existed before root's commands keeps its owner and mode" with scenari
   })
 }
 
+type Link = hard | symbolic
+
+// Puts a link in place of whatever is at `path`.
+fn plant(link: Link, path: Path, target: Path) {
+  main_host().run_function(() => {
+    {
+      io.remove_tree(path)
+      match link {
+        :hard => file_details.make_hard_link(target, path)
+        :symbolic => file_details.make_symlink(target, path)
+      }
+    } catch e {
+      panic("{e}")
+    }
+  })
+}
+
+test "on a full disk, a spare file that's a hard link isn't written" with scenarios {
+  with_owned_log(() => {
+    write_file("outside", "precious\n")
+    _ = logtrim("register chat ann")
+    _ = logtrim("save chat ann 30")
+    plant(:hard, "logs/.logtrim/chat/spare", "/here/outside")
+    main_host().edit_disk(disk => disk.free_bytes = 0)
+
+    outcome = run_command("logs trim chat --keep 30d")
+    expect read_file("outside") == "precious\n"
+    expect outcome.exit_code == 1
+    expect_trimmed(chat, 0)
+  })
+}
+
 type Age = expired | unexpired | undated
 type Line { age: Age, padding: u8 }
 
