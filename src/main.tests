@@ -582,8 +582,7 @@ fn plant(link: Link, path: Path, target: Path) {
 test "on a full disk, a spare file that's a hard link isn't written" with scenarios {
   with_owned_log(() => {
     write_file("outside", "precious\n")
-    _ = logtrim("register chat ann")
-    _ = logtrim("save chat ann 30")
+    register_at_30()
     plant(:hard, "logs/.logtrim/chat/spare", "/here/outside")
     main_host().edit_disk(disk => disk.free_bytes = 0)
 
@@ -592,6 +591,91 @@ test "on a full disk, a spare file that's a hard link isn't written" with scenar
     expect outcome.exit_code == 1
     expect_trimmed(chat, 0)
   })
+}
+
+// Each of these would pass for a part of a log or its registry.
+const outside_files = [("log", chat), ("offset", "0\n")]
+
+// Runs `attack`, and checks that everything outside the folder is as it was.
+fn expect_outside_unharmed(attack: fn()) {
+  for (name, contents) in outside_files { write_file("outside/{name}", contents) }
+  main_host().run_function(() => io.make_folders("outside/folder") catch e { panic("{e}") })
+  before = describe_outside()
+  attack()
+  expect describe_outside() == before
+}
+
+fn describe_outside() -> List<Text> {
+  main_host().run_function(() => {
+    {
+      outside = io.Folder.open_to_read("outside")
+      outside.walk(enter: _ => true).map(entry => {
+        found = file_details.metadata_in(outside, entry.name) else panic("it was just listed")
+        contents = if found.kind is :file { outside.read_text(entry.name) } else { "" }
+        "{entry.name} {found.user} {found.group} {found.mode} {contents}"
+      })
+    } catch e {
+      panic("{e}")
+    }
+  })
+}
+
+// Swaps one of the names in the folder, whichever there are by now, for a link that leads outside.
+fn plant_somewhere(link: Link, choice: Size) {
+  entries = in_logs(logs => logs.walk(enter: _ => true))
+  entry = entries[choice % entries.size]
+  root_path: Path = "logs"
+  plant(link, root_path.inside(entry.name) else panic("it was just listed"), match entry.name {
+    "chat" => "/here/outside/log"
+    _ if entry.stat.kind is :folder and link is :symbolic => "/here/outside/folder"
+    else => "/here/outside/offset"
+  })
+}
+
+fn register_at_30() {
+  _ = logtrim("register chat ann")
+  _ = logtrim("save chat ann 30")
+}
+
+test "no link, at any name, has any command of root's harm what's outside" with scenarios {
+  with_owned_log(() => expect_outside_unharmed(() => {
+    register_at_30()
+    plant_somewhere(each(Link.all), each(0..7))
+    if each(false, true) { main_host().edit_disk(disk => disk.free_bytes = 0) }
+    _ = run_command(each(Concurrent.all).arguments)
+  }))
+}
+
+test "nor does a link that arrives while root creates the registry" with scenarios {
+  with_owned_log(() => expect_outside_unharmed(() => {
+    (link, choice, operation) = (each(Link.all), each(0..5), each(1..=250))
+    (_, planted) = sim.pause_at_file_operation(
+      operation,
+      5s,
+      () => run_command("logs register chat ann"),
+      _ => plant_somewhere(link, choice),
+    )
+
+    if operation == 250 { expect planted is none }  // So no operation was left out.
+  }))
+}
+
+test "nor does a hard link that's taken away once root has opened it" with scenarios {
+  with_owned_log(() => expect_outside_unharmed(() => {
+    register_at_30()
+    plant(:hard, "logs/.logtrim/chat/spare", "/here/outside/offset")
+    main_host().edit_disk(disk => disk.free_bytes = 0)
+
+    operation = each(1..=250)
+    (_, removed) = sim.pause_at_file_operation(
+      operation,
+      5s,
+      () => run_command("logs trim chat --keep 30d"),
+      _ => in_logs(logs => logs.remove(".logtrim/chat/spare")),
+    )
+
+    if operation == 250 { expect removed is none }
+  }))
 }
 
 type Age = expired | unexpired | undated
