@@ -20,6 +20,8 @@
    erased. It never moves back.
 6. A dry run creates nothing and changes nothing, anywhere.
 7. Root can trim any log that its owner can, with the same result, and doesn't lock the owner out.
+8. Whatever links another account plants in FOLDER or .logtrim, a command run by root never writes,
+   erases or gives away a file outside FOLDER.
 
 ## Other rules
 - A record that's exactly `--keep` old hasn't expired, and one from the future stops the trim.
@@ -39,4 +41,5 @@
   file has stopped storing, which a snapshot may still hold.
 - A killed command of root's may leave a `.logtrim-draft-…` file or folder. Running it again clears it.
 - A trim works on a full disk, by a block set aside in `.logtrim/LOG/spare`. That needs an earlier
-  `register` or trim, and a file system that overwrites in place, as ext4 and XFS do.
+  `register` or trim, and a file system that overwrites in place, as ext4 and XFS do. A spare that
+  has a second hard link isn't used.

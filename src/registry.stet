@@ -6,6 +6,7 @@
 import file_details
 import io
 import unix { Metadata }
+import ./links { is_only_name }
 import ./owners
 
 // A log's name or a reader's. Those that begin with a dot are left for temporary files.
@@ -98,6 +99,7 @@ pub fn Registry.publish(self, start: Size) {
   @save_offset(@start_path(), start) catch io.Error(e) {
     if e.reason is not :full or not @logs.exists(@spare_path()) { fail e }
     spare = @logs.open_to_write(@spare_path(), create: false)
+    if not is_only_name(@logs, @spare_path(), spare) { fail e }
     contents = format_offset(start)
     spare.write_at(0, contents)
     spare.resize(contents.size)

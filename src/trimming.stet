@@ -5,6 +5,7 @@ import system
 import ./erasing { erase }
 import ./expiry { Expired, Policy, find_expired, has_only_leftovers }
 import ./holes { FileId, Holes }
+import ./links { is_only_name }
 import ./progress { finished_end, slow_readers }
 import ./records { is_boundary, lacks, last_record_end }
 import ./registry { Name, Reader, Registry }
@@ -93,7 +94,7 @@ pub fn trim(logs: io.Folder, name: Name, settings: Settings) -> Outcome {
 
   // Only `Holes` opens the log for writing. In a sticky folder, `io` wouldn't let root do that.
   file = logs.open(name)
-  id = identify(file)
+  id = identify(logs, name, file)
   if not Holes.may_punch(id) { fail file.error(:denied) }
 
   registry = Registry.new(logs, name)
@@ -133,7 +134,7 @@ pub fn preview(logs: io.Folder, name: Name, settings: Settings) -> Outcome {
   claim Holes.punch never called
 
   file = logs.open(name)
-  id = identify(file)
+  id = identify(logs, name, file)
   registry = Registry.new(logs, name)
   is_registered = registry.exists()
   _turn = if is_registered { some(registry.lock_trim()) } else { none }
@@ -147,9 +148,9 @@ pub fn preview(logs: io.Folder, name: Name, settings: Settings) -> Outcome {
   Outcome { plan, freed_bytes: Holes.stored_bytes(id, plan.start - plan.start % block_size) }
 }
 
-fn identify(file: io.File) -> FileId {
+fn identify(logs: io.Folder, name: Name, file: io.File) -> FileId {
+  if not is_only_name(logs, name, file) { fail Refusal.has_other_names }
   metadata = file_details.metadata_of(file)
-  if metadata.links > 1 { fail Refusal.has_other_names }
   FileId { path: system.raw_name_bytes(file.name), device: metadata.device, inode: metadata.inode }
 }
 
