@@ -557,6 +557,7 @@ test "what existed before root's commands keeps its owner and mode" with scenari
 
     _ = logtrim("register chat ann")
     _ = logtrim("save chat ann 30")
+    if each(false, true) { main_host().edit_disk(disk => disk.free_bytes = 0) }
     _ = logtrim("trim chat --keep 30d")
     for name in names { expect access_of(".logtrim{name}") == access }
   })

@@ -67,11 +67,11 @@ fn give(draft: any Opened, like: Metadata) {
   file_details.set_metadata(draft, user: like.user, group: like.group)
 }
 
-// `copy_permissions` brings any ACL, but doesn't always bring the owner.
-fn copy_access(from: any Opened, draft: any Opened) {
-  _ = file_details.copy_permissions(from, draft)
+// Copies the owner, the group, the mode and any ACL.
+pub fn copy_access(from: any Opened, to: any Opened) {
+  _ = file_details.copy_permissions(from, to)  // This doesn't always bring the owner.
   like = file_details.metadata_of(from)
-  file_details.set_metadata(draft, mode: like.mode & 0o777, user: like.user, group: like.group)
+  file_details.set_metadata(to, mode: like.mode & 0o777, user: like.user, group: like.group)
 }
 
 // It's a hash, since `name` may be as long as a name can be.

@@ -100,6 +100,7 @@ pub fn Registry.publish(self, start: Size) {
     if e.reason is not :full or not @logs.exists(@spare_path()) { fail e }
     spare = @logs.open_to_write(@spare_path(), create: false)
     if not is_only_name(@logs, @spare_path(), spare) { fail e }
+    if owners.is_root() { owners.copy_access(@logs.open(@start_path()), spare) }
     contents = format_offset(start)
     spare.write_at(0, contents)
     spare.resize(contents.size)
