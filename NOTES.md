@@ -1,14 +1,7 @@
 # Notes
 
 ## Open questions
-- **What does a record look like?** SPEC.md doesn't say. Here it's a line, with an RFC 3339 time at
-  its start or in a field of a JSON object. A time that's a bare number isn't read, since a wrong
-  guess at its unit would expire everything.
-- **How do readers register and save their places?** SPEC.md doesn't say. Here each has a small file
-  in a folder beside the log, which it can write by a command or by itself.
-- **When does a record with no readable time expire?** Here it never does, and the trim reports it.
-  `--drop-undated` lets it go, at a risk: a crash can glue an unexpired record to a damaged one, and
-  that line then goes as soon as the next record has expired.
+None.
 
 ## Rules that must always hold
 1. A surviving record keeps its exact bytes and its offset, even one that's appended during a trim.
@@ -25,6 +18,7 @@
 
 ## Other rules
 - A record that's exactly `--keep` old hasn't expired, and one from the future stops the trim.
+- A time that's a bare number isn't read, since a wrong guess at its unit would expire everything.
 - A last line with no newline is still being written, and stays.
 - A line has no readable time if it's blank or has a zero byte, or is JSON that's invalid, repeats a
   name or is 1 GiB or more. Bytes that aren't UTF-8 don't matter.
