@@ -33,7 +33,9 @@ None.
 - If the punch fails, as on a file system that has no holes, the published start stands.
 - Space is freed in whole blocks, and the rest of the stretch is zeroed. The report counts what the
   file has stopped storing, which a snapshot may still hold.
-- A killed command of root's may leave a `.logtrim-draft-…` file or folder. Running it again clears it.
+- A killed command of root's may leave a `.logtrim-draft-…` file or folder. It's in nobody's way, and
+  goes when root next writes what it was a draft of.
+- Root's command fails if it can't give what it creates to the owner, as without CAP_CHOWN.
 - A trim works on a full disk, by a block set aside in `.logtrim/LOG/spare`. That needs an earlier
   `register` or trim, and a file system that overwrites in place, as ext4 and XFS do. A spare that
   has a second hard link isn't used.
