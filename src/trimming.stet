@@ -71,6 +71,7 @@ pub fn trim(logs: io.Folder, name: Name, settings: Settings) -> Outcome {
 
   // The start stays where it is unless this account may erase below it.
   claim before Registry.publish(_, _) { Holes.may_punch returned true }
+  claim before Holes.punch(punched, _) { Holes.may_punch(punched) returned true }
 
   // What the new start relies on has been synced.
   claim before Registry.publish(_, _) {
