@@ -389,6 +389,7 @@ test "a power cut after a trim leaves the log and the readers at or past the sta
 }
 
 test "so does a power cut during a trim" with scenarios {
+  set_time_limit(120s)
   with_log(old_record, () => {
     _ = logtrim("register chat ann")
     append_unsynced(old_record)
