@@ -680,6 +680,135 @@ test "nor does a hard link that's taken away once root has opened it" with scena
   }))
 }
 
+const fingerprint_file = "logs/.logtrim/chat/fingerprint"
+const replaced = "the log seems to have been replaced: remove logs/.logtrim/chat and register the readers again, or if it's the same log, remove just {fingerprint_file}"
+
+// Returns expired records of 50 bytes, no two of them alike.
+fn numbered(first: Size, count: Size) -> Text {
+  List
+    .filled_by(count, at => {
+      `{"time":"2020-01-01T00:00:00Z","id":"` + (first + at).zero_pad(10) + "\"}\n"
+    })
+    .join("")
+}
+
+// One that's rewritten keeps its inode number, as one that's removed and created again may.
+type Replacement = moved_away | rewritten
+
+fn replace_log(how: Replacement, contents: Str) {
+  in_logs(logs => {
+    if how is :moved_away { logs.rename("chat", "chat.old") }
+    file = logs.open_to_write("chat")
+    file.resize(0)
+    file.add(contents)
+    file.sync()
+  })
+}
+
+fn expect_trim_refused_as_replaced(contents: Str) {
+  start = logtrim("start chat")
+  expect_refusal("trim chat --keep 30d --dry-run", "chat: {replaced}")
+  expect_refusal("trim chat --keep 30d", "chat: {replaced}")
+  expect read_file("logs/chat") == contents and logtrim("start chat") == start
+}
+
+test "a log that has been replaced isn't erased by the old one's start or readers" with scenarios {
+  with_log(numbered(0, 1000), () => {
+    _ = logtrim("register chat ann")
+    _ = logtrim("save chat ann {each(0, 25_000, 49_950, 50_000)}")
+    _ = logtrim("trim chat --keep 30d")
+    if each(false, true) { add_reader("ann", 50_000) }
+
+    others = numbered(1000, 1000)
+    replace_log(each(Replacement.all), others)
+    expect_trim_refused_as_replaced(others)
+  })
+}
+
+test "nor is one that has lost a record, which moves all those after it" with scenarios {
+  with_log(numbered(0, 1000), () => {
+    add_reader("ann", 25_000)
+    _ = logtrim("trim chat --keep 30d")
+    add_reader("ann", 45_000)
+
+    edited = erased(numbered(0, 800) + numbered(801, 300), 25_000)
+    replace_log(each(Replacement.all), edited)
+    expect_trim_refused_as_replaced(edited)
+  })
+}
+
+test "a copy of a log takes its place, and then it's the one that's known" with scenarios {
+  contents = numbered(0, 200)
+  with_log(contents, () => {
+    add_reader("ann", 5000)
+    _ = logtrim("trim chat --keep 30d")
+    replace_log(:moved_away, erased(contents, 5000))
+
+    add_reader("ann", 10_000)
+    for _ in 0..2 { _ = logtrim("trim chat --keep 30d") }
+    expect_trimmed(contents, 10_000)
+  })
+}
+
+test "a log that's renamed along with its folder in .logtrim is the same log" with scenarios {
+  with_log(chat, () => {
+    add_reader("ann", 30)
+    _ = logtrim("trim chat --keep 30d")
+    add_reader("ann", 60)
+    in_logs(logs => {
+      logs.rename("chat", "talk")
+      logs.rename(".logtrim/chat", ".logtrim/talk")
+    })
+
+    _ = logtrim("trim talk --keep 30d")
+    expect read_file("logs/talk") == erased(chat, 60)
+  })
+}
+
+test "both of the ways out that a replaced log's refusal gives work" with scenarios {
+  with_log(numbered(0, 4), () => {
+    add_reader("ann", 100)
+    _ = logtrim("trim chat --keep 30d")
+    others = numbered(4, 4)
+    replace_log(:moved_away, others)
+
+    (removed, start) = each((".logtrim/chat", 0), (".logtrim/chat/fingerprint", 100))
+    in_logs(logs => logs.remove_tree(removed))
+    expect logtrim("register chat ann") == "{start}\n"
+    _ = logtrim("trim chat --keep 30d")
+    expect_trimmed(others, start)
+  })
+}
+
+test "a damaged fingerprint isn't taken for a missing one" with scenarios {
+  with_log(chat, () => {
+    add_reader("ann", 180)
+    write_file(fingerprint_file, each("", `{"inode":1,"from":0,"to":99999999999,"sha256":""}`))
+    expect_refusal(
+      "trim chat --keep 30d",
+      "chat: \"{fingerprint_file}\" doesn't hold a fingerprint",
+    )
+    expect_trimmed(chat, 0)
+  })
+}
+
+test "however a trim is cut short, it knows its log from another afterward" with scenarios {
+  set_time_limit(120s)
+  with_log(numbered(0, 4), () => {
+    add_reader("ann", 50)
+    _ = logtrim("trim chat --keep 30d")
+    append_unsynced(numbered(4, 1))
+    add_reader("ann", 200)
+    _ = simulate(() => run_command("logs trim chat --keep 30d"))
+    power_loss()
+
+    _ = logtrim("trim chat --keep 30d --dry-run --drop-undated")
+    others = numbered(5, 5)
+    replace_log(:rewritten, others)
+    expect_trim_refused_as_replaced(others)
+  })
+}
+
 type Age = expired | unexpired | undated
 type Line { age: Age, padding: u8 }
 

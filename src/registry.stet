@@ -3,9 +3,13 @@
 //
 //     .logtrim/LOG/start
 //     .logtrim/LOG/readers/READER
+//
+// Beside them, .logtrim/LOG/fingerprint says which log those offsets are in.
 import file_details
 import io
+import json
 import unix { Metadata }
+import ./fingerprints { Fingerprint }
 import ./links { is_only_name }
 import ./owners
 
@@ -16,6 +20,8 @@ pub type Name = Text
 
 pub type Problem =
   | not_an_offset(path: Text)
+  | not_a_fingerprint(path: Text)
+  | replaced(folder: Text, fingerprint: Text)
   | being_trimmed
   | not_registered(reader: Text)
   | before_start(reader: Text, position: Size, start: Size)
@@ -25,6 +31,8 @@ pub Problem is Shown {
   fn text(self) -> LogLine {
     match self {
       :not_an_offset(path) => "{path} doesn't hold an offset"
+      :not_a_fingerprint(path) => "{path} doesn't hold a fingerprint"
+      :replaced(folder, fingerprint) => "the log seems to have been replaced: remove {folder} and register the readers again, or if it's the same log, remove just {fingerprint}"
       :being_trimmed => "another trim of this log is running"
       :not_registered(reader) => "reader {reader} isn't registered"
       :before_start(reader, position, start) =>
@@ -49,6 +57,7 @@ pub fn Registry.new(logs: io.Folder, log: Name) -> Registry { Registry { logs, l
 fn Registry.folder_path(self) -> Text { ".logtrim/{@log}" }
 fn Registry.start_path(self) -> Text { "{@folder_path()}/start" }
 fn Registry.spare_path(self) -> Text { "{@folder_path()}/spare" }
+fn Registry.fingerprint_path(self) -> Text { "{@folder_path()}/fingerprint" }
 fn Registry.readers_path(self) -> Text { "{@folder_path()}/readers" }
 fn Registry.reader_path(self, reader: Str) -> Text { "{@readers_path()}/{reader}" }
 
@@ -106,6 +115,36 @@ pub fn Registry.publish(self, start: Size) {
     spare.resize(contents.size)
     spare.sync()
     @logs.rename(@spare_path(), @start_path())
+  }
+}
+
+// Fails if `log` isn't the one that the offsets are in. With no fingerprint, any log passes.
+pub fn Registry.check_log(self, log: io.File, start: Size) {
+  if @fingerprint() is some(known) and not known.matches(log, start) {
+    fail Problem.replaced(@logs.name_of(@folder_path()), @logs.name_of(@fingerprint_path()))
+  }
+}
+
+// Checks the log, and takes its fingerprint unless there's a good one.
+pub fn Registry.recognize_log(self, log: io.File, start: Size) {
+  @check_log(log, start)
+  if @fingerprint()?.is_weak(log, start) else true { @renew_fingerprint(log, start) }
+}
+
+// The log has to have been checked. The old fingerprint still fits it, so that stays if there's
+// nothing left to sample, or no room on the disk.
+pub fn Registry.renew_fingerprint(self, log: io.File, start: Size) {
+  fresh = Fingerprint.of_log(log, start)
+  if @fingerprint() is some(known) and (fresh == known or fresh.is_empty()) { return }
+  log.sync()  // Otherwise a power cut could take the sample, and the log would pass for another.
+  @save(@fingerprint_path(), json.encode(fresh)) catch io.Error { reason: :full, .. } {}
+}
+
+fn Registry.fingerprint(self) -> Fingerprint? {
+  path = @fingerprint_path()
+  contents = @logs.read(path) catch io.Error { reason: :missing, .. } { return none }
+  json.decode_saved<Fingerprint>(contents) catch _ {
+    fail Problem.not_a_fingerprint(@logs.name_of(path))
   }
 }
 

@@ -89,6 +89,8 @@ pub fn trim(logs: io.Folder, name: Name, settings: Settings) -> Outcome {
     Registry.create,
     Registry.lock_trim,
     Registry.lock_readers,
+    Registry.recognize_log,
+    Registry.renew_fingerprint,
     Registry.sync_positions,
     Registry.publish,
   ]
@@ -110,9 +112,11 @@ pub fn trim(logs: io.Folder, name: Name, settings: Settings) -> Outcome {
 
   // The scan may take minutes, so the readers are only locked out after it.
   lock = registry.lock_readers()
+  registry.recognize_log(file, old_start)
   readers = registry.readers()
   plan = make_plan(file, old_start, expired, readers, settings)
   registry.sync_positions(readers)
+  registry.renew_fingerprint(file, plan.start)
   registry.publish(plan.start)
   _ = take lock
 
@@ -142,6 +146,7 @@ pub fn preview(logs: io.Folder, name: Name, settings: Settings) -> Outcome {
 
   old_start = registry.start()
   expired = scan(file, id, old_start, settings.policy)
+  registry.check_log(file, old_start)
   readers = if is_registered { registry.readers() } else { [] }
   plan = make_plan(file, old_start, expired, readers, settings)
 
