@@ -78,12 +78,12 @@ fn run(folder: Path, command: Command) -> u8 {
   match command {
     :trim(names, options) => return trim_logs(logs, names, options)
     :register(log, reader) => {
-      _ = logs.open(log)  // A reader of a mistyped log would protect nothing.
-      Console.print("{Registry.new(logs, log).register(reader)}")
+      file = logs.open(log)  // A reader of a mistyped log would protect nothing.
+      Console.print("{Registry.new(logs, log).register(file, reader)}")
     }
     :save(log, reader, offset) => {
-      size = logs.open(log).size()
-      Registry.new(logs, log).save_position(Reader { name: reader, position: offset }, size)
+      file = logs.open(log)
+      Registry.new(logs, log).save_position(file, Reader { name: reader, position: offset })
     }
     :unregister(log, reader) => Registry.new(logs, log).unregister(reader)
     :start(log) => {

@@ -725,7 +725,59 @@ test "a log that has been replaced isn't erased by the old one's start or reader
   })
 }
 
-test "nor is one that has lost a record, which moves all those after it" with scenarios {
+test "nor is one that's replaced before its first trim, whoever wrote the position" with scenarios {
+  (registered_with, is_saved_by_reader) = each((1000, false), (1000, true), (0, false))
+  with_log(numbered(0, registered_with), () => {
+    _ = logtrim("register chat ann")
+    append_unsynced(numbered(registered_with, 1000 - registered_with))
+    if is_saved_by_reader { add_reader("ann", 25_000) } else { _ = logtrim("save chat ann 25000") }
+
+    others = numbered(1000, 1000)
+    replace_log(each(Replacement.all), others)
+    expect_trim_refused_as_replaced(others)
+  })
+}
+
+test "a reader can leave a log that has been replaced, but can't join it or save" with scenarios {
+  with_log(numbered(0, 4), () => {
+    _ = logtrim("register chat ann")
+    replace_log(each(Replacement.all), numbered(4, 4))
+    for command in ["register chat ann", "register chat bob", "save chat ann 100"] {
+      expect_refusal(command, replaced)
+    }
+
+    expect read_file(ann_file) == "0\n"
+    expect logtrim("unregister chat ann") == ""
+  })
+}
+
+test "a reader that may not read or write the fingerprint can still register and save"
+    with scenarios {
+  as_root_with_log(chat, () => {
+    log_in_as(service)
+    _ = logtrim("register chat ann")
+    append_unsynced(new_record)
+    (path, mode) = each((".logtrim/chat", 0o555), (".logtrim/chat/fingerprint", 0))
+    in_logs(logs => file_details.set_metadata(logs, path, mode: mode))
+
+    expect logtrim("register chat bob") == "0\n"
+    expect logtrim("save chat bob 210") == ""
+  })
+}
+
+test "a log isn't taken for another because a power cut shortened it" with scenarios {
+  with_log(old_record, () => {
+    _ = logtrim("register chat ann")
+    append_unsynced(old_record)
+    _ = logtrim(each("register chat bob", "save chat ann 30"))
+    main_host().edit_disk(disk => disk.restart(each(0..10)))
+    append_unsynced(new_record)
+    _ = logtrim("trim chat --keep 30d")
+  })
+}
+
+test "a log that has lost a record is another log, since all those after it have moved"
+    with scenarios {
   with_log(numbered(0, 1000), () => {
     add_reader("ann", 25_000)
     _ = logtrim("trim chat --keep 30d")

@@ -169,29 +169,37 @@ pub fn Registry.sync_positions(self, readers: [Reader]) {
 }
 
 // Returns the reader's position. A new reader begins at the first surviving offset.
-pub fn Registry.register(self, reader: Name) -> Size {
+pub fn Registry.register(self, log: io.File, reader: Name) -> Size {
   @create()
   _lock = @lock_readers()
+  start = @start()
+  @recognize_for_reader(log, start)
   if @read_offset(@reader_path(reader)) is some(position) {
     // The run that registered it may have been killed before it synced.
     @logs.sync(@readers_path())
     return position
   }
 
-  start = @start()
   @save_offset(@reader_path(reader), start)
   start
 }
 
-pub fn Registry.save_position(self, reader: Reader, log_size: Size) {
+pub fn Registry.save_position(self, log: io.File, reader: Reader) {
   _lock = @lock_registered(reader.name)
-  reader.check_inside(@start(), log_size)
+  start = @start()
+  @recognize_for_reader(log, start)
+  reader.check_inside(start, log.size())
   @save_offset(@reader_path(reader.name), reader.position)
 }
 
 pub fn Registry.unregister(self, reader: Name) {
   _lock = @lock_registered(reader)
   @logs.remove(@reader_path(reader))
+}
+
+// A reader under a third account may have no access to the fingerprint. A trim never skips it.
+fn Registry.recognize_for_reader(self, log: io.File, start: Size) {
+  @recognize_log(log, start) catch io.Error { reason: :denied, .. } {}
 }
 
 // Takes the readers' lock, and fails unless this is one of them.

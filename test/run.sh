@@ -51,6 +51,35 @@ for copy in filled original; do
   trim_to 1000000
 done
 
+# A log that has been replaced has records that ann hasn't read, so the old offsets don't apply to it.
+# It may get another inode number, the same one again, or keep the one that it has.
+tr 0 9 < original | sed 's/"time":"[^"]*"/"time":"2020-01-01T00:00:00Z"/' > others
+for make_way in 'mv logs/chat moved' 'rm logs/chat' true; do
+  rm -r logs/.logtrim
+  cat original > logs/chat
+  sync logs/chat
+  "$PROGRAM" logs register chat ann > report
+  "$PROGRAM" logs save chat ann 25000
+  trim_to 25000
+
+  $make_way
+  cat others > logs/chat
+  code=0
+  "$PROGRAM" logs trim chat --keep 30d 2> error || code=$?
+  expect_equal "$code" 1
+  grep -q 'seems to have been replaced' error || { cat error; exit 1; }
+  cmp logs/chat others
+done
+
+# A copy of the whole folder, as on a new disk, goes on from where the old one was.
+cat original > logs/chat
+trim_to 25000
+mv logs old_logs
+cp -a old_logs logs
+sync logs/chat
+"$PROGRAM" logs save chat ann 500000
+trim_to 500000
+
 # Another name for the log has none of its readers, so it can't be used to get around them.
 expect_refusal() {
   code=0
