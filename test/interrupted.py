@@ -1,0 +1,101 @@
+#!/usr/bin/env python3
+"""Stops the built program before each call of holes.c, on a real disk, and interferes with it."""
+import itertools
+import os
+import shutil
+import signal
+import subprocess
+from pathlib import Path
+
+TRIM = [os.environ["PROGRAM"], "logs", "trim", "chat", "--keep", "30d"]
+LOG = Path("logs/chat")
+START = Path("logs/.logtrim/chat/start")
+PAUSE = os.path.abspath("pause.so")
+
+
+def records(numbers, padding=0):
+    """Returns expired records, each of which has 50 bytes and its padding."""
+    line = b'{"time":"2020-01-01T00:00:00Z","id":"%010d' + b"x" * padding + b'"}\n'
+    return b"".join(line % number for number in numbers)
+
+
+def make_log(contents, position):
+    for folder in ["logs", "outside"]:
+        shutil.rmtree(folder, ignore_errors=True)
+        os.mkdir(folder)
+    LOG.write_bytes(contents)
+    for command in ["register chat ann", f"save chat ann {position}"]:
+        subprocess.run([*TRIM[:2], *command.split()], check=True, capture_output=True)
+
+
+def paused_trims(contents, position):
+    """Yields a trim of a fresh log for each call, stopped just before it."""
+    for call in itertools.count(1):
+        make_log(contents, position)
+        settings = {**os.environ, "LD_PRELOAD": PAUSE, "PAUSE_AT": str(call)}
+        pipes = {"stdout": subprocess.PIPE, "stderr": subprocess.PIPE}
+        with subprocess.Popen(TRIM, env=settings, text=True, **pipes) as trim:
+            try:
+                event = os.waitid(os.P_PID, trim.pid, os.WEXITED | os.WSTOPPED | os.WNOWAIT)
+                if event.si_code != os.CLD_STOPPED:
+                    assert trim.wait() == 0 and call > 1, "pause.c didn't stop the program"
+                    return
+                yield trim
+            finally:
+                trim.kill()
+
+
+def resume_to_failure(trim):
+    trim.send_signal(signal.SIGCONT)
+    report, error = trim.communicate(timeout=30)
+    assert (trim.returncode, report) == (1, ""), (report, error)
+    return error
+
+
+def snapshot():
+    paths = [*Path("outside").rglob("*"), LOG]
+    return {path: path.read_bytes() for path in paths if path.is_file()}
+
+
+def swap_folder():
+    os.rename("logs", "outside/logs")
+    os.symlink("outside", "logs")
+
+
+REPLACED, LINK = "the log has been replaced by another file", "Too many levels of symbolic links"
+
+# Each puts something under the log's name, once the log is outside/moved and another is
+# outside/chat. Beside it are the words that the trim's failure may have.
+SWAPS = {
+    "nothing": (lambda: None, ["No such file or directory"]),
+    "another file": (lambda: shutil.copy("outside/chat", LOG), [REPLACED]),
+    "a copy": (lambda: shutil.copy("outside/moved", LOG), [REPLACED]),
+    "a hard link to another file": (lambda: os.link("outside/chat", LOG), [REPLACED]),
+    "a symbolic link to another file": (lambda: LOG.symlink_to("../outside/chat"), [LINK]),
+    "a symbolic link to the log": (lambda: LOG.symlink_to("../outside/moved"), [LINK]),
+    "a link in place of the folder": (swap_folder, [REPLACED]),
+    # Which of these it is depends on whether the call opens the pipe to read or to write.
+    "a pipe": (lambda: os.mkfifo(LOG), [REPLACED, "No such device or address"]),
+}
+
+
+def test_only_the_file_that_was_read_is_punched():
+    for name, (swap, reasons) in SWAPS.items():
+        for trim in paused_trims(records(range(1000)), 25000):
+            Path("outside/chat").write_bytes(records(range(1000, 2000)))
+            LOG.rename("outside/moved")
+            swap()
+            before = snapshot()
+            error = resume_to_failure(trim)
+            assert any(reason in error for reason in reasons), (name, error)
+            assert {path: path.read_bytes() for path in before} == before, name
+            if os.path.islink("logs"):
+                os.remove("logs")
+
+
+compiler = os.environ.get("CC", "cc")
+source = Path(__file__).with_name("pause.c")
+subprocess.run([compiler, "-shared", "-fPIC", "-o", PAUSE, source], check=True)
+for name, test in list(globals().items()):
+    if name.startswith("test_"):
+        test()
