@@ -6,7 +6,8 @@
 #include <unistd.h>
 #include "stet.h"
 
-// Returns a descriptor, or -1 with errno set. That's ESTALE if the file has been replaced.
+// Returns a descriptor, or -1 with errno set. That's ESTALE if the file has been replaced, and
+// EMLINK if it has gained another name.
 static int open_same_file(FileId file, int access) {
   char *path = stet_allocate(file.path.size + 1);
   memcpy(path, file.path.data, file.path.size);
@@ -22,6 +23,8 @@ static int open_same_file(FileId file, int access) {
     error = errno;
   } else if ((int64_t)status.st_dev != file.device || (int64_t)status.st_ino != file.inode) {
     error = ESTALE;
+  } else if (status.st_nlink > 1) {
+    error = EMLINK;
   }
   if (error == 0) return fd;
 
@@ -32,6 +35,7 @@ static int open_same_file(FileId file, int access) {
 
 static StetOutcome fail_with_errno(int error) {
   if (error == ESTALE) return stet_fail("the log has been replaced by another file");
+  if (error == EMLINK) return stet_fail("the log has gained another hard link");
   if (error == EOPNOTSUPP) return stet_fail("this file system can't punch holes");
   return stet_fail("%s", strerror(error));
 }

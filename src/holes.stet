@@ -1,7 +1,7 @@
 // Finds holes in a file and makes them, which the standard library can't. holes.c has the calls.
 import glue
 
-// A call fails if the path has come to mean some other file.
+// A call fails if the path has come to mean some other file, or the file has gained another name.
 pub data FileId { path: List<u8>, device: Int, inode: Int }
 
 pub port Holes {

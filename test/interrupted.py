@@ -73,6 +73,7 @@ SWAPS = {
     "a hard link to another file": (lambda: os.link("outside/chat", LOG), [REPLACED]),
     "a symbolic link to another file": (lambda: LOG.symlink_to("../outside/chat"), [LINK]),
     "a symbolic link to the log": (lambda: LOG.symlink_to("../outside/moved"), [LINK]),
+    "a hard link to the log": (lambda: os.link("outside/moved", LOG), ["another hard link"]),
     "a link in place of the folder": (swap_folder, [REPLACED]),
     # Which of these it is depends on whether the call opens the pipe to read or to write.
     "a pipe": (lambda: os.mkfifo(LOG), [REPLACED, "No such device or address"]),
