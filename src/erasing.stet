@@ -3,20 +3,15 @@ import io
 import ./holes { FileId, Holes }
 import ./records { last_record_end }
 
-type StepBytes = Int where 1 <= it <= 1 << 30
+pub type StepBytes = Int where 1 <= it <= 1 << 30
 
 // The kernel keeps a log's writers waiting during a punch, for most of a second if it's 8 GB.
-const usual_step_bytes: StepBytes = 16 * 1024 * 1024
+pub const usual_step_bytes: StepBytes = 16 * 1024 * 1024
 
 // Erases everything below `start`, and returns the number of bytes freed. Each step ends where a
 // record does, so a run that's killed between two of them leaves none half erased. Each begins at
 // 0, so that it takes in the block where the last one ended, which was only zeroed.
-pub fn erase(
-  file: io.File,
-  id: FileId,
-  start: Size,
-  step_bytes: StepBytes = usual_step_bytes,
-) -> Int {
+pub fn erase(file: io.File, id: FileId, start: Size, step_bytes: StepBytes) -> Int {
   claim before Holes.punch(punched, end) { punched == id and end <= start }
   claim before Holes.punch(_, end) {
     end == start or last last_record_end returned some(found) and found == end

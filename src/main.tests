@@ -3,10 +3,11 @@ import file_details
 import glue
 import sim
 import unix { FakeProcess, Process }
+import ./erasing { StepBytes }
 import ./holes { FileId, Holes }
 import server/scenarios {
-  CommandResult, check_all_or_nothing, check_concurrent, main_host, power_loss, read_file,
-  run_command, write_file,
+  CommandResult, check_all_or_nothing, check_concurrent, kill, main_host, power_loss, read_file,
+  remove_file, run_command, write_file,
 }
 
 // A test's clock starts in March 2027. Each of these records has 30 bytes.
@@ -15,6 +16,7 @@ const new_record = "2027-03-01T00:00:00Z new chat\n"
 const chat = old_record.repeat(4) + new_record + old_record
 
 const start_file = "logs/.logtrim/chat/start"
+const fingerprint_file = "logs/.logtrim/chat/fingerprint"
 const ann_file = "logs/.logtrim/chat/readers/ann"
 
 // The simulated disk has no holes, so this writes zeros, and counts a zero as taking no space.
@@ -365,6 +367,73 @@ test "whatever fails, the published start leads to intact records" with scenario
   })
 }
 
+// It stands in for main, whose steps are far larger than a simulated log.
+fn trim_chat_in_steps(step_bytes: StepBytes) -> u8 {
+  policy = Policy { cutoff: Clock.now() - 720h, time_field: "time" }
+  settings = trimming.Settings { policy, allows_no_readers: false, step_bytes }
+  with Holes = FakeHoles {}, Process = FakeProcess {} {
+    _ = trimming.trim(io.Folder.open_to_edit("logs"), "chat", settings) catch _ { return 1 }
+  }
+
+  0
+}
+
+// Its records end at 30, 60, 170, 200 and 230.
+const uneven_chat =
+  old_record.repeat(2) + old_record.replace("old", "o".repeat(83)) + old_record + new_record
+
+// A simulation can't pause inside FakeHoles. With steps this small, a read that it can pause at
+// comes between any two punches.
+fn with_stepped_trims(scene: fn()) {
+  scenarios.run(
+    () => trim_chat_in_steps(10),
+    autostart: false,
+    files: [("logs/chat", uneven_chat), (ann_file, "230\n"), (start_file, "0\n")],
+    scene,
+  )
+}
+
+fn published_start() -> Size {
+  Size.of(read_file(start_file)?.trim().to_int() else -1) else panic("the start is damaged")
+}
+
+test "a kill between any two steps of a punch leaves whole records" with scenarios {
+  with_stepped_trims(() => {
+    var hole_ends = Set<Int>()
+    for operation in 1..=250 {
+      write_file("logs/chat", uneven_chat)
+      write_file(start_file, "0\n")
+      remove_file(fingerprint_file)
+      (_, killed) = sim.pause_at_file_operation(operation, 5s, () => run_command(""), _ => kill())
+      if operation == 250 { expect killed is none }  // So no operation was left out.
+
+      hole_end = read_file("logs/chat")?.bytes.find_where(byte => byte != 0) else panic("it's gone")
+      expect read_file("logs/chat") == erased(uneven_chat, hole_end)
+      expect hole_end <= published_start()
+      hole_ends.add(hole_end)
+
+      expect run_command("").exit_code == 0
+      expect published_start() == 200 and read_file("logs/chat") == erased(uneven_chat, 200)
+    }
+
+    expect hole_ends.keys() == [0, 30, 60, 170, 200]
+  })
+}
+
+test "whatever fails between the steps, the next trim finishes the hole" with scenarios {
+  set_time_limit(120s)
+  with_stepped_trims(() => {
+    simulate(() => for _ in 0..2 { _ = run_command("") })
+    power_loss()
+    start = published_start()
+    expect start is 0 | 200
+    expect read_file("logs/chat")?.slice(start, uneven_chat.size) == uneven_chat[start..]
+
+    expect run_command("").exit_code == 0
+    expect published_start() == 200 and read_file("logs/chat") == erased(uneven_chat, 200)
+  })
+}
+
 fn append_unsynced(record: Str) {
   main_host().run_function(() => {
     io.open_to_write("logs/chat", create: false).add(record) catch e { panic("{e}") }
@@ -680,7 +749,6 @@ test "nor does a hard link that's taken away once root has opened it" with scena
   }))
 }
 
-const fingerprint_file = "logs/.logtrim/chat/fingerprint"
 const replaced = "the log seems to have been replaced: remove logs/.logtrim/chat and register the readers again, or if it's the same log, remove just {fingerprint_file}"
 
 // Returns expired records of 50 bytes, no two of them alike.

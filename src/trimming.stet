@@ -2,7 +2,7 @@
 import file_details
 import io
 import system
-import ./erasing { erase }
+import ./erasing { StepBytes, erase, usual_step_bytes }
 import ./expiry { Expired, Policy, find_expired, has_only_leftovers }
 import ./holes { FileId, Holes }
 import ./links { is_only_name }
@@ -10,7 +10,11 @@ import ./progress { finished_end, slow_readers }
 import ./records { is_boundary, lacks, last_record_end }
 import ./registry { Name, Reader, Registry }
 
-pub data Settings { policy: Policy, allows_no_readers: Bool }
+pub data Settings {
+  policy: Policy,
+  allows_no_readers: Bool,
+  step_bytes: StepBytes = usual_step_bytes,
+}
 
 pub type Refusal =
   | no_readers
@@ -120,7 +124,7 @@ pub fn trim(logs: io.Folder, name: Name, settings: Settings) -> Outcome {
   registry.publish(plan.start)
   _ = take lock
 
-  freed_bytes = erase(file, id, plan.start) catch e {
+  freed_bytes = erase(file, id, plan.start, settings.step_bytes) catch e {
     fail NotErased { start: plan.start, reason: "{e}" }
   }
 

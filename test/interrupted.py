@@ -94,6 +94,29 @@ def test_only_the_file_that_was_read_is_punched():
                 os.remove("logs")
 
 
+def test_a_kill_between_steps_leaves_whole_records():
+    """The log takes four steps of 16 MiB, and neither a step nor a block ends with a record."""
+    record_size, start = 1001, 1001 * 55_000
+    contents = records(range(56_000), padding=record_size - 50)
+    hole_ends = set()
+    for trim in paused_trims(contents, start + 500):
+        trim.kill()
+        trim.wait()
+        rest = LOG.read_bytes().lstrip(b"\0")
+        hole_end = len(contents) - len(rest)
+        assert hole_end % record_size == 0 and rest == contents[hole_end:], hole_end
+        assert START.read_text() in ["0\n", f"{start}\n"] and hole_end <= int(START.read_text())
+        hole_ends.add(hole_end)
+
+        subprocess.run(TRIM, check=True, capture_output=True)
+        assert START.read_text() == f"{start}\n"
+        assert LOG.read_bytes() == bytes(start) + contents[start:]
+        with open(LOG, "rb") as log:
+            assert os.lseek(log.fileno(), 0, os.SEEK_DATA) > start - LOG.stat().st_blksize
+
+    assert len(hole_ends - {0, start}) == 3, hole_ends
+
+
 compiler = os.environ.get("CC", "cc")
 source = Path(__file__).with_name("pause.c")
 subprocess.run([compiler, "-shared", "-fPIC", "-o", PAUSE, source], check=True)
