@@ -19,12 +19,21 @@ const start_file = "logs/.logtrim/chat/start"
 const fingerprint_file = "logs/.logtrim/chat/fingerprint"
 const ann_file = "logs/.logtrim/chat/readers/ann"
 
-// The simulated disk has no holes, so this writes zeros, and counts a zero as taking no space.
+// The simulated disk has no holes, so this writes zeros, and counts a zero as taking no space. It
+// checks the file's identity as holes.c does, which test/interrupted.py tries.
 type FakeHoles { can_punch: Bool = true, may_write: Bool = true }
 
 fn with_file<T: Owned>(id: FileId, f: fn(io.File) -> T fails io.Error) -> T {
   if sim.should_fail("holes") { fail glue.LibraryError { message: "Input/output error" } }
-  f(io.Folder.open_to_edit(".").open_to_write(id.path.utf8_lossy(), create: false)) catch e {
+  {
+    file = io.Folder.open_to_edit(".").open_to_write(id.path.utf8_lossy(), create: false)
+    found = file_details.metadata_of(file)
+    if (found.device, found.inode) != (id.device, id.inode) or found.links > 1 {
+      fail file.error(:changed)
+    }
+
+    f(file)
+  } catch e {
     fail glue.LibraryError { message: "{e}" }
   }
 }
@@ -711,7 +720,7 @@ fn register_at_30() {
 test "no link, at any name, has any command of root's harm what's outside" with scenarios {
   with_owned_log(() => expect_outside_unharmed(() => {
     register_at_30()
-    plant_somewhere(each(Link.all), each(0..7))
+    plant_somewhere(each(Link.all), each(0..8))
     if each(false, true) { main_host().edit_disk(disk => disk.free_bytes = 0) }
     _ = run_command(each(Concurrent.all).arguments)
   }))
@@ -728,6 +737,40 @@ test "nor does a link that arrives while root creates the registry" with scenari
     )
 
     if operation == 250 { expect planted is none }  // So no operation was left out.
+  }))
+}
+
+// The disk is full for one of the trims, since only then is a file in the registry changed in
+// place.
+// Each command makes fewer file operations than its limit.
+table Attacked      | arguments: Str              | is_disk_full: Bool | operation_limit: Int {
+  trim              | "logs trim chat --keep 30d" | false              | 190
+  trim_on_full_disk | "logs trim chat --keep 30d" | true               | 210
+  register          | "logs register chat bob"    | false              | 120
+  save              | "logs save chat ann 60"     | false              | 90
+  unregister        | "logs unregister chat ann"  | false              | 20
+}
+
+test "nor does a link that arrives partway through any other command" with scenarios {
+  set_time_limit(120s)
+  run_as_written()
+  with_owned_log(() => expect_outside_unharmed(() => {
+    register_at_30()
+    append_unsynced(old_record)  // So the fingerprint is written too.
+    expect in_logs(logs => logs.walk(enter: _ => true)).size == 8  // So no name is left out.
+    (command, link, choice) = (each(Attacked.all), each(Link.all), each(0..8))
+    if command.is_disk_full { main_host().edit_disk(disk => disk.free_bytes = 0) }
+
+    operation = each(1..=command.operation_limit)
+    (_, planted) = sim.pause_at_file_operation(
+      operation,
+      5s,
+      () => run_command(command.arguments),
+      _ => plant_somewhere(link, choice),
+    )
+
+    // So no operation was left out.
+    if operation == command.operation_limit { expect planted is none }
   }))
 }
 
