@@ -5,6 +5,8 @@ import sim
 import unix { FakeProcess, Process }
 import ./erasing { StepBytes }
 import ./holes { FileId, Holes }
+import ./model { Entry, Expected, Model, Place, Time, Trim }
+import ./records { usual_chunk_bytes }
 import server/scenarios {
   CommandResult, check_all_or_nothing, check_concurrent, kill, main_host, power_loss, read_file,
   remove_file, run_command, write_file,
@@ -1009,4 +1011,91 @@ test "trims match a simple model" (front: List<u8>, rest: List<Line>, rounds: Li
       expect_trimmed(contents, start)
     }
   })
+}
+
+type Who = ann | bob
+
+type Step =
+  | append(Entry, padding: u8, is_finished: Bool)
+  | register(Who)
+  | save(Who, Place)
+  | save_by_itself(Who, Place)
+  | unregister(Who)
+  | trim(Trim)
+
+fn expect_as_modeled(arguments: Str, expected: Expected) {
+  outcome = run_command("logs {arguments}")
+  expect (outcome.exit_code, outcome.stderr == "") == (expected.exit_code, expected.exit_code == 0)
+  lines = outcome.stdout.lines()
+  expect lines.size == expected.lines.size
+  for at, line in lines {
+    expect "{line}\n".first_bytes(expected.lines[at].size) == expected.lines[at]
+  }
+}
+
+fn take_step(edit model: Model, step: Step) {
+  match step {
+    :append(entry, padding, is_finished) =>
+      append_unsynced(model.append(entry, padding, is_finished))
+    :register(who) => expect_as_modeled("register chat {who.name}", model.register(who.name))
+    :save(who, place) => {
+      offset = model.offset_of(place)
+      expect_as_modeled("save chat {who.name} {offset}", model.save(who.name, offset))
+    }
+    :save_by_itself(who, place) => {
+      offset = max(model.offset_of(place), model.position_of(who.name) else return)
+      if model.save(who.name, offset).exit_code == 0 { add_reader(who.name, offset) }
+    }
+    :unregister(who) => expect_as_modeled("unregister chat {who.name}", model.unregister(who.name))
+    :trim(trim) => expect_as_modeled(trim.arguments(), model.trim(trim))
+  }
+
+  expect_trimmed(model.contents, model.start)
+}
+
+fn expect_like_model(take model: Model, steps: [Step]) {
+  with_log(copy model.contents, () => for step in steps { take_step(edit model, step) })
+}
+
+// Few random steps would erase anything, so each round ends with a reader's save and a trim.
+type Round { steps: Steps, place: Place, trim: Trim }
+type Steps = List<Step> where it.size <= 4
+type Rounds = List<Round> where it.size <= 5
+
+fn steps_of(rounds: [Round]) -> List<Step> {
+  rounds.flat_map(
+    round => round.steps + [:register(:ann), :save(:ann, round.place), :trim(round.trim)]
+  )
+}
+
+test "any commands, with any options, match a model" (entries: List<(Entry, u8)>, rounds: Rounds)
+    with scenarios {
+  var model = Model.new()
+  for (entry, padding) in entries { _ = model.append(entry, padding) }
+  expect_like_model(model, steps_of(rounds))
+}
+
+test "so do trims of any three records, with a reader at the end of any of them" with scenarios {
+  run_as_written()
+  entries: List<Entry> = [:text(:years_ago), :object(:future, :years_ago), :no_time]
+  var model = Model.new()
+  for _ in 0..3 { _ = model.append(each(entries), 1) }
+  trim = Trim { reads_at: each(false, true), drops_undated: each(false, true) }
+  expect_like_model(model, steps_of([
+    Round { steps: [], place: Place { records_back: u8(each(0..=3)) }, trim },
+    Round { steps: [], place: Place { records_back: 0 }, trim },
+  ]))
+}
+
+// The first chunk's edge falls anywhere in a record or at its end, and a later one is over a chunk.
+test "so do those on a log of several chunks" (shift: u8, long: Entry, rounds: Rounds)
+    with scenarios {
+  set_time_limit(120s)
+  run_as_written()
+  var model = Model.new()
+  _ = model.append(:text(:years_ago), usual_chunk_bytes - 100 - shift)
+  for _ in 0..8 { _ = model.append(:object(:months_ago, :years_ago), 0) }
+  _ = model.append(long, usual_chunk_bytes)
+  for time in Time.all { _ = model.append(:text(time), 0) }
+  expect_like_model(model, steps_of(rounds.first_items(2)))
 }
