@@ -50,6 +50,10 @@ pub fn Reader.check_inside(self, start: Size, size: Size) {
   if @position > size { fail Problem.past_end(@name, @position, size) }
 }
 
+// Only this module can make these, so a function that takes one runs with that lock held.
+pub type TrimLock { _held: io.Lock }
+pub type ReadersLock { _held: io.Lock }
+
 pub type Registry { logs: read io.Folder, log: Name }
 
 pub fn Registry.new(logs: io.Folder, log: Name) -> Registry { Registry { logs, log } }
@@ -66,9 +70,9 @@ pub fn Registry.exists(self) -> Bool { @logs.exists(@readers_path()) }
 // Makes whichever of the registry's files are missing. Root makes them for the log's owner.
 pub fn Registry.create(self) {
   @make_folders()
-  _lock = @lock_readers()
-  if not @logs.exists(@start_path()) { @save_offset(@start_path(), 0) }
-  @keep_spare()
+  lock = @lock_readers()
+  if not @logs.exists(@start_path()) { @save_offset(@start_path(), 0, lock) }
+  @keep_spare(lock)
 }
 
 fn Registry.make_folders(self) {
@@ -84,28 +88,47 @@ fn Registry.log_metadata(self) -> Metadata {
 }
 
 // Sets a block aside for `publish`. If there's no room for it now, a later run tries again.
-fn Registry.keep_spare(self) {
+fn Registry.keep_spare(self, lock: ReadersLock) {
   if @logs.exists(@spare_path()) { return }
   longest = format_offset(1 << 56)
-  @save(@spare_path(), longest) catch io.Error { reason: :full, .. } {}
+  @save(@spare_path(), longest, lock) catch io.Error { reason: :full, .. } {}
 }
 
-// This is held for a whole trim. It doesn't hold up the readers or the log's writers.
-pub fn Registry.lock_trim(self) -> io.Lock {
-  @logs.subfolder(@folder_path()).lock(0s) catch io.Error { reason: :busy, .. } {
-    fail Problem.being_trimmed
+// Whether this subfolder has been locked, in the way that keeps everyone else out.
+spec fn Registry.has_locked(self, path: Str) -> Bool {
+  any io.Folder.subfolder(parent, opened) returned folder {
+    parent.name == @logs.name
+      and opened == path
+      and any io.Folder.lock(locked, _, is_shared) returned _ {
+        locked.name == folder.name and not is_shared
+      }
   }
 }
 
+// This is held for a whole trim. It doesn't hold up the readers or the log's writers.
+pub fn Registry.lock_trim(self) -> TrimLock {
+  claim if succeeds { @has_locked(@folder_path()) }
+
+  held = @logs.subfolder(@folder_path()).lock(0s) catch io.Error { reason: :busy, .. } {
+    fail Problem.being_trimmed
+  }
+
+  TrimLock { _held: held }
+}
+
 // While this is held, no reader joins or moves back, and nobody else moves the start.
-pub fn Registry.lock_readers(self) -> io.Lock { @logs.subfolder(@readers_path()).lock() }
+pub fn Registry.lock_readers(self) -> ReadersLock {
+  claim if succeeds { @has_locked(@readers_path()) }
+
+  ReadersLock { _held: @logs.subfolder(@readers_path()).lock() }
+}
 
 // Returns the first surviving offset.
 pub fn Registry.start(self) -> Size { @read_offset(@start_path()) else 0 }
 
 // A full disk is when a trim is needed most, so then this writes into the spare file's block.
-pub fn Registry.publish(self, start: Size) {
-  @save_offset(@start_path(), start) catch io.Error(e) {
+pub fn Registry.publish(self, start: Size, _turn: TrimLock, lock: ReadersLock) {
+  @save_offset(@start_path(), start, lock) catch io.Error(e) {
     if e.reason is not :full or not @logs.exists(@spare_path()) { fail e }
     spare = @logs.open_to_write(@spare_path(), create: false)
     if not is_only_name(@logs, @spare_path(), spare) { fail e }
@@ -126,18 +149,18 @@ pub fn Registry.check_log(self, log: io.File, start: Size) {
 }
 
 // Checks the log, and takes its fingerprint unless there's a good one.
-pub fn Registry.recognize_log(self, log: io.File, start: Size) {
+pub fn Registry.recognize_log(self, log: io.File, start: Size, lock: ReadersLock) {
   @check_log(log, start)
-  if @fingerprint()?.is_weak(log, start) else true { @renew_fingerprint(log, start) }
+  if @fingerprint()?.is_weak(log, start) else true { @renew_fingerprint(log, start, lock) }
 }
 
 // The log has to have been checked. The old fingerprint still fits it, so that stays if there's
 // nothing left to sample, or no room on the disk.
-pub fn Registry.renew_fingerprint(self, log: io.File, start: Size) {
+pub fn Registry.renew_fingerprint(self, log: io.File, start: Size, lock: ReadersLock) {
   fresh = Fingerprint.of_log(log, start)
   if @fingerprint() is some(known) and (fresh == known or fresh.is_empty()) { return }
   log.sync()  // Otherwise a power cut could take the sample, and the log would pass for another.
-  @save(@fingerprint_path(), json.encode(fresh)) catch io.Error { reason: :full, .. } {}
+  @save(@fingerprint_path(), json.encode(fresh), lock) catch io.Error { reason: :full, .. } {}
 }
 
 fn Registry.fingerprint(self) -> Fingerprint? {
@@ -171,25 +194,29 @@ pub fn Registry.sync_positions(self, readers: [Reader]) {
 // Returns the reader's position. A new reader begins at the first surviving offset.
 pub fn Registry.register(self, log: io.File, reader: Name) -> Size {
   @create()
-  _lock = @lock_readers()
+  lock = @lock_readers()
   start = @start()
-  @recognize_for_reader(log, start)
+  @recognize_for_reader(log, start, lock)
   if @read_offset(@reader_path(reader)) is some(position) {
     // The run that registered it may have been killed before it synced.
     @logs.sync(@readers_path())
     return position
   }
 
-  @save_offset(@reader_path(reader), start)
+  @write_position(Reader { name: reader, position: start }, lock)
   start
 }
 
 pub fn Registry.save_position(self, log: io.File, reader: Reader) {
-  _lock = @lock_registered(reader.name)
+  lock = @lock_registered(reader.name)
   start = @start()
-  @recognize_for_reader(log, start)
+  @recognize_for_reader(log, start, lock)
   reader.check_inside(start, log.size())
-  @save_offset(@reader_path(reader.name), reader.position)
+  @write_position(reader, lock)
+}
+
+fn Registry.write_position(self, reader: Reader, lock: ReadersLock) {
+  @save_offset(@reader_path(reader.name), reader.position, lock)
 }
 
 pub fn Registry.unregister(self, reader: Name) {
@@ -198,12 +225,12 @@ pub fn Registry.unregister(self, reader: Name) {
 }
 
 // A reader under a third account may have no access to the fingerprint. A trim never skips it.
-fn Registry.recognize_for_reader(self, log: io.File, start: Size) {
-  @recognize_log(log, start) catch io.Error { reason: :denied, .. } {}
+fn Registry.recognize_for_reader(self, log: io.File, start: Size, lock: ReadersLock) {
+  @recognize_log(log, start, lock) catch io.Error { reason: :denied, .. } {}
 }
 
 // Takes the readers' lock, and fails unless this is one of them.
-fn Registry.lock_registered(self, reader: Str) -> io.Lock {
+fn Registry.lock_registered(self, reader: Str) -> ReadersLock {
   lock = @lock_readers() catch io.Error { reason: :missing, .. } {
     fail Problem.not_registered(reader)
   }
@@ -218,10 +245,12 @@ fn Registry.read_offset(self, path: Str) -> Size? {
   parse_offset(contents) else fail Problem.not_an_offset(@logs.name_of(path))
 }
 
-fn Registry.save_offset(self, path: Str, offset: Size) { @save(path, format_offset(offset)) }
+fn Registry.save_offset(self, path: Str, offset: Size, lock: ReadersLock) {
+  @save(path, format_offset(offset), lock)
+}
 
-// The caller holds the readers' lock. A file that exists keeps its owner and mode.
-fn Registry.save(self, path: Str, contents: [u8]) {
+// A file that exists keeps its owner and mode.
+fn Registry.save(self, path: Str, contents: [u8], _lock: ReadersLock) {
   if not owners.is_root() { return @logs.save(path, contents) }
   @logs.with_parent(path, (folder, name) => {
     owners.save(folder, name, contents, like: @log_metadata())

@@ -50,17 +50,29 @@ pub data Outcome { plan: Plan, freed_bytes: Int }
 
 pub fn trim(logs: io.Folder, name: Name, settings: Settings) -> Outcome {
   // Nothing is erased until a start at or past it has been published.
-  claim before Holes.punch(_, end) { last Registry.publish(_, start) returned _ and end <= start }
+  claim before Holes.punch(_, end) {
+    last Registry.publish(_, start, _, _) returned _ and end <= start
+  }
 
   // The start never moves back, or past a reader.
-  claim before Registry.publish(_, start) {
+  claim before Registry.publish(_, start, _, _) {
     (last Registry.start returned old_start and old_start <= start)
       and (last Registry.readers returned readers
         and readers.all(reader => start <= reader.position))
   }
 
+  // Each was read after its lock was last taken. `publish` needs both locks, so they've been held
+  // ever since.
+  claim before Registry.publish(_, _, _, _) {
+    (after Registry.lock_trim returned _ { Registry.start returned _ })
+      and (after Registry.lock_readers returned _ { Registry.readers returned _ })
+  }
+
+  // All of that is about this log's registry.
+  claim before Registry.new(folder, log) { folder.name == logs.name and log == name }
+
   // It only moves over what the scan passed, to a place that `make_plan` chose.
-  claim before Registry.publish(_, start) {
+  claim before Registry.publish(_, start, _, _) {
     last Registry.start returned old_start
       and last find_expired(scanned, from, _, policy) returned expired
       and scanned.name == logs.name_of(name)
@@ -74,11 +86,11 @@ pub fn trim(logs: io.Folder, name: Name, settings: Settings) -> Outcome {
   }
 
   // The start stays where it is unless this account may erase below it.
-  claim before Registry.publish(_, _) { Holes.may_punch returned true }
+  claim before Registry.publish(_, _, _, _) { Holes.may_punch returned true }
   claim before Holes.punch(punched, _) { Holes.may_punch(punched) returned true }
 
   // What the new start relies on has been synced.
-  claim before Registry.publish(_, _) {
+  claim before Registry.publish(_, _, _, _) {
     io.File.sync returned _ and Registry.sync_positions returned _
   }
 
@@ -106,7 +118,7 @@ pub fn trim(logs: io.Folder, name: Name, settings: Settings) -> Outcome {
 
   registry = Registry.new(logs, name)
   registry.create()
-  _turn = registry.lock_trim()
+  turn = registry.lock_trim()
 
   old_start = registry.start()
   expired = scan(file, id, old_start, settings.policy)
@@ -116,12 +128,12 @@ pub fn trim(logs: io.Folder, name: Name, settings: Settings) -> Outcome {
 
   // The scan may take minutes, so the readers are only locked out after it.
   lock = registry.lock_readers()
-  registry.recognize_log(file, old_start)
+  registry.recognize_log(file, old_start, lock)
   readers = registry.readers()
   plan = make_plan(file, old_start, expired, readers, settings)
   registry.sync_positions(readers)
-  registry.renew_fingerprint(file, plan.start)
-  registry.publish(plan.start)
+  registry.renew_fingerprint(file, plan.start, lock)
+  registry.publish(plan.start, turn, lock)
   _ = take lock
 
   freed_bytes = erase(file, id, plan.start, settings.step_bytes) catch e {
