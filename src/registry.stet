@@ -124,7 +124,13 @@ pub fn Registry.lock_readers(self) -> ReadersLock {
 }
 
 // Returns the first surviving offset.
-pub fn Registry.start(self) -> Size { @read_offset(@start_path()) else 0 }
+pub fn Registry.start(self) -> Size {
+  claim if succeeds {
+    @has_read(@start_path(), result) or (result == 0 and @was_missing(@start_path()))
+  }
+
+  @read_offset(@start_path()) else 0
+}
 
 // A full disk is when a trim is needed most, so then this writes into the spare file's block.
 pub fn Registry.publish(self, start: Size, _turn: TrimLock, lock: ReadersLock) {
@@ -173,8 +179,26 @@ fn Registry.fingerprint(self) -> Fingerprint? {
 
 // Returns every reader, by name. It fails if it can't tell where one of them is.
 pub fn Registry.readers(self) -> List<Reader> {
+  claim never uses files except [files.read]
+  claim if succeeds {
+    any io.Folder.list_names(folder, path) returned listed {
+      folder.name == @logs.name and path == @readers_path() and every name in listed {
+        name.starts_with(".") or any reader in result { reader.name == name }
+      }
+    }
+  }
+
+  claim if succeeds {
+    every reader in result { @has_read(@reader_path(reader.name), reader.position) }
+  }
+
   var readers = List<Reader>()
-  for name in @logs.list_names(@readers_path()) {
+  names = @logs.list_names(@readers_path())
+  for at, name in names {
+    invariant every done in names[..at] {
+      done.starts_with(".") or any reader in readers { reader.name == done }
+    }
+
     if name.starts_with(".") { continue }
     path = @reader_path(name)
     position = @read_offset(path) else fail @logs.error(path, :missing)
@@ -239,6 +263,20 @@ fn Registry.lock_registered(self, reader: Str) -> ReadersLock {
   lock
 }
 
+// Whether this file has been read, and held this offset.
+spec fn Registry.has_read(self, path: Str, offset: Int) -> Bool {
+  any io.Folder.read(folder, name, _) returned contents {
+    folder.name == @logs.name
+      and name == path
+      and parse_offset(contents) is some(found)
+      and found == offset
+  }
+}
+
+spec fn Registry.was_missing(self, path: Str) -> Bool {
+  any io.Folder.read(_, name, _) failed io.Error { reason: :missing, .. } { name == path }
+}
+
 // Returns none if the file is missing.
 fn Registry.read_offset(self, path: Str) -> Size? {
   contents = @logs.read(path) catch io.Error { reason: :missing, .. } { return none }
@@ -260,3 +298,5 @@ fn Registry.save(self, path: Str, contents: [u8], _lock: ReadersLock) {
 fn format_offset(offset: Size) -> Text { "{offset}\n" }
 
 fn parse_offset(contents: [u8]) -> Size? { Size.of(try contents.trim().parse_digits(10)) }
+
+pub proof fn offset_reads_back(offset: Size) { claim parse_offset(format_offset(offset)) == offset }
