@@ -11,6 +11,35 @@ import ./trimming
 claim never uses Registry.publish except [trimming.trim]
 claim never uses Holes.punch except [trimming.trim]
 
+// No command puts a reader below the start. `write_position` needs the readers' lock, so that has
+// been held since the start was read.
+claim before Registry.write_position(_, reader, _) {
+  (last Registry.start returned start and start <= reader.position)
+    and (after Registry.lock_readers returned _ { Registry.start returned _ })
+}
+
+// Nothing else writes a reader's file, since each of these says which files it saves.
+claim never uses Registry.save except [
+  Registry.write_position,
+  Registry.create,
+  Registry.publish,
+  Registry.renew_fingerprint,
+]
+
+// Nor does any command change a file behind the registry's back.
+claim never uses files except [
+  files.read,
+  io.Folder.open_to_edit,
+  io.Folder.sync,
+  io.Folder.lock,
+  io.File.sync,
+  Holes,
+  Registry.make_folders,
+  Registry.save,
+  Registry.publish,
+  Registry.unregister,
+]
+
 // Frees the old beginnings of logs that are still being appended to, by punching holes in them.
 // Each LOG is the name of a file in FOLDER.
 data Options { folder: cli.File, command: Command }

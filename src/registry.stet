@@ -69,6 +69,15 @@ pub fn Registry.exists(self) -> Bool { @logs.exists(@readers_path()) }
 
 // Makes whichever of the registry's files are missing. Root makes them for the log's owner.
 pub fn Registry.create(self) {
+  // It never resets a start that's there.
+  claim before Registry.save(_, path, _, _) {
+    path == @spare_path()
+      or (path == @start_path()
+        and (after Registry.lock_readers returned _ {
+          io.Folder.exists(path: path) returned false
+        }))
+  }
+
   @make_folders()
   lock = @lock_readers()
   if not @logs.exists(@start_path()) { @save_offset(@start_path(), 0, lock) }
@@ -134,6 +143,11 @@ pub fn Registry.start(self) -> Size {
 
 // A full disk is when a trim is needed most, so then this writes into the spare file's block.
 pub fn Registry.publish(self, start: Size, _turn: TrimLock, lock: ReadersLock) {
+  claim before Registry.save(_, path, _, _) { path == @start_path() }
+  claim if succeeds {
+    @has_saved(@start_path(), start) or @has_published_by_spare(start)
+  }
+
   @save_offset(@start_path(), start, lock) catch io.Error(e) {
     if e.reason is not :full or not @logs.exists(@spare_path()) { fail e }
     spare = @logs.open_to_write(@spare_path(), create: false)
@@ -145,6 +159,17 @@ pub fn Registry.publish(self, start: Size, _turn: TrimLock, lock: ReadersLock) {
     spare.sync()
     @logs.rename(@spare_path(), @start_path())
   }
+}
+
+spec fn Registry.has_published_by_spare(self, start: Size) -> Bool {
+  any io.File.write_at(spare, at, contents) returned _ {
+    spare.name == @logs.name_of(@spare_path())
+      and at == 0
+      and contents == format_offset(start).bytes
+  }
+    and any io.Folder.rename(_, from, to, is_durable, _) returned _ {
+      from == @spare_path() and to == @start_path() and is_durable
+    }
 }
 
 // Fails if `log` isn't the one that the offsets are in. With no fingerprint, any log passes.
@@ -163,6 +188,8 @@ pub fn Registry.recognize_log(self, log: io.File, start: Size, lock: ReadersLock
 // The log has to have been checked. The old fingerprint still fits it, so that stays if there's
 // nothing left to sample, or no room on the disk.
 pub fn Registry.renew_fingerprint(self, log: io.File, start: Size, lock: ReadersLock) {
+  claim before Registry.save(_, path, _, _) { path == @fingerprint_path() }
+
   fresh = Fingerprint.of_log(log, start)
   if @fingerprint() is some(known) and (fresh == known or fresh.is_empty()) { return }
   log.sync()  // Otherwise a power cut could take the sample, and the log would pass for another.
@@ -217,6 +244,17 @@ pub fn Registry.sync_positions(self, readers: [Reader]) {
 
 // Returns the reader's position. A new reader begins at the first surviving offset.
 pub fn Registry.register(self, log: io.File, reader: Name) -> Size {
+  claim if succeeds {
+    @has_read(@reader_path(reader), result) or @has_saved(@reader_path(reader), result)
+  }
+
+  // A reader that's known isn't moved, and a new one misses nothing that survives.
+  claim before Registry.write_position(_, joined, _) {
+    @was_missing(@reader_path(joined.name))
+      and last Registry.start returned start
+      and joined.position == start
+  }
+
   @create()
   lock = @lock_readers()
   start = @start()
@@ -232,6 +270,9 @@ pub fn Registry.register(self, log: io.File, reader: Name) -> Size {
 }
 
 pub fn Registry.save_position(self, log: io.File, reader: Reader) {
+  claim before Registry.write_position(_, saved, _) { saved == reader }
+  claim if succeeds { @has_saved(@reader_path(reader.name), reader.position) }
+
   lock = @lock_registered(reader.name)
   start = @start()
   @recognize_for_reader(log, start, lock)
@@ -240,10 +281,17 @@ pub fn Registry.save_position(self, log: io.File, reader: Reader) {
 }
 
 fn Registry.write_position(self, reader: Reader, lock: ReadersLock) {
+  claim before Registry.save(_, path, contents, _) {
+    path == @reader_path(reader.name) and contents == format_offset(reader.position).bytes
+  }
+
   @save_offset(@reader_path(reader.name), reader.position, lock)
 }
 
 pub fn Registry.unregister(self, reader: Name) {
+  claim before io.Folder.remove(_, path, _) { path == @reader_path(reader) }
+  claim never uses files except [files.read, Registry.lock_readers, io.Folder.remove]
+
   _lock = @lock_registered(reader)
   @logs.remove(@reader_path(reader))
 }
@@ -270,6 +318,12 @@ spec fn Registry.has_read(self, path: Str, offset: Int) -> Bool {
       and name == path
       and parse_offset(contents) is some(found)
       and found == offset
+  }
+}
+
+spec fn Registry.has_saved(self, path: Str, offset: Size) -> Bool {
+  any Registry.save(_, name, contents, _) returned _ {
+    name == path and contents == format_offset(offset).bytes
   }
 }
 
