@@ -25,6 +25,16 @@ pub spec fn all_may_go(contents: List<u8>, start: Int, end: Int, policy: Policy)
   }
 }
 
+// Whether the last record in `start..end` has a time, and has expired.
+spec fn ends_with_expired(contents: List<u8>, start: Int, end: Int, policy: Policy) -> Bool {
+  any from: Size {
+    is_boundary(contents, start, from)
+      and is_line(contents, from, end)
+      and stamp_of(contents[from..end - 1], policy.time_field) is :dated(time)
+      and time < policy.cutoff
+  }
+}
+
 // Reads from `start`, where a record begins, to the first record that has to stay.
 pub fn find_expired(file: io.File, start: Size, size: Size, policy: Policy) -> Expired {
   claim never uses files except [files.read]
@@ -32,6 +42,13 @@ pub fn find_expired(file: io.File, start: Size, size: Size, policy: Policy) -> E
   claim every contents: List<u8> {
     if succeeds and io.holds(file.name, contents) {
       is_boundary(contents, start, result.end) and all_may_go(contents, start, result.end, policy)
+    }
+  }
+
+  // A record with no readable time only goes if an expired one follows it.
+  claim every contents: List<u8> {
+    if succeeds and io.holds(file.name, contents) and result.end > start {
+      ends_with_expired(contents, start, result.end, policy)
     }
   }
 
@@ -45,6 +62,12 @@ pub fn find_expired(file: io.File, start: Size, size: Size, policy: Policy) -> E
           and is_boundary(contents, start, end)
           and is_boundary(contents, start, cursor.at)
           and all_may_go(contents, start, cursor.at, policy)
+      }
+    }
+
+    invariant every contents: List<u8> {
+      if io.holds(file.name, contents) and end > start {
+        ends_with_expired(contents, start, end, policy)
       }
     }
 

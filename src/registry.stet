@@ -174,6 +174,10 @@ spec fn Registry.has_published_by_spare(self, start: Size) -> Bool {
 
 // Fails if `log` isn't the one that the offsets are in. With no fingerprint, any log passes.
 pub fn Registry.check_log(self, log: io.File, start: Size) {
+  claim if succeeds {
+    @was_missing(@fingerprint_path()) or Fingerprint.matches returned true
+  }
+
   if @fingerprint() is some(known) and not known.matches(log, start) {
     fail Problem.replaced(@logs.name_of(@folder_path()), @logs.name_of(@fingerprint_path()))
   }

@@ -89,9 +89,26 @@ pub fn trim(logs: io.Folder, name: Name, settings: Settings) -> Outcome {
   claim before Registry.publish(_, _, _, _) { Holes.may_punch returned true }
   claim before Holes.punch(punched, _) { Holes.may_punch(punched) returned true }
 
-  // What the new start relies on has been synced.
+  // What the new start relies on has been synced: the log since it was scanned, and each position.
   claim before Registry.publish(_, _, _, _) {
-    io.File.sync returned _ and Registry.sync_positions returned _
+    (after find_expired returned _ {
+      any io.File.sync(synced) returned _ { synced.name == logs.name_of(name) }
+    })
+      and last Registry.readers returned readers
+      and last Registry.sync_positions(_, synced_readers) returned _
+      and synced_readers == readers
+  }
+
+  // The log has been compared with its fingerprint, and it's the file that's punched.
+  claim before Registry.publish(_, _, _, _) {
+    last Registry.start returned old_start
+      and any Registry.check_log(_, log, start) returned _ {
+        log.name == logs.name_of(name) and start == old_start
+      }
+  }
+
+  claim before Holes.punch(punched, _) {
+    any identify(_, _, log) returned id { log.name == logs.name_of(name) and id == punched }
   }
 
   // Outside the registry, a hole is the only change that it makes.
