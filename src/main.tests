@@ -394,10 +394,10 @@ const uneven_chat =
   old_record.repeat(2) + old_record.replace("old", "o".repeat(83)) + old_record + new_record
 
 // A simulation can't pause inside FakeHoles. With steps this small, a read that it can pause at
-// comes between any two punches.
+// comes between any two punches, and none of them ends where a record does.
 fn with_stepped_trims(scene: fn()) {
   scenarios.run(
-    () => trim_chat_in_steps(10),
+    () => trim_chat_in_steps(7),
     autostart: false,
     files: [("logs/chat", uneven_chat), (ann_file, "230\n"), (start_file, "0\n")],
     scene,
@@ -899,6 +899,39 @@ test "a log that has lost a record is another log, since all those after it have
     edited = erased(numbered(0, 800) + numbered(801, 300), 25_000)
     replace_log(each(Replacement.all), edited)
     expect_trim_refused_as_replaced(edited)
+  })
+}
+
+test "each trim's fingerprint takes in what has been appended since the last one" with scenarios {
+  with_log(numbered(0, 200), () => {
+    add_reader("ann", 1000)
+    _ = logtrim("trim chat --keep 30d")
+    append_unsynced(numbered(200, 200))
+    _ = logtrim("trim chat --keep 30d")
+
+    edited = erased(numbered(0, 250) + numbered(251, 200), 1000)
+    replace_log(each(Replacement.all), edited)
+    expect_trim_refused_as_replaced(edited)
+  })
+}
+
+test "on a full disk, the old fingerprint goes on telling the log from another" with scenarios {
+  contents = numbered(0, 4)
+  with_log(numbered(0, 2), () => {
+    _ = logtrim("register chat ann")
+    append_unsynced(numbered(2, 2))
+    add_reader("ann", 150)
+    before = read_file(fingerprint_file)
+    main_host().edit_disk(disk => disk.free_bytes = 0)
+    _ = logtrim("trim chat --keep 30d")
+    expect_trimmed(contents, 150)
+    expect read_file(fingerprint_file) == before
+
+    main_host().edit_disk(disk => disk.free_bytes = 10_000)
+    _ = logtrim("trim chat --keep 30d --dry-run")
+    others = numbered(4, 4)
+    replace_log(each(Replacement.all), others)
+    expect_trim_refused_as_replaced(others)
   })
 }
 
