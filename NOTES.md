@@ -7,7 +7,8 @@ None.
 1. A surviving record keeps its exact bytes and its offset, even one that's appended during a trim.
 2. No record is left half erased: the surviving part of a log always begins where a record begins.
    A power cut during a punch can tear records below that, and the next trim erases them.
-3. Nothing that a registered reader hasn't read is removed.
+3. Nothing that a registered reader hasn't read is removed. So a log that has been replaced is
+   refused, as far as its fingerprint can tell (README.md).
 4. An unexpired record stops the trim, even when older timestamps follow it.
 5. The first surviving offset is published, and safe from a power cut, before anything below it is
    erased. It never moves back.
@@ -24,9 +25,13 @@ None.
   name or is 1 GiB or more. Bytes that aren't UTF-8 don't matter.
 - A reader in the middle of a record keeps all of that record.
 - If a reader's file is damaged, or is below the start or past the log's end, that log isn't trimmed.
-- A log that's a symbolic link or has a second hard link is refused. Names can't begin with a dot.
+- A log that's a symbolic link or has a second hard link is refused. If it becomes so during a trim,
+  nothing more is punched. Names can't begin with a dot.
 - The start and the readers go with a log's name. To rename a log, rename its folder in .logtrim too.
-  After replacing a log with other contents, remove that folder and register the readers again.
+- `start` and `unregister` work on a log that has been replaced. A damaged fingerprint stops the rest.
+- A trim renews the fingerprint. `register` and `save` do only if it's missing, is from before a copy,
+  or has less than 4 KiB of surviving records, and they then sync the log. On a full disk it isn't
+  renewed, and the command goes on.
 - A trim refuses a log that's shorter than its start, or has records below that which have to stay.
   So an interrupted trim has to be finished with options that expire at least as much.
 - One log's failure doesn't stop the others. A second trim of a log fails at once, and doesn't wait.
