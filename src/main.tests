@@ -486,6 +486,21 @@ test "so does a power cut during a trim" with scenarios {
   })
 }
 
+test "a power cut after a save doesn't let a trim erase what's appended next" with scenarios {
+  // The log is longer than its fingerprint's sample, so `save` has no need to renew that.
+  with_log(numbered(0, 100), () => {
+    _ = logtrim("register chat ann")
+    append_unsynced(numbered(100, 1))
+    _ = logtrim("save chat ann 5050")
+    main_host().edit_disk(disk => disk.restart(each(0..10)))
+
+    unread = numbered(101, 1)
+    append_unsynced(unread)
+    _ = logtrim("trim chat --keep 30d")
+    expect read_file("logs/chat")?.last_bytes(unread.size) == unread
+  })
+}
+
 test "a writer and two readers can act at any point of a trim" with scenarios {
   with_log(chat, () => {
     _ = logtrim("register chat ann")
