@@ -18,6 +18,12 @@ claim before Registry.write_position(_, reader, _) {
     and (after Registry.lock_readers returned _ { Registry.start returned _ })
 }
 
+// Nor does one put a reader where a power cut could leave it past the log's end, and so past
+// records that are still to come. A trim has synced the log as far as the start.
+claim before Registry.write_position(registry, reader, _) {
+  (last Registry.start returned start and reader.position == start) or registry.has_synced_log()
+}
+
 // Nothing else writes a reader's file, since each of these says which files it saves.
 claim never uses Registry.save except [
   Registry.write_position,

@@ -331,6 +331,10 @@ spec fn Registry.has_saved(self, path: Str, offset: Size) -> Bool {
   }
 }
 
+pub spec fn Registry.has_synced_log(self) -> Bool {
+  any io.File.sync(synced) returned _ { synced.name == @logs.name_of(@log) }
+}
+
 spec fn Registry.was_missing(self, path: Str) -> Bool {
   any io.Folder.read(_, name, _) failed io.Error { reason: :missing, .. } { name == path }
 }
