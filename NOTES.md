@@ -8,7 +8,8 @@ None.
 2. No record is left half erased: the surviving part of a log always begins where a record begins.
    A power cut during a punch can tear records below that, and the next trim erases them.
 3. Nothing that a registered reader hasn't read is removed. So a log that has been replaced is
-   refused, as far as its fingerprint can tell (README.md).
+   refused, as far as its fingerprint can tell (README.md). And `save` syncs the log first, so that
+   a power cut can't leave a position past its end.
 4. An unexpired record stops the trim, even when older timestamps follow it.
 5. The first surviving offset is published, and safe from a power cut, before anything below it is
    erased. It never moves back.

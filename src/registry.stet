@@ -277,6 +277,9 @@ pub fn Registry.save_position(self, log: io.File, reader: Reader) {
   claim before Registry.write_position(_, saved, _) { saved == reader }
   claim if succeeds { @has_saved(@reader_path(reader.name), reader.position) }
 
+  // The position mustn't outlast the records below it. This can be slow, so it's before the lock.
+  log.sync()
+
   lock = @lock_registered(reader.name)
   start = @start()
   @recognize_for_reader(log, start, lock)
