@@ -322,6 +322,42 @@ test "a log can be trimmed on a full disk, again and again" with scenarios {
   })
 }
 
+fn fill_disk() { main_host().edit_disk(disk => disk.free_bytes = 0) }
+
+// Leaves the start at 30. The simulated disk counts bytes where a real one counts blocks, so later
+// starts need to have as many digits.
+fn trim_to_30_and_fill_disk() {
+  register_at_30()
+  _ = logtrim("trim chat --keep 30d")
+  fill_disk()
+}
+
+fn expect_trim_on_full_disk() {
+  main_host().edit_disk(disk => disk.free_bytes = 1000)
+  add_reader("ann", 90)
+  fill_disk()
+  _ = logtrim("trim chat --keep 30d")
+  expect_trimmed(chat, 90)
+}
+
+test "a full disk can still be trimmed once a writer has taken what the last trim freed"
+    with scenarios {
+  with_log(chat, () => {
+    trim_to_30_and_fill_disk()
+    operation = each(1..=250)
+    (trim, filled) = sim.pause_at_file_operation(
+      operation,
+      5s,
+      () => run_command("logs trim chat --keep 30d"),
+      _ => fill_disk(),
+    )
+
+    if operation == 250 { expect filled is none }  // So no operation was left out.
+    expect trim.exit_code == 0
+    expect_trim_on_full_disk()
+  })
+}
+
 test "a log that fails doesn't hold up the next one" with scenarios {
   with_log(chat, () => {
     add_reader("ann", 180)
