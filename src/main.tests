@@ -358,6 +358,28 @@ test "a full disk can still be trimmed once a writer has taken what the last tri
   })
 }
 
+test "however a trim ends on a full disk, the next one works there" with scenarios {
+  set_time_limit(120s)
+  with_log(chat, () => {
+    trim_to_30_and_fill_disk()
+    main_host().edit_disk(disk => disk.free_bytes = 1000)
+    _ = logtrim("save chat ann {each(30, 60)}")
+    fill_disk()
+
+    _ = simulate(
+      () => for _ in 0..2 {
+        _ = run_command("logs trim chat --keep 30d")
+        fill_disk()
+      }
+    )
+
+    power_loss()
+    expect published_start() is 30 | 60
+    expect read_file("logs/chat")?.slice(published_start(), chat.size) == chat[published_start()..]
+    expect_trim_on_full_disk()
+  })
+}
+
 test "a log that fails doesn't hold up the next one" with scenarios {
   with_log(chat, () => {
     add_reader("ann", 180)
