@@ -44,4 +44,5 @@ None.
 - Root's command fails if it can't give what it creates to the owner, as without CAP_CHOWN.
 - A trim works on a full disk, by a block set aside in `.logtrim/LOG/spare`. That needs an earlier
   `register` or trim, and a file system that overwrites in place, as ext4 and XFS do. A spare that
-  has a second hard link isn't used.
+  has a second hard link isn't used. The spare and the start swap places, so it's never used up,
+  unless the file system can't swap two names. `save` doesn't work on a full disk.

@@ -311,6 +311,8 @@ test "an account that may not write the log is refused before the start moves" w
 
 test "a log can be trimmed on a full disk, again and again" with scenarios {
   with_log(chat, () => {
+    main_host().edit_disk(disk => disk.supports_swaps = each(true, false))
+    write_file(start_file, "000\n")  // The simulated disk counts bytes, so this stands for a block.
     for position in [30, 120] {
       main_host().edit_disk(disk => disk.free_bytes = 1000)
       _ = logtrim("register chat ann")

@@ -141,7 +141,8 @@ pub fn Registry.start(self) -> Size {
   @read_offset(@start_path()) else 0
 }
 
-// A full disk is when a trim is needed most, so then this writes into the spare file's block.
+// A full disk is when a trim is needed most, so then this writes into the spare file's block. The
+// old start becomes the next spare, since a log's writers would take a block that was given back.
 pub fn Registry.publish(self, start: Size, _turn: TrimLock, lock: ReadersLock) {
   claim before Registry.save(_, path, _, _) { path == @start_path() }
   claim if succeeds {
@@ -153,11 +154,14 @@ pub fn Registry.publish(self, start: Size, _turn: TrimLock, lock: ReadersLock) {
     spare = @logs.open_to_write(@spare_path(), create: false)
     if not is_only_name(@logs, @spare_path(), spare) { fail e }
     if owners.is_root() { owners.copy_access(@logs.open(@start_path()), spare) }
+
+    // After a run that was killed before it synced its swap, this file is still the start on disk.
+    @logs.sync(@folder_path())
     contents = format_offset(start)
     spare.write_at(0, contents)
     spare.resize(contents.size)
     spare.sync()
-    @logs.rename(@spare_path(), @start_path())
+    if not @logs.swap(@spare_path(), @start_path()) { @logs.rename(@spare_path(), @start_path()) }
   }
 }
 
@@ -167,9 +171,12 @@ spec fn Registry.has_published_by_spare(self, start: Size) -> Bool {
       and at == 0
       and contents == format_offset(start).bytes
   }
-    and any io.Folder.rename(_, from, to, is_durable, _) returned _ {
+    and (any io.Folder.swap(_, from, to, is_durable) returned true {
       from == @spare_path() and to == @start_path() and is_durable
     }
+      or any io.Folder.rename(_, from, to, is_durable, _) returned _ {
+        from == @spare_path() and to == @start_path() and is_durable
+      })
 }
 
 // Fails if `log` isn't the one that the offsets are in. With no fingerprint, any log passes.

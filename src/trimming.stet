@@ -157,7 +157,7 @@ pub fn trim(logs: io.Folder, name: Name, settings: Settings) -> Outcome {
     fail NotErased { start: plan.start, reason: "{e}" }
   }
 
-  registry.create()  // On a full disk, publishing has used up the spare file.
+  registry.create()  // A full disk may have had no spare file, and there may be room for one now.
   Outcome { plan, freed_bytes }
 }
 
