@@ -719,6 +719,22 @@ test "what existed before root's commands keeps its owner and mode" with scenari
   })
 }
 
+test "the owner's trim keeps the access that readers were given to the start" with scenarios {
+  as_root_with_log(chat, () => {
+    // Without these, `io` takes the service's 65534 for a container's unknown owner (NOTES.md).
+    for id in ["uid", "gid"] { write_file("/proc/self/{id}_map", "0 0 4294967295\n") }
+    log_in_as(service)
+    main_host().edit_disk(disk => disk.default_umask = each(0o077, 0o022))
+    register_at_30()
+    access = Access { owner: service, mode: each(0o600, 0o640, 0o644, 0o664) }
+    set_access(".logtrim/chat/start", access)
+
+    if each(false, true) { fill_disk() }
+    _ = logtrim("trim chat --keep 30d")
+    expect access_of(".logtrim/chat/start") == access
+  })
+}
+
 type Link = hard | symbolic
 
 // Puts a link in place of whatever is at `path`.
