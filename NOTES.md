@@ -42,6 +42,8 @@ None.
 - A killed command of root's may leave a `.logtrim-draft-…` file or folder. It's in nobody's way, and
   goes when root next writes what it was a draft of.
 - Root's command fails if it can't give what it creates to the owner, as without CAP_CHOWN.
+- The start keeps its mode when it's published. But in a container that doesn't map every id, the
+  account 65534 can't tell that the file is its own, and a tight umask then narrows the mode.
 - A trim works on a full disk, by a block set aside in `.logtrim/LOG/spare`. That needs an earlier
   `register` or trim, and a file system that overwrites in place, as ext4 and XFS do. A spare that
   has a second hard link isn't used. The spare and the start swap places, so it's never used up,

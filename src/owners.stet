@@ -67,8 +67,17 @@ fn give(draft: any Opened, like: Metadata) {
   file_details.set_metadata(draft, user: like.user, group: like.group)
 }
 
+// Gives `successor` the access that `file` has. An account other than root goes on without that if
+// `successor` isn't its own, or there's no room for an ACL.
+pub fn prepare_to_replace(file: io.File, successor: io.File) {
+  if is_root() { return copy_access(file, successor) }
+  _ = file_details.copy_permissions(file, successor) catch e {
+    if e.reason is not :denied | :full { fail e }
+  }
+}
+
 // Copies the owner, the group, the mode and any ACL.
-pub fn copy_access(from: any Opened, to: any Opened) {
+fn copy_access(from: any Opened, to: any Opened) {
   _ = file_details.copy_permissions(from, to)  // This doesn't always bring the owner.
   like = file_details.metadata_of(from)
   file_details.set_metadata(to, mode: like.mode & 0o777, user: like.user, group: like.group)

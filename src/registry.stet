@@ -153,7 +153,7 @@ pub fn Registry.publish(self, start: Size, _turn: TrimLock, lock: ReadersLock) {
     if e.reason is not :full or not @logs.exists(@spare_path()) { fail e }
     spare = @logs.open_to_write(@spare_path(), create: false)
     if not is_only_name(@logs, @spare_path(), spare) { fail e }
-    if owners.is_root() { owners.copy_access(@logs.open(@start_path()), spare) }
+    owners.prepare_to_replace(@logs.open(@start_path()), spare)
 
     // After a run that was killed before it synced its swap, this file is still the start on disk.
     @logs.sync(@folder_path())
