@@ -237,6 +237,16 @@ test "a record with no readable time stops the trim, and is reported" with scena
   })
 }
 
+test "an unexpired record stops the trim, though a space or a byte-order mark begins it"
+    with scenarios {
+  contents = each(" ", "\u{feff}") + `{"time":"2099-01-01T00:00:00Z"}` + "\n" + old_record
+  with_log(contents, () => {
+    report = logtrim("trim chat --keep 30d --allow-no-readers --drop-undated")
+    expect_trimmed(contents, 0)
+    expect report.ends_with("before a record from 2099-01-01T00:00:00Z\n")
+  })
+}
+
 test "nothing is erased unless every reader's position makes sense" with scenarios {
   with_log(erased(chat, 30), () => {
     write_file(start_file, "30\n")
