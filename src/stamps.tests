@@ -19,6 +19,32 @@ test "an object's time is in the chosen field, at its top level" {
   expect stamp_of(line, "time") == :undated
 }
 
+table Blank | text: Str {
+  space     | " "
+  tab       | "\t"
+  cr        | "\r"
+}
+
+test "a record has its time however it's spaced, with or without a byte-order mark" (
+  is_object: Bool,
+  has_mark: Bool,
+  gaps: [List<Blank>; 6],
+) {
+  tokens: List<Str> = if is_object {
+    [`{`, `"time"`, `:`, `"2027-01-01T00:00:00Z"`, `}`]
+  } else {
+    ["2027-01-01T00:00:00Z", " hello"]
+  }
+
+  var line = if has_mark { "\u{feff}" } else { "" }
+  for at, gap in gaps {
+    for space in gap { line.add(space.text) }
+    if tokens.get(at) is some(token) { line.add(token) }
+  }
+
+  expect stamp_of(line, "time") == :dated(new_year)
+}
+
 test "a broken character in a message doesn't hide the time" {
   broken: List<u8> = each([0xf0, 0x9f], copy `\ud83d`.bytes)
   line = concat([`{"time":"2027-01-01T00:00:00Z","text":"`, broken, `"}`])
