@@ -23,7 +23,8 @@ None.
 - A time that's a bare number isn't read, since a wrong guess at its unit would expire everything.
 - A last line with no newline is still being written, and stays.
 - A line has no readable time if it's blank or has a zero byte, or is JSON that's invalid, repeats a
-  name or is 1 GiB or more. Bytes that aren't UTF-8 don't matter.
+  name or is 1 GiB or more. Bytes that aren't UTF-8 don't matter, except that two names which differ
+  only in those count as a repeat. A byte-order mark and blanks at the start of a line are skipped.
 - A reader in the middle of a record keeps all of that record.
 - If a reader's file is damaged, or is below the start or past the log's end, that log isn't trimmed.
 - A log that's a symbolic link or has a second hard link is refused. If it becomes so during a trim,

@@ -10,6 +10,7 @@ pub type Stamp =
   | zeroed
 
 const blank = ascii_set(" \t\r")
+const byte_order_mark = "\u{feff}"
 
 // `line` is a record without its newline. If it's a JSON object, its time is in `time_field`, and
 // otherwise that's its first word.
@@ -17,7 +18,13 @@ pub fn stamp_of(line: [u8], time_field: Str) -> Stamp {
   claim if line.has(0) { result is :zeroed }
 
   if line.has(0) { return :zeroed }
-  found = if line.starts_with("\{") { json_time(line, time_field) } else { leading_time(line) }
+  record = (line.strip_prefix(byte_order_mark) else line).trim_start_chars(blank)
+  found = if record.starts_with("\{") {
+    json_time(record, time_field)
+  } else {
+    leading_time(record)
+  }
+
   if found is some(moment) { :dated(moment) } else { :undated }
 }
 
