@@ -98,6 +98,23 @@ expect_refusal hard 'another hard link'
 mkfifo logs/pipe
 expect_refusal pipe "it's a pipe"
 
+# A file in the registry that's larger than memory is just a damaged one, and the next log is trimmed.
+mkdir several
+for damaged in readers/ann start fingerprint; do
+  rm -rf several/.logtrim
+  cat original > several/first
+  cat original > several/second
+  "$PROGRAM" several register first ann > report
+  truncate -s 1T "several/.logtrim/first/$damaged"
+  code=0
+  "$PROGRAM" several trim first second --keep 30d --allow-no-readers > report 2> error || code=$?
+  expect_equal "$code" 1
+  grep -q "$damaged\" doesn't hold" error || { cat error; exit 1; }
+  cmp several/first original
+  expect_equal "$("$PROGRAM" several start second)" 1000000
+done
+rm -r several
+
 # A mistyped folder is reported, and isn't created.
 code=0
 "$PROGRAM" logz/a/b trim chat --keep 30d --dry-run 2> error || code=$?
