@@ -46,6 +46,9 @@ claim never uses files except [
   Registry.unregister,
 ]
 
+// Other accounts write the registry's files, so none of those is read without a small limit.
+claim before io.Folder.read(_, _, max_bytes) { max_bytes <= 65_536 }
+
 // Frees the old beginnings of logs that are still being appended to, by punching holes in them.
 // Each LOG is the name of a file in FOLDER.
 data Options { folder: cli.File, command: Command }
