@@ -27,6 +27,7 @@ None.
   only in those count as a repeat. A byte-order mark and blanks at the start of a line are skipped.
 - A reader in the middle of a record keeps all of that record.
 - If a reader's file is damaged, or is below the start or past the log's end, that log isn't trimmed.
+  A file in the registry that's over 4 KiB counts as damaged.
 - A log that's a symbolic link or has a second hard link is refused. If it becomes so during a trim,
   nothing more is punched. Names can't begin with a dot.
 - The start and the readers go with a log's name. To rename a log, rename its folder in .logtrim too.

@@ -13,6 +13,9 @@ import ./fingerprints { Fingerprint }
 import ./links { is_only_name }
 import ./owners
 
+// An offset needs 18 bytes at most, and a fingerprint under 200.
+const max_file_bytes = 4096
+
 // A log's name or a reader's. Those that begin with a dot are left for temporary files.
 pub type Name = Text
   where not it.is_empty() and not it.starts_with(".") and not it.has('/'),
@@ -209,10 +212,9 @@ pub fn Registry.renew_fingerprint(self, log: io.File, start: Size, lock: Readers
 
 fn Registry.fingerprint(self) -> Fingerprint? {
   path = @fingerprint_path()
-  contents = @logs.read(path) catch io.Error { reason: :missing, .. } { return none }
-  json.decode_saved<Fingerprint>(contents) catch _ {
-    fail Problem.not_a_fingerprint(@logs.name_of(path))
-  }
+  damaged = Problem.not_a_fingerprint(@logs.name_of(path))
+  contents = try @read_file(path, damaged)
+  json.decode_saved<Fingerprint>(contents) catch _ { fail damaged }
 }
 
 // Returns every reader, by name. It fails if it can't tell where one of them is.
@@ -351,8 +353,18 @@ spec fn Registry.was_missing(self, path: Str) -> Bool {
 
 // Returns none if the file is missing.
 fn Registry.read_offset(self, path: Str) -> Size? {
-  contents = @logs.read(path) catch io.Error { reason: :missing, .. } { return none }
-  parse_offset(contents) else fail Problem.not_an_offset(@logs.name_of(path))
+  damaged = Problem.not_an_offset(@logs.name_of(path))
+  parse_offset(try @read_file(path, damaged)) else fail damaged
+}
+
+// Returns none if the file is missing, and fails with `damaged` if it's too large to be one of
+// ours.
+fn Registry.read_file(self, path: Str, damaged: Problem) -> List<u8>? {
+  @logs.read(path, max_file_bytes) catch e {
+    if e.reason is :missing { return none }
+    if e.reason is :too_large { fail damaged }
+    fail e
+  }
 }
 
 fn Registry.save_offset(self, path: Str, offset: Size, lock: ReadersLock) {
