@@ -1079,6 +1079,17 @@ test "both of the ways out that a replaced log's refusal gives work" with scenar
   })
 }
 
+test "a backup that has a hole, and is registered afresh, begins after that hole" with scenarios {
+  contents = old_record + new_record + old_record
+  with_log(erased(contents, 30), () => {
+    _ = logtrim("register chat ann")
+    _ = logtrim("save chat ann 90")
+    _ = logtrim("trim chat --keep 30d {each("--drop-undated", "")}".trim())
+    expect read_file("logs/chat") == erased(contents, 30)
+    expect logtrim("register chat bob") == "30\n"
+  })
+}
+
 test "a damaged fingerprint isn't taken for a missing one" with scenarios {
   with_log(chat, () => {
     add_reader("ann", 180)
