@@ -1166,6 +1166,7 @@ type Step =
   | save(Who, Place)
   | save_by_itself(Who, Place)
   | unregister(Who)
+  | remove_registry
   | trim(Trim)
 
 fn expect_as_modeled(arguments: Str, expected: Expected) {
@@ -1192,6 +1193,10 @@ fn take_step(edit model: Model, step: Step) {
       if model.save(who.name, offset).exit_code == 0 { add_reader(who.name, offset) }
     }
     :unregister(who) => expect_as_modeled("unregister chat {who.name}", model.unregister(who.name))
+    :remove_registry => {
+      in_logs(logs => logs.remove_tree(".logtrim/chat"))
+      model.forget_readers()
+    }
     :trim(trim) => expect_as_modeled(trim.arguments(), model.trim(trim))
   }
 
@@ -1228,7 +1233,7 @@ test "so do trims of any three records, with a reader at the end of any of them"
   trim = Trim { reads_at: each(false, true), drops_undated: each(false, true) }
   expect_like_model(model, steps_of([
     Round { steps: [], place: Place { records_back: u8(each(0..=3)) }, trim },
-    Round { steps: [], place: Place { records_back: 0 }, trim },
+    Round { steps: each([], [:remove_registry]), place: Place { records_back: 0 }, trim },
   ]))
 }
 

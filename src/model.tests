@@ -106,6 +106,9 @@ pub fn Model.unregister(edit self, reader: Str) -> Expected {
   if @positions.swap_remove(reader) is none { refused } else { Expected {} }
 }
 
+// The log's folder in .logtrim is removed. That doesn't change which records survive.
+pub fn Model.forget_readers(edit self) { @positions.clear() }
+
 pub fn Model.trim(edit self, trim: Trim) -> Expected {
   if @positions.is_empty() and not trim.allows_no_readers { return refused }
   surviving = @written.filter(record => @start < record.end <= @contents.size)
