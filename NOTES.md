@@ -31,6 +31,7 @@ None.
 - A log that's a symbolic link or has a second hard link is refused. If it becomes so during a trim,
   nothing more is punched. Names can't begin with a dot.
 - The start and the readers go with a log's name. To rename a log, rename its folder in .logtrim too.
+- A log that has no published start begins at its first byte that isn't zero, or else at its end.
 - `start` and `unregister` work on a log that has been replaced. A damaged fingerprint stops the rest.
 - A trim renews the fingerprint. `register` and `save` do only if it's missing, is from before a copy,
   or has less than 4 KiB of surviving records, and they then sync the log. On a full disk it isn't

@@ -1,7 +1,7 @@
-// Turns the beginning of a log into a hole.
+// Turns the beginning of a log into a hole, and finds where one ends.
 import io
 import ./holes { FileId, Holes }
-import ./records { last_record_end }
+import ./records { last_record_end, read_range, usual_chunk_bytes }
 
 pub type StepBytes = Int where 1 <= it <= 1 << 30
 
@@ -31,4 +31,19 @@ pub fn erase(file: io.File, id: FileId, start: Size, step_bytes: StepBytes) -> I
   Holes.punch(id, start)
   file.sync()
   stored_before - Holes.stored_bytes(id, start)
+}
+
+// Returns how many zeros the log begins with. A copy may store them, and then they're all read.
+pub fn erased_end(file: io.File) -> Size {
+  if file.read_exact(0, 1) is not some([0]) { return 0 }
+
+  size = file.size()
+  var at = Holes.first_stored(FileId.of_file(file), size)
+  while at < size {
+    chunk = read_range(file, at, min(at + usual_chunk_bytes, size))
+    if chunk.find_where(byte => byte != 0) is some(index) { return at + index }
+    at += chunk.size
+  }
+
+  size
 }

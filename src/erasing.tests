@@ -26,3 +26,9 @@ test "a hole grows by whole records, even where one is longer than a step" {
 test "nothing is punched if there's nothing to erase" {
   expect punched_ends("ab\n", 0, step_bytes: 4).is_empty()
 }
+
+test "a hole that's stored as zeros is found too, however many reads that takes" {
+  zeros = each(0, 1, usual_chunk_bytes - 1, usual_chunk_bytes, 2 * usual_chunk_bytes + 1)
+  Fs.files["log"] = concat([List.filled(zeros, u8(0)), each("", "a\n\u{0}b\n")])
+  expect erased_end(io.open("log")) == zeros
+}

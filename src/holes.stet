@@ -1,8 +1,16 @@
 // Finds holes in a file and makes them, which the standard library can't. holes.c has the calls.
+import file_details
 import glue
+import io
+import system
 
 // A call fails if the path has come to mean some other file, or the file has gained another name.
 pub data FileId { path: List<u8>, device: Int, inode: Int }
+
+pub fn FileId.of_file(file: io.File) -> FileId {
+  metadata = file_details.metadata_of(file)
+  FileId { path: system.raw_name_bytes(file.name), device: metadata.device, inode: metadata.inode }
+}
 
 pub port Holes {
   // Returns the first offset that isn't in a hole, or `end` if there's none below that.

@@ -125,8 +125,8 @@ fn run(folder: Path, command: Command) -> u8 {
     }
     :unregister(log, reader) => Registry.new(logs, log).unregister(reader)
     :start(log) => {
-      _ = logs.open(log)
-      Console.print("{Registry.new(logs, log).start()}")
+      file = logs.open(log)
+      Console.print("{Registry.new(logs, log).start(file)}")
     }
   }
 

@@ -9,6 +9,7 @@ import file_details
 import io
 import json
 import unix { Metadata }
+import ./erasing { erased_end }
 import ./fingerprints { Fingerprint }
 import ./links { is_only_name }
 import ./owners
@@ -71,11 +72,12 @@ fn Registry.reader_path(self, reader: Str) -> Text { "{@readers_path()}/{reader}
 pub fn Registry.exists(self) -> Bool { @logs.exists(@readers_path()) }
 
 // Makes whichever of the registry's files are missing. Root makes them for the log's owner.
-pub fn Registry.create(self) {
-  // It never resets a start that's there.
-  claim before Registry.save(_, path, _, _) {
+pub fn Registry.create(self, log: io.File) {
+  // It never resets a start that's there, and a new one is where the log's hole ends.
+  claim before Registry.save(_, path, contents, _) {
     path == @spare_path()
       or (path == @start_path()
+        and (last erased_end returned end and contents == format_offset(end).bytes)
         and (after Registry.lock_readers returned _ {
           io.Folder.exists(path: path) returned false
         }))
@@ -83,7 +85,12 @@ pub fn Registry.create(self) {
 
   @make_folders()
   lock = @lock_readers()
-  if not @logs.exists(@start_path()) { @save_offset(@start_path(), 0, lock) }
+  if not @logs.exists(@start_path()) {
+    start = erased_end(log)
+    if start > 0 { log.sync() }  // Otherwise a power cut could leave the log shorter than that.
+    @save_offset(@start_path(), start, lock)
+  }
+
   @keep_spare(lock)
 }
 
@@ -135,13 +142,15 @@ pub fn Registry.lock_readers(self) -> ReadersLock {
   ReadersLock { _held: @logs.subfolder(@readers_path()).lock() }
 }
 
-// Returns the first surviving offset.
-pub fn Registry.start(self) -> Size {
+// Returns the first surviving offset. A log may have a hole before one is published, as a restored
+// backup does.
+pub fn Registry.start(self, log: io.File) -> Size {
   claim if succeeds {
-    @has_read(@start_path(), result) or (result == 0 and @was_missing(@start_path()))
+    @has_read(@start_path(), result)
+      or (@was_missing(@start_path()) and last erased_end returned end and end == result)
   }
 
-  @read_offset(@start_path()) else 0
+  @read_offset(@start_path()) else erased_end(log)
 }
 
 // A full disk is when a trim is needed most, so then this writes into the spare file's block. The
@@ -268,9 +277,9 @@ pub fn Registry.register(self, log: io.File, reader: Name) -> Size {
       and joined.position == start
   }
 
-  @create()
+  @create(log)
   lock = @lock_readers()
-  start = @start()
+  start = @start(log)
   @recognize_for_reader(log, start, lock)
   if @read_offset(@reader_path(reader)) is some(position) {
     // The run that registered it may have been killed before it synced.
@@ -290,7 +299,7 @@ pub fn Registry.save_position(self, log: io.File, reader: Reader) {
   log.sync()
 
   lock = @lock_registered(reader.name)
-  start = @start()
+  start = @start(log)
   @recognize_for_reader(log, start, lock)
   reader.check_inside(start, log.size())
   @write_position(reader, lock)

@@ -1,7 +1,6 @@
 // Trims one log.
 import file_details
 import io
-import system
 import ./erasing { StepBytes, erase, usual_step_bytes }
 import ./expiry { Expired, Policy, find_expired, has_only_leftovers }
 import ./holes { FileId, Holes }
@@ -134,10 +133,10 @@ pub fn trim(logs: io.Folder, name: Name, settings: Settings) -> Outcome {
   if not Holes.may_punch(id) { fail file.error(:denied) }
 
   registry = Registry.new(logs, name)
-  registry.create()
+  registry.create(file)
   turn = registry.lock_trim()
 
-  old_start = registry.start()
+  old_start = registry.start(file)
   expired = scan(file, id, old_start, settings.policy)
 
   // Otherwise a power cut could shorten the log, and new records would land below the new start.
@@ -157,7 +156,8 @@ pub fn trim(logs: io.Folder, name: Name, settings: Settings) -> Outcome {
     fail NotErased { start: plan.start, reason: "{e}" }
   }
 
-  registry.create()  // A full disk may have had no spare file, and there may be room for one now.
+  // If there's no spare file, there may be room for one now.
+  registry.create(file)
   Outcome { plan, freed_bytes }
 }
 
@@ -177,7 +177,7 @@ pub fn preview(logs: io.Folder, name: Name, settings: Settings) -> Outcome {
   is_registered = registry.exists()
   _turn = if is_registered { some(registry.lock_trim()) } else { none }
 
-  old_start = registry.start()
+  old_start = registry.start(file)
   expired = scan(file, id, old_start, settings.policy)
   registry.check_log(file, old_start)
   readers = if is_registered { registry.readers() } else { [] }
@@ -189,8 +189,7 @@ pub fn preview(logs: io.Folder, name: Name, settings: Settings) -> Outcome {
 
 fn identify(logs: io.Folder, name: Name, file: io.File) -> FileId {
   if not is_only_name(logs, name, file) { fail Refusal.has_other_names }
-  metadata = file_details.metadata_of(file)
-  FileId { path: system.raw_name_bytes(file.name), device: metadata.device, inode: metadata.inode }
+  FileId.of_file(file)
 }
 
 // Checks that `start` fits this log, and finds the expired records that follow it.

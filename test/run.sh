@@ -80,6 +80,18 @@ sync logs/chat
 "$PROGRAM" logs save chat ann 500000
 trim_to 500000
 
+# A log that has a hole and no registry begins where the hole ends, even if that's too long to read.
+mkdir restored
+truncate -s 1000000000025 restored/chat
+cat original >> restored/chat
+expect_equal "$("$PROGRAM" restored start chat)" 1000000000025
+expect_equal "$("$PROGRAM" restored register chat ann)" 1000000000025
+"$PROGRAM" restored save chat ann 1000000500025
+"$PROGRAM" restored trim chat --keep 30d > report
+expect_equal "$("$PROGRAM" restored start chat)" 1000000500025
+cmp -i 1000000500025:500000 restored/chat original
+rm -r restored
+
 # Another name for the log has none of its readers, so it can't be used to get around them.
 expect_refusal() {
   code=0
