@@ -1,7 +1,28 @@
 # Notes
 
 ## Open questions
-None.
+Each of these has been tried, except the first. Those that can lose records come first.
+
+1. **Will readers write their own files on Btrfs?** A listing there might leave out a file that's
+   being renamed over, and the trim would pass that reader. No race showed that on ext4 or tmpfs.
+   README.md says to use `save` there. The alternative is for `register` to keep a list of readers.
+2. **Is the fingerprint enough?** Register a reader on an empty log, let it write its own position,
+   and remove and recreate the log before its first trim: that trim erases unread records. So does one
+   whose log is rewritten in place just before the punch, even if they're unexpired. Comparing the
+   file's birth time would catch the first. Only a lock that writers take would close the second.
+3. **Should a repeated name anywhere hide a JSON record's time?** It does, even inside a customer's
+   form, so `--drop-undated` can erase such a record early. The alternative is to mind only a repeated
+   time field.
+4. **Should a trim give up on the readers' lock?** It waits forever, and the logs after it wait too.
+   Any account that can read `readers` can hold that lock. The alternative is a time limit.
+5. **Should `start` and `register` refuse an offset that doesn't fit the log?** `start` prints a
+   replaced log's old start, and `register` prints a known reader's position even if the reader wrote
+   one outside the surviving part. Both exit with 0, and only a trim refuses.
+6. **Should a dry run be more like a trim, or less?** It doesn't ask whether it may write the log, so
+   it promises space for one that's read-only or `chattr +a`. It does take the trims' lock, so a real
+   trim that begins meanwhile fails.
+7. **Should `--drop-undated` fail if no record has a time?** With a mistyped `--time-field` it frees
+   nothing and says why in its report, but exits with 0.
 
 ## Rules that must always hold
 1. A surviving record keeps its exact bytes and its offset, even one that's appended during a trim.
