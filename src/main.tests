@@ -247,6 +247,40 @@ test "an unexpired record stops the trim, though a space or a byte-order mark be
   })
 }
 
+// It has 50 bytes.
+const old_order = `{"time":"2020-01-01T00:00:00Z","text":"my order"}` + "\n"
+
+test "an unexpired record stops the trim, though it repeats a name" with scenarios {
+  form = `{"time":"2999-01-01T00:00:00Z","form":{"item":"a","item":"b"}}` + "\n"
+  contents = old_order + form + old_order
+  with_log(contents, () => {
+    expect logtrim("trim chat --keep 30d --allow-no-readers --drop-undated").lines()[1..] == [
+      "  first surviving offset is 50 (was 0)",
+      "  expired records end at 50, before a record from 2999-01-01T00:00:00Z",
+    ]
+
+    expect_trimmed(contents, 50)
+  })
+}
+
+test "a record that repeats names expires by the latest of its own times" with scenarios {
+  contents = [
+    `{"id":1,"id":2,"time":"2020-01-01T00:00:00Z","form":{"time":"2999-01-01T00:00:00Z","time":0}}`,
+    `{"time":12,"time":"2020-01-01T00:00:00Z","time":"soon"}`,
+    `{"time":"2020-01-01T00:00:00Z","time":"2999-01-01T00:00:00Z","time":"2021-01-01T00:00:00Z"}`,
+    old_order,
+  ].join("\n")
+
+  with_log(contents, () => {
+    expect logtrim("trim chat --keep 30d --allow-no-readers").lines()[1..] == [
+      "  first surviving offset is 150 (was 0)",
+      "  expired records end at 150, before a record from 2999-01-01T00:00:00Z",
+    ]
+
+    expect_trimmed(contents, 150)
+  })
+}
+
 test "nothing is erased unless every reader's position makes sense" with scenarios {
   with_log(erased(chat, 30), () => {
     write_file(start_file, "30\n")
