@@ -9,13 +9,20 @@ pub table Time | text: Str              | hours_ago: Int {
   future       | "2099-01-01T00:00:00Z" | -600_000
 }
 
-pub type Entry = text(Time) | object(time: Time?, at: Time?) | no_time | has_zero(Time)
+pub type Entry =
+  | text(Time)
+  | object(time: Time?, at: Time?)
+  | repeats_time(first: Time?, second: Time?)
+  | no_time
+  | has_zero(Time)
 
 fn Entry.line(self, padding: Size) -> Text {
   filler = "x".repeat(padding)
   match self {
     :text(time) => "{time.text} {filler}\n"
     :object(time, at) => "\{{member("time", time)}{member("at", at)}\"text\":\"{filler}\"}\n"
+    :repeats_time(first, second) =>
+      "\{{member("time", first)}\"time\":0,{member("time", second)}\"time\":\"{filler}\"}\n"
     :no_time => "{filler}\n"
     :has_zero(time) => "{time.text} {filler}\u{0}\n"
   }
@@ -29,8 +36,14 @@ fn Entry.time(self, trim: Trim) -> Time? {
   match self {
     :text(time) => time
     :object(time, at) => if trim.reads_at { at } else { time }
+    :repeats_time(first, second) => if trim.reads_at { none } else { later(first, second) }
     :no_time | :has_zero(_) => none
   }
+}
+
+fn later(first: Time?, second: Time?) -> Time? {
+  (some(a), some(b)) = (first, second) else return first else second
+  if a.hours_ago < b.hours_ago { a } else { b }
 }
 
 pub data Trim {

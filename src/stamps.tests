@@ -51,6 +51,62 @@ test "a broken character in a message doesn't hide the time" {
   expect stamp_of(line, "time") == :dated(new_year)
 }
 
+// Each is spelled as it is between its quotes. The last two aren't UTF-8.
+type Key = time | escaped_time | item | cut_short | stray_byte
+
+fn Key.spelling(self) -> List<u8> {
+  match self {
+    :time => copy "time".bytes
+    :escaped_time => copy `t\u0069me`.bytes
+    :item => copy "item".bytes
+    :cut_short => [0xf0, 0x9f]
+    :stray_byte => [0xff]
+  }
+}
+
+// Its zone makes a time's text sort differently from the time.
+type Zone = Int where 0 <= it <= 9
+type Day = Int where 1 <= it <= 3
+
+type Value = moment(Day, Zone) | word | number | null | object(List<Member>) | deep(List<Member>)
+type Member { key: Key, value: Value }
+
+fn Value.spelling(self) -> List<u8> {
+  match self {
+    :moment(day, zone) => copy "\"2027-01-0{day}T00:00:00+0{zone}:00\"".bytes
+    :word => copy `"soon \ud83d"`.bytes
+    :number => copy "1798761600e999".bytes
+    :null => copy "null".bytes
+    :object(members) => object_of(members)
+    :deep(members) => concat(["[".repeat(200), object_of(members), "]".repeat(200)])
+  }
+}
+
+fn object_of(members: [Member]) -> List<u8> {
+  spelled = members.map(member => {
+    concat([`"`, member.key.spelling(), `":`, member.value.spelling()])
+  })
+
+  concat([`{`, spelled.join(","), `}`])
+}
+
+test "any object's time is the latest that its own time fields give" (members: List<Member>) {
+  var hours = List<Int>()
+  for member in members {
+    if member.key is :time | :escaped_time and member.value is :moment(day, zone) {
+      hours.push(24 * (day - 1) - zone)
+    }
+  }
+
+  expected: Stamp = if hours.max() is some(latest) {
+    :dated(new_year + 1h * latest)
+  } else {
+    :undated
+  }
+
+  expect stamp_of(object_of(members), "time") == expected
+}
+
 test "a time is never guessed" {
   line = each(
     "",
