@@ -10,18 +10,15 @@ Each of these has been tried, except the first. Those that can lose records come
    and remove and recreate the log before its first trim: that trim erases unread records. So does one
    whose log is rewritten in place just before the punch, even if they're unexpired. Comparing the
    file's birth time would catch the first. Only a lock that writers take would close the second.
-3. **Should a repeated name anywhere hide a JSON record's time?** It does, even inside a customer's
-   form, so `--drop-undated` can erase such a record early. The alternative is to mind only a repeated
-   time field.
-4. **Should a trim give up on the readers' lock?** It waits forever, and the logs after it wait too.
+3. **Should a trim give up on the readers' lock?** It waits forever, and the logs after it wait too.
    Any account that can read `readers` can hold that lock. The alternative is a time limit.
-5. **Should `start` and `register` refuse an offset that doesn't fit the log?** `start` prints a
+4. **Should `start` and `register` refuse an offset that doesn't fit the log?** `start` prints a
    replaced log's old start, and `register` prints a known reader's position even if the reader wrote
    one outside the surviving part. Both exit with 0, and only a trim refuses.
-6. **Should a dry run be more like a trim, or less?** It doesn't ask whether it may write the log, so
+5. **Should a dry run be more like a trim, or less?** It doesn't ask whether it may write the log, so
    it promises space for one that's read-only or `chattr +a`. It does take the trims' lock, so a real
    trim that begins meanwhile fails.
-7. **Should `--drop-undated` fail if no record has a time?** With a mistyped `--time-field` it frees
+6. **Should `--drop-undated` fail if no record has a time?** With a mistyped `--time-field` it frees
    nothing and says why in its report, but exits with 0.
 
 ## Rules that must always hold
@@ -31,7 +28,8 @@ Each of these has been tried, except the first. Those that can lose records come
 3. Nothing that a registered reader hasn't read is removed. So a log that has been replaced is
    refused, as far as its fingerprint can tell (README.md). And `save` syncs the log first, so that
    a power cut can't leave a position past its end.
-4. An unexpired record stops the trim, even when older timestamps follow it.
+4. An unexpired record stops the trim, even when older timestamps follow it, and whatever names it
+   repeats.
 5. The first surviving offset is published, and safe from a power cut, before anything below it is
    erased. It never moves back.
 6. A dry run creates nothing and changes nothing, anywhere.
@@ -43,9 +41,9 @@ Each of these has been tried, except the first. Those that can lose records come
 - A record that's exactly `--keep` old hasn't expired, and one from the future stops the trim.
 - A time that's a bare number isn't read, since a wrong guess at its unit would expire everything.
 - A last line with no newline is still being written, and stays.
-- A line has no readable time if it's blank or has a zero byte, or is JSON that's invalid, repeats a
-  name or is 1 GiB or more. Bytes that aren't UTF-8 don't matter, except that two names which differ
-  only in those count as a repeat. A byte-order mark and blanks at the start of a line are skipped.
+- A line has no readable time if it's blank or has a zero byte, or is JSON that's invalid or is
+  1 GiB or more. Bytes that aren't UTF-8 don't matter. A byte-order mark and blanks at the start of a
+  line are skipped.
 - A reader in the middle of a record keeps all of that record.
 - If a reader's file is damaged, or is below the start or past the log's end, that log isn't trimmed.
   A file in the registry that's over 4 KiB counts as damaged.

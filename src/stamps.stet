@@ -31,7 +31,20 @@ pub fn stamp_of(line: [u8], time_field: Str) -> Stamp {
 fn leading_time(line: [u8]) -> Moment? { time.parse(line[..line.find_in(blank) else line.size]) }
 
 fn json_time(line: [u8], time_field: Str) -> Moment? {
-  // A chat message that was cut in the middle of a character doesn't spoil its record's time.
-  document = (json.parse(line) catch _ { json.parse(line.utf8_lossy()) }) catch _ { return none }
+  // Nearly every record is strict JSON, where looking up one name is quicker than comparing all.
+  document = json.parse(line) catch _ { return latest_json_time(line, time_field) }
   time.parse(try document.at(time_field).as_text())
+}
+
+// Neither a repeated name nor a chat message that was cut in the middle of a character spoils its
+// record's time. If the time field itself is repeated, the latest keeps the record longest.
+fn latest_json_time(line: [u8], time_field: Str) -> Moment? {
+  options = json.Options { allow_duplicates: true, keep_deeper_raw: true }
+  document = json.parse_with(line.utf8_lossy(), options) catch _ { return none }
+  members = try document.root().as_object()
+  times = members.filter_map(member => {
+    if member.name == time_field { time.parse(try member.value.as_text()) } else { none }
+  })
+
+  times.max()
 }

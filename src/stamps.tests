@@ -115,7 +115,7 @@ test "a time is never guessed" {
     "2027-02-30T00:00:00Z",
     "1798761600 hello",
     `{"time":1798761600}`,
-    `{"time":"1999-01-01T00:00:00Z","time":"2027-01-01T00:00:00Z"}`,
+    `{"time":12,"time":"soon"}`,
     `{"time":"1999-01-01T00:00:00Z","te{"time":"2027-01-01T00:00:00Z"}`,
   )
 
