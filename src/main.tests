@@ -9,7 +9,7 @@ import ./model { Entry, Expected, Model, Place, Time, Trim }
 import ./records { usual_chunk_bytes }
 import server/scenarios {
   CommandResult, check_all_or_nothing, check_concurrent, kill, main_host, power_loss, read_file,
-  remove_file, run_command, write_file,
+  remove_file, run_command, start_command, write_file,
 }
 
 // A test's clock starts in March 2027. Each of these records has 30 bytes.
@@ -776,6 +776,30 @@ test "the owner's trim keeps the access that readers were given to the start" wi
     if each(false, true) { fill_disk() }
     _ = logtrim("trim chat --keep 30d")
     expect access_of(".logtrim/chat/start") == access
+  })
+}
+
+// Locks a folder as another program would, unless it's locked already.
+fn hold_lock(path: Str) -> io.Lock? {
+  in_logs(logs => logs.subfolder(path).lock(0s) catch io.Error { reason: :busy, .. } { none })
+}
+
+const readers_folder = ".logtrim/chat/readers"
+const trim_both = "logs trim chat other --keep 30d --allow-no-readers"
+const readers_locked = "logtrim: chat: its readers are locked: gave up after waiting 30s\n"
+
+test "a trim gives up on a log whose readers stay locked, and goes on to the next" with scenarios {
+  with_log(chat, () => {
+    write_file("logs/other", chat)
+    register_at_30()
+    _held = hold_lock(readers_folder)
+
+    trim = start_command(trim_both)
+    expect trim.wait_for_exit(30s) is none
+    expect (trim.wait_for_exit(1s), trim.stderr()) == (1, readers_locked)
+    expect trim.stdout().starts_with("other: freed 120 bytes\n")
+    expect_trimmed(chat, 0)
+    expect read_file("logs/other") == erased(chat, 120)
   })
 }
 
