@@ -2,6 +2,7 @@
 import file_details
 import glue
 import sim
+import tasks
 import unix { FakeProcess, Process }
 import ./erasing { StepBytes }
 import ./holes { FileId, Holes }
@@ -19,6 +20,7 @@ const chat = old_record.repeat(4) + new_record + old_record
 
 const start_file = "logs/.logtrim/chat/start"
 const fingerprint_file = "logs/.logtrim/chat/fingerprint"
+const spare_file = "logs/.logtrim/chat/spare"
 const ann_file = "logs/.logtrim/chat/readers/ann"
 
 // The simulated disk has no holes, so this writes zeros, and counts a zero as taking no space. It
@@ -800,6 +802,114 @@ test "a trim gives up on a log whose readers stay locked, and goes on to the nex
     expect trim.stdout().starts_with("other: freed 120 bytes\n")
     expect_trimmed(chat, 0)
     expect read_file("logs/other") == erased(chat, 120)
+  })
+}
+
+test "whenever the readers are locked, a trim changes nothing or reports, and then goes on"
+    with scenarios {
+  set_time_limit(120s)
+  run_as_written()
+  as_root_with_log(chat, () => {
+    write_file("logs/other", chat)
+    register_at_30()
+    operation = each(1..=190)
+    (trim, held) = sim.pause_at_file_operation(
+      operation,
+      5s,
+      () => {
+        running = start_command(trim_both)
+        _ = running.wait_for_exit(31s)
+        running
+      },
+      _ => {
+        remove_file(spare_file)  // So the trim has a use for the lock at its end.
+        hold_lock(readers_folder)
+      },
+    )
+
+    if trim.stdout().starts_with("chat: freed 30 bytes\n") {
+      expect (trim.exit_code(), trim.stderr()) == (0, "")
+      expect_trimmed(chat, 30)
+    } else {
+      expect operation < 190  // So no operation that matters was left out.
+      expect (trim.exit_code(), trim.stderr()) == (1, readers_locked)
+      expect_trimmed(chat, 0)
+    }
+
+    expect trim.stdout().contains("other: freed 120 bytes\n")
+    _ = take held
+  })
+}
+
+test "a trim's waits for one log's readers add up, and each log has its own" with scenarios {
+  with_log(chat, () => {
+    write_file("logs/other", chat)
+    for log in ["chat", "other"] { _ = logtrim("register {log} ann") }
+    remove_file(spare_file)
+    first = hold_lock(readers_folder)
+    other = hold_lock(".logtrim/other/readers")
+    trim = start_command(trim_both)
+    expect trim.wait_for_exit(20s) is none
+
+    // The trim gets the lock to make a spare file, and loses it again during its scan.
+    _ = take first
+    var second: io.Lock? = none
+    while second is none {
+      _ = tasks.sleep(100us)
+      if read_file(spare_file) is not none { second = hold_lock(readers_folder) }
+    }
+
+    expect trim.wait_for_exit(35s) is none
+    _ = take other
+    expect (trim.wait_for_exit(1s), trim.stderr()) == (1, readers_locked)
+    expect trim.stdout().starts_with("other: freed 0 bytes\n")
+  })
+}
+
+test "a trim gets its turn among readers that leave the lock free for only a moment"
+    with scenarios {
+  with_log(chat, () => {
+    register_at_30()
+    var held = hold_lock(readers_folder)
+    trim = start_command("logs trim chat --keep 30d")
+    period = 1s * each(10..=14)
+    while trim.wait_for_exit(period) is none {
+      held = none
+      _ = tasks.sleep(3ms)
+      held = hold_lock(readers_folder)
+    }
+
+    expect (trim.exit_code(), trim.stderr()) == (0, "")
+    expect_trimmed(chat, 30)
+  })
+}
+
+test "a second trim fails at once, even while the first waits for the readers" with scenarios {
+  with_log(chat, () => {
+    register_at_30()
+    held = hold_lock(readers_folder)
+    first = start_command("logs trim chat --keep 30d")
+    expect first.wait_for_exit(1s) is none
+
+    second = start_command("logs trim chat --keep 30d")
+    expect (second.wait_for_exit(1s), second.stderr())
+      == (1, "logtrim: chat: another trim of this log is running\n")
+    _ = take held
+    expect first.wait_for_exit(1s) == 0
+  })
+}
+
+test "a reader's command waits for the lock for as long as it takes" with scenarios {
+  with_log(chat, () => {
+    register_at_30()
+    held = hold_lock(readers_folder)
+    command = start_command(
+      each("logs register chat bob", "logs save chat ann 60", "logs unregister chat ann")
+    )
+
+    expect command.wait_for_exit(5m) is none
+    _ = take held
+    expect command.wait_for_exit(1s) == 0
   })
 }
 
