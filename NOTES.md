@@ -10,15 +10,13 @@ Each of these has been tried, except the first. Those that can lose records come
    and remove and recreate the log before its first trim: that trim erases unread records. So does one
    whose log is rewritten in place just before the punch, even if they're unexpired. Comparing the
    file's birth time would catch the first. Only a lock that writers take would close the second.
-3. **Should a trim give up on the readers' lock?** It waits forever, and the logs after it wait too.
-   Any account that can read `readers` can hold that lock. The alternative is a time limit.
-4. **Should `start` and `register` refuse an offset that doesn't fit the log?** `start` prints a
+3. **Should `start` and `register` refuse an offset that doesn't fit the log?** `start` prints a
    replaced log's old start, and `register` prints a known reader's position even if the reader wrote
    one outside the surviving part. Both exit with 0, and only a trim refuses.
-5. **Should a dry run be more like a trim, or less?** It doesn't ask whether it may write the log, so
+4. **Should a dry run be more like a trim, or less?** It doesn't ask whether it may write the log, so
    it promises space for one that's read-only or `chattr +a`. It does take the trims' lock, so a real
    trim that begins meanwhile fails.
-6. **Should `--drop-undated` fail if no record has a time?** With a mistyped `--time-field` it frees
+5. **Should `--drop-undated` fail if no record has a time?** With a mistyped `--time-field` it frees
    nothing and says why in its report, but exits with 0.
 
 ## Rules that must always hold
@@ -36,6 +34,7 @@ Each of these has been tried, except the first. Those that can lose records come
 7. Root can trim any log that its owner can, with the same result, and doesn't lock the owner out.
 8. Whatever links another account plants in FOLDER or .logtrim, a command run by root never writes,
    erases or gives away a file outside FOLDER.
+9. No lock on one log keeps a trim from reaching the others.
 
 ## Other rules
 - A record that's exactly `--keep` old hasn't expired, and one from the future stops the trim.
@@ -58,6 +57,8 @@ Each of these has been tried, except the first. Those that can lose records come
 - A trim refuses a log that's shorter than its start, or has records below that which have to stay.
   So an interrupted trim has to be finished with options that expire at least as much.
 - One log's failure doesn't stop the others. A second trim of a log fails at once, and doesn't wait.
+- Once a trim has erased records, it only wants the readers' lock if the spare file is missing. If it
+  can't have it in what's left of its 30 seconds, it still reports and succeeds.
 - If the punch fails, as on a file system that has no holes, the published start stands.
 - Space is freed in whole blocks, and the rest of the stretch is zeroed. The report counts what the
   file has stopped storing, which a snapshot may still hold.

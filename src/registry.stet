@@ -71,20 +71,18 @@ fn Registry.reader_path(self, reader: Str) -> Text { "{@readers_path()}/{reader}
 
 pub fn Registry.exists(self) -> Bool { @logs.exists(@readers_path()) }
 
+pub fn Registry.has_spare(self) -> Bool { @logs.exists(@spare_path()) }
+
 // Makes whichever of the registry's files are missing. Root makes them for the log's owner.
-pub fn Registry.create(self, log: io.File) {
+pub fn Registry.create(self, log: io.File, lock: ReadersLock) {
   // It never resets a start that's there, and a new one is where the log's hole ends.
   claim before Registry.save(_, path, contents, _) {
     path == @spare_path()
       or (path == @start_path()
         and (last erased_end returned end and contents == format_offset(end).bytes)
-        and (after Registry.lock_readers returned _ {
-          io.Folder.exists(path: path) returned false
-        }))
+        and io.Folder.exists(path: path) returned false)
   }
 
-  @make_folders()
-  lock = @lock_readers()
   if not @logs.exists(@start_path()) {
     start = erased_end(log)
     if start > 0 { log.sync() }  // Otherwise a power cut could leave the log shorter than that.
@@ -94,7 +92,8 @@ pub fn Registry.create(self, log: io.File) {
   @keep_spare(lock)
 }
 
-fn Registry.make_folders(self) {
+// This comes before either lock, since those are on folders.
+pub fn Registry.make_folders(self) {
   if not owners.is_root() { return @logs.make_folders(@readers_path()) }
   log = @log_metadata()
   top = owners.shared_subfolder(@logs, ".logtrim")
@@ -108,7 +107,7 @@ fn Registry.log_metadata(self) -> Metadata {
 
 // Sets a block aside for `publish`. If there's no room for it now, a later run tries again.
 fn Registry.keep_spare(self, lock: ReadersLock) {
-  if @logs.exists(@spare_path()) { return }
+  if @has_spare() { return }
   longest = format_offset(1 << 56)
   @save(@spare_path(), longest, lock) catch io.Error { reason: :full, .. } {}
 }
@@ -135,11 +134,12 @@ pub fn Registry.lock_trim(self) -> TrimLock {
   TrimLock { _held: held }
 }
 
-// While this is held, no reader joins or moves back, and nobody else moves the start.
-pub fn Registry.lock_readers(self) -> ReadersLock {
+// While this is held, no reader joins or moves back, and nobody else moves the start. It fails
+// with `busy` if the lock is held elsewhere for all of `wait`.
+pub fn Registry.lock_readers(self, wait: Duration = forever) -> ReadersLock {
   claim if succeeds { @has_locked(@readers_path()) }
 
-  ReadersLock { _held: @logs.subfolder(@readers_path()).lock() }
+  ReadersLock { _held: @logs.subfolder(@readers_path()).lock(wait) }
 }
 
 // Returns the first surviving offset. A log may have a hole before one is published, as a restored
@@ -162,7 +162,7 @@ pub fn Registry.publish(self, start: Size, _turn: TrimLock, lock: ReadersLock) {
   }
 
   @save_offset(@start_path(), start, lock) catch io.Error(e) {
-    if e.reason is not :full or not @logs.exists(@spare_path()) { fail e }
+    if e.reason is not :full or not @has_spare() { fail e }
     spare = @logs.open_to_write(@spare_path(), create: false)
     if not is_only_name(@logs, @spare_path(), spare) { fail e }
     owners.prepare_to_replace(@logs.open(@start_path()), spare)
@@ -277,8 +277,9 @@ pub fn Registry.register(self, log: io.File, reader: Name) -> Size {
       and joined.position == start
   }
 
-  @create(log)
+  @make_folders()
   lock = @lock_readers()
+  @create(log, lock)
   start = @start(log)
   @recognize_for_reader(log, start, lock)
   if @read_offset(@reader_path(reader)) is some(position) {

@@ -7,7 +7,10 @@ import ./holes { FileId, Holes }
 import ./links { is_only_name }
 import ./progress { finished_end, slow_readers }
 import ./records { is_boundary, lacks, last_record_end }
-import ./registry { Name, Reader, Registry }
+import ./registry { Name, Reader, ReadersLock, Registry }
+
+// How long a trim waits for one log's readers' lock, in all.
+const max_lock_wait = 30s
 
 pub data Settings {
   policy: Policy,
@@ -17,6 +20,7 @@ pub data Settings {
 
 pub type Refusal =
   | no_readers
+  | readers_locked
   | has_other_names
   | shorter_than_start(size: Size, start: Size)
   | live_below_start(start: Size)
@@ -25,6 +29,7 @@ pub Refusal is Shown {
   fn text(self) -> LogLine {
     match self {
       :no_readers => "no reader is registered (to trim by age alone, pass --allow-no-readers)"
+      :readers_locked => "its readers are locked: gave up after waiting {max_lock_wait}"
       :has_other_names => "the log has another hard link, which would lose the same records"
       :shorter_than_start(size, start) =>
         "the log ends at {size}, which is below its first surviving offset, {start}"
@@ -118,6 +123,7 @@ pub fn trim(logs: io.Folder, name: Name, settings: Settings) -> Outcome {
     Holes.stored_bytes,
     Holes.may_punch,
     Holes.punch,
+    Registry.make_folders,
     Registry.create,
     Registry.lock_trim,
     Registry.lock_readers,
@@ -133,8 +139,10 @@ pub fn trim(logs: io.Folder, name: Name, settings: Settings) -> Outcome {
   if not Holes.may_punch(id) { fail file.error(:denied) }
 
   registry = Registry.new(logs, name)
-  registry.create(file)
+  registry.make_folders()
   turn = registry.lock_trim()
+  var wait_left = max_lock_wait
+  registry.create(file, wait_for_readers(registry, edit wait_left))
 
   old_start = registry.start(file)
   expired = scan(file, id, old_start, settings.policy)
@@ -143,7 +151,7 @@ pub fn trim(logs: io.Folder, name: Name, settings: Settings) -> Outcome {
   file.sync()
 
   // The scan may take minutes, so the readers are only locked out after it.
-  lock = registry.lock_readers()
+  lock = wait_for_readers(registry, edit wait_left)
   registry.recognize_log(file, old_start, lock)
   readers = registry.readers()
   plan = make_plan(file, old_start, expired, readers, settings)
@@ -156,9 +164,29 @@ pub fn trim(logs: io.Folder, name: Name, settings: Settings) -> Outcome {
     fail NotErased { start: plan.start, reason: "{e}" }
   }
 
-  // If there's no spare file, there may be room for one now.
-  registry.create(file)
+  // There may be room for a spare file now. If the readers are locked, the next trim makes it.
+  if not registry.has_spare() {
+    registry.make_folders()
+    last_lock = wait_for_readers(registry, edit wait_left) catch Refusal.readers_locked { none }
+    if last_lock is some(held) { registry.create(file, held) }
+  }
+
   Outcome { plan, freed_bytes }
+}
+
+// Takes the readers' lock, and takes the time that it waited off `wait_left`.
+fn wait_for_readers(registry: Registry, edit wait_left: Duration) -> ReadersLock {
+  deadline = Clock.monotonic() + wait_left
+  loop {
+    // After a second, `io` would try less often, and lose to readers that keep saving.
+    attempt = registry.lock_readers(min(wait_left, 1s)) catch io.Error { reason: :busy, .. } {
+      none
+    }
+
+    wait_left = max(deadline - Clock.monotonic(), 0s)
+    if take attempt is some(lock) { return lock }
+    if wait_left == 0s { fail Refusal.readers_locked }
+  }
 }
 
 // Returns what `trim` would do, with an estimate of the space.
