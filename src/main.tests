@@ -913,6 +913,21 @@ test "a reader's command waits for the lock for as long as it takes" with scenar
   })
 }
 
+test "a trim that begins during a dry run succeeds" with scenarios {
+  with_log(chat, () => {
+    register_at_30()
+    (_, trim) = sim.pause_at_file_operation(
+      14,
+      5s,
+      () => run_command("logs trim chat --keep 30d --dry-run"),
+      _ => run_command("logs trim chat --keep 30d"),
+    )
+
+    expect trim?.stderr == ""
+    expect_trimmed(chat, 30)
+  })
+}
+
 type Link = hard | symbolic
 
 // Puts a link in place of whatever is at `path`.
