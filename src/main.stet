@@ -75,7 +75,7 @@ TrimOptions is cli.Cli { time_field as "--time-field NAME" }
 
 // One log's failure doesn't keep the others from being trimmed. Returns the exit code.
 fn trim_logs(logs: io.Folder, names: [Name], options: TrimOptions) -> u8 {
-  claim if options.dry_run { trimming.trim never called }
+  claim if options.dry_run { trimming.trim never called and io.Folder.lock never called }
   claim before io.Folder.lock(_, wait, _) { wait <= 30s }
   claim before trimming.trim(_, _, settings) {
     settings.policy.drops_undated == options.drop_undated

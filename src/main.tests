@@ -928,6 +928,86 @@ test "a trim that begins during a dry run succeeds" with scenarios {
   })
 }
 
+// How far the log had got before a dry run and a trim overlap.
+type History = unregistered | registered | trimmed | half_erased
+
+// It takes --drop-undated to erase its second record, and --keep 1h to erase its fourth.
+const mixed_chat = old_record + "oops\n" + old_record + new_record + old_record
+const widest_trim = "logs trim chat --keep 1h --drop-undated --allow-no-readers"
+
+fn with_history(scene: fn(Str)) {
+  history = each(History.all)
+  hole_end = match history {
+    :unregistered | :registered => 0
+    :trimmed => 30
+    :half_erased => 10
+  }
+
+  as_root_with_log(erased(mixed_chat, hole_end), () => {
+    if hole_end > 0 { write_file(start_file, "30\n") }
+    if history is not :unregistered {
+      _ = logtrim("register chat ann")
+      _ = logtrim("save chat ann 95")
+    }
+
+    scene(each("{widest_trim} --dry-run", "logs trim chat --keep 30d --allow-no-readers --dry-run"))
+  })
+}
+
+// The dry run has to say what it would have before the trim or after it, or that it met a trim.
+fn expect_true_despite_trim(dry_run: Str, overlap: fn() -> CommandResult?) {
+  before = run_command(dry_run)
+  during = overlap() else return
+  after = run_command(dry_run)
+  met_trim = [
+    "another trim of this log is running",
+    "a trim of this log ran during the dry run",
+  ].map(reason => CommandResult { exit_code: 1, stderr: "logtrim: chat: {reason}\n" })
+  expect ([before, after] + met_trim).has(during)
+}
+
+fn expect_widest_trim() {
+  outcome = run_command(widest_trim)
+  expect (outcome.exit_code, outcome.stderr) == (0, "")
+}
+
+test "a trim can run at any point of a dry run, which stays true" with scenarios {
+  with_history(dry_run => expect_true_despite_trim(dry_run, () => {
+    operation = each(1..=70)
+    (outcome, trimmed) = sim.pause_at_file_operation(
+      operation,
+      5s,
+      () => run_command(dry_run),
+      _ => expect_widest_trim(),
+    )
+
+    if operation == 70 { expect trimmed is none }  // So no operation was left out.
+    outcome
+  }))
+}
+
+test "and a dry run at any point of a trim" with scenarios {
+  with_history(dry_run => expect_true_despite_trim(dry_run, () => {
+    operation = each(1..=250)
+    (_, outcome) = sim.pause_at_file_operation(
+      operation,
+      5s,
+      () => expect_widest_trim(),
+      _ => run_command(dry_run),
+    )
+
+    if operation == 250 { expect outcome is none }  // So no operation was left out.
+    outcome
+  }))
+}
+
+test "and both can be partway through at once" with scenarios {
+  with_history(dry_run => expect_true_despite_trim(dry_run, () => {
+    sim.set_max_delay(1s)
+    simulate(only: [], () => tasks.all(() => run_command(dry_run), () => expect_widest_trim()).0)
+  }))
+}
+
 type Link = hard | symbolic
 
 // Puts a link in place of whatever is at `path`.

@@ -8,6 +8,7 @@ import subprocess
 from pathlib import Path
 
 TRIM = [os.environ["PROGRAM"], "logs", "trim", "chat", "--keep", "30d"]
+DRY_RUN = [*TRIM, "--dry-run"]
 LOG = Path("logs/chat")
 START = Path("logs/.logtrim/chat/start")
 PAUSE = os.path.abspath("pause.so")
@@ -28,13 +29,13 @@ def make_log(contents, position):
         subprocess.run([*TRIM[:2], *command.split()], check=True, capture_output=True)
 
 
-def paused_trims(contents, position):
+def paused_trims(contents, position, command=TRIM):
     """Yields a trim of a fresh log for each call, stopped just before it."""
     for call in itertools.count(1):
         make_log(contents, position)
         settings = {**os.environ, "LD_PRELOAD": PAUSE, "PAUSE_AT": str(call)}
         pipes = {"stdout": subprocess.PIPE, "stderr": subprocess.PIPE}
-        with subprocess.Popen(TRIM, env=settings, text=True, **pipes) as trim:
+        with subprocess.Popen(command, env=settings, text=True, **pipes) as trim:
             try:
                 event = os.waitid(os.P_PID, trim.pid, os.WEXITED | os.WSTOPPED | os.WNOWAIT)
                 if event.si_code != os.CLD_STOPPED:
@@ -115,6 +116,27 @@ def test_a_kill_between_steps_leaves_whole_records():
             assert os.lseek(log.fileno(), 0, os.SEEK_DATA) > start - LOG.stat().st_blksize
 
     assert len(hole_ends - {0, start}) == 3, hole_ends
+
+
+def test_a_trim_can_run_while_a_dry_run_is_stopped():
+    for dry_run in paused_trims(records(range(1000)), 25000, DRY_RUN):
+        subprocess.run(TRIM, check=True, capture_output=True)
+        error = resume_to_failure(dry_run)
+        assert error == "logtrim: chat: a trim of this log ran during the dry run\n", error
+
+
+def test_a_dry_run_tells_a_running_trim_from_a_killed_one():
+    published = 0
+    for trim in paused_trims(records(range(1000)), 25000):
+        if START.read_text() == "25000\n":
+            published += 1
+            error = subprocess.run(DRY_RUN, capture_output=True, text=True).stderr
+            assert error == "logtrim: chat: another trim of this log is running\n", error
+        trim.kill()
+        trim.wait()
+        subprocess.run(DRY_RUN, check=True, capture_output=True)
+
+    assert published > 0
 
 
 compiler = os.environ.get("CC", "cc")
