@@ -13,10 +13,7 @@ Each of these has been tried, except the first. Those that can lose records come
 3. **Should `start` and `register` refuse an offset that doesn't fit the log?** `start` prints a
    replaced log's old start, and `register` prints a known reader's position even if the reader wrote
    one outside the surviving part. Both exit with 0, and only a trim refuses.
-4. **Should a dry run be more like a trim, or less?** It doesn't ask whether it may write the log, so
-   it promises space for one that's read-only or `chattr +a`. It does take the trims' lock, so a real
-   trim that begins meanwhile fails.
-5. **Should `--drop-undated` fail if no record has a time?** With a mistyped `--time-field` it frees
+4. **Should `--drop-undated` fail if no record has a time?** With a mistyped `--time-field` it frees
    nothing and says why in its report, but exits with 0.
 
 ## Rules that must always hold
@@ -30,7 +27,7 @@ Each of these has been tried, except the first. Those that can lose records come
    repeats.
 5. The first surviving offset is published, and safe from a power cut, before anything below it is
    erased. It never moves back.
-6. A dry run creates nothing and changes nothing, anywhere.
+6. A dry run creates nothing and changes nothing, anywhere, and never makes a trim fail.
 7. Root can trim any log that its owner can, with the same result, and doesn't lock the owner out.
 8. Whatever links another account plants in FOLDER or .logtrim, a command run by root never writes,
    erases or gives away a file outside FOLDER.
@@ -57,6 +54,8 @@ Each of these has been tried, except the first. Those that can lose records come
 - A trim refuses a log that's shorter than its start, or has records below that which have to stay.
   So an interrupted trim has to be finished with options that expire at least as much.
 - One log's failure doesn't stop the others. A second trim of a log fails at once, and doesn't wait.
+- A dry run knows that a trim is running by a shared `fcntl` lock that the trim has on `.logtrim/LOG`,
+  so it takes another program's for a trim too. It doesn't notice a plain `flock` there.
 - Once a trim has erased records, it only wants the readers' lock if the spare file is missing. If it
   can't have it in what's left of its 30 seconds, it still reports and succeeds.
 - If the punch fails, as on a file system that has no holes, the published start stands.

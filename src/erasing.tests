@@ -8,6 +8,7 @@ IdleHoles is Holes {
   fn stored_bytes(self, _id: FileId, _end: Size) -> Size { 0 }
   fn may_punch(self, _id: FileId) -> Bool { true }
   fn punch(self, _id: FileId, _end: Size) {}
+  fn is_marked(self, _folder: List<u8>) -> Bool { false }
 }
 
 with Holes = IdleHoles {}, Fs, Disk, FileInfo, FileControl = FakeDisk.new()

@@ -6,15 +6,18 @@
 #include <unistd.h>
 #include "stet.h"
 
+static const char *c_string(Bytes bytes) {
+  char *string = stet_allocate(bytes.size + 1);
+  memcpy(string, bytes.data, bytes.size);
+  string[bytes.size] = '\0';
+  return string;
+}
+
 // Returns a descriptor, or -1 with errno set. That's ESTALE if the file has been replaced, and
 // EMLINK if it has gained another name.
 static int open_same_file(FileId file, int access) {
-  char *path = stet_allocate(file.path.size + 1);
-  memcpy(path, file.path.data, file.path.size);
-  path[file.path.size] = '\0';
-
   // Without O_NONBLOCK, a pipe that has taken the name would block this call.
-  int fd = open(path, access | O_NOFOLLOW | O_NONBLOCK | O_CLOEXEC);
+  int fd = open(c_string(file.path), access | O_NOFOLLOW | O_NONBLOCK | O_CLOEXEC);
   if (fd < 0) return -1;
 
   struct stat status;
@@ -99,4 +102,15 @@ static StetOutcome holes_punch(FileId file, int64_t end, StetOutcome ok(void)) {
   int error = errno;
   close(fd);
   return outcome != 0 ? fail_with_errno(error) : ok();
+}
+
+static StetOutcome holes_is_marked(Bytes folder, StetOutcome ok(bool result)) {
+  int fd = open(c_string(folder), O_RDONLY | O_DIRECTORY | O_NOFOLLOW | O_CLOEXEC);
+  if (fd < 0) return fail_with_errno(errno);
+
+  struct flock range = {.l_type = F_WRLCK, .l_whence = SEEK_SET};
+  int outcome = fcntl(fd, F_OFD_GETLK, &range);
+  int error = errno;
+  close(fd);
+  return outcome != 0 ? fail_with_errno(error) : ok(range.l_type != F_UNLCK);
 }

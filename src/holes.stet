@@ -1,4 +1,5 @@
-// Finds holes in a file and makes them, which the standard library can't. holes.c has the calls.
+// Finds holes in a file, makes them, and looks for a trim's mark, which the standard library can't.
+// holes.c has the calls.
 import file_details
 import glue
 import io
@@ -27,4 +28,7 @@ pub port Holes {
   // and its other bytes stay as they are.
   punch(file: FileId, end: Size) fails glue.LibraryError
     require end > 0
+
+  // Returns true if any range of the folder at this path is locked. It takes no lock itself.
+  is_marked(folder: List<u8>) -> Bool fails glue.LibraryError
 }

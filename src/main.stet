@@ -38,6 +38,7 @@ claim never uses files except [
   io.Folder.open_to_edit,
   io.Folder.sync,
   io.Folder.lock,
+  Registry.lock_trim,
   io.File.sync,
   Holes,
   Registry.make_folders,

@@ -3,7 +3,7 @@ import file_details
 import glue
 import sim
 import tasks
-import unix { FakeProcess, Process }
+import unix { FakeProcess, FileControl, Process }
 import ./erasing { StepBytes }
 import ./holes { FileId, Holes }
 import ./model { Entry, Expected, Model, Place, Time, Trim }
@@ -60,6 +60,16 @@ FakeHoles is Holes {
   fn punch(self, id: FileId, end: Size) {
     if not @can_punch { fail glue.LibraryError { message: "unsupported" } }
     with_file(id, file => file.write_at(0, List.filled(end, u8(0))))
+  }
+
+  // The simulated disk can't lock a range of a folder, so this tries the lock that the mark goes
+  // with, and nothing else runs before it lets go. test/interrupted.py tries the mark.
+  fn is_marked(self, folder: List<u8>) -> Bool {
+    opened = io.Folder.open_to_edit(".").subfolder(folder.utf8_lossy()) catch e {
+      fail glue.LibraryError { message: "{e}" }
+    }
+
+    FileControl.flock(opened.handle, :shared) is :failed(:busy)
   }
 }
 

@@ -8,9 +8,11 @@
 import file_details
 import io
 import json
+import system { Disk }
 import unix { Metadata }
 import ./erasing { erased_end }
 import ./fingerprints { Fingerprint }
+import ./holes { Holes }
 import ./links { is_only_name }
 import ./owners
 
@@ -27,6 +29,7 @@ pub type Problem =
   | not_a_fingerprint(path: Text)
   | replaced(folder: Text, fingerprint: Text)
   | being_trimmed
+  | trimmed_meanwhile
   | not_registered(reader: Text)
   | before_start(reader: Text, position: Size, start: Size)
   | past_end(reader: Text, position: Size, size: Size)
@@ -38,6 +41,7 @@ pub Problem is Shown {
       :not_a_fingerprint(path) => "{path} doesn't hold a fingerprint"
       :replaced(folder, fingerprint) => "the log seems to have been replaced: remove {folder} and register the readers again, or if it's the same log, remove just {fingerprint}"
       :being_trimmed => "another trim of this log is running"
+      :trimmed_meanwhile => "a trim of this log ran during the dry run"
       :not_registered(reader) => "reader {reader} isn't registered"
       :before_start(reader, position, start) =>
         "reader {reader} can't be at {position}, since the first surviving offset is {start}"
@@ -131,7 +135,17 @@ pub fn Registry.lock_trim(self) -> TrimLock {
     fail Problem.being_trimmed
   }
 
+  // An flock can only be tested by taking it, so dry runs look for this mark, which goes with it.
+  // A trim is as safe without it.
+  _ = Disk.lock(held.file, 0, 1, :shared)
   TrimLock { _held: held }
+}
+
+// Fails if a trim is running, or has moved the start since it was `start`. It's in no trim's way.
+pub fn Registry.check_undisturbed(self, log: io.File, start: Size) {
+  folder = system.raw_name_bytes(@logs.name_of(@folder_path()))
+  if @exists() and Holes.is_marked(folder) { fail Problem.being_trimmed }
+  if @start(log) != start { fail Problem.trimmed_meanwhile }
 }
 
 // While this is held, no reader joins or moves back, and nobody else moves the start. It fails

@@ -189,26 +189,49 @@ fn wait_for_readers(registry: Registry, edit wait_left: Duration) -> ReadersLock
   }
 }
 
-// Returns what `trim` would do, with an estimate of the space.
+// Returns what `trim` would do, with an estimate of the space. It takes no lock, which would keep a
+// trim out, so it fails if one overlaps it.
 pub fn preview(logs: io.Folder, name: Name, settings: Settings) -> Outcome {
   claim never uses files except [
     files.read,
     Holes.first_stored,
     Holes.stored_bytes,
-    Registry.lock_trim,
+    Holes.is_marked,
   ]
   claim Holes.punch never called
+
+  // The start was still the same after the scan, so no trim can have erased what that read.
+  claim if succeeds {
+    after find_expired(_, from, _, _) returned _ {
+      any Registry.start returned start { start == from }
+    }
+  }
 
   file = logs.open(name)
   id = identify(logs, name, file)
   registry = Registry.new(logs, name)
-  is_registered = registry.exists()
-  _turn = if is_registered { some(registry.lock_trim()) } else { none }
-
   old_start = registry.start(file)
+  registry.check_undisturbed(file, old_start)
+
+  outcome = predict(file, id, registry, old_start, settings) catch e {
+    registry.check_undisturbed(file, old_start)  // A trim's hole can look like damage.
+    fail e
+  }
+
+  registry.check_undisturbed(file, old_start)
+  outcome
+}
+
+fn predict(
+  file: io.File,
+  id: FileId,
+  registry: Registry,
+  old_start: Size,
+  settings: Settings,
+) -> Outcome {
   expired = scan(file, id, old_start, settings.policy)
   registry.check_log(file, old_start)
-  readers = if is_registered { registry.readers() } else { [] }
+  readers = if registry.exists() { registry.readers() } else { [] }
   plan = make_plan(file, old_start, expired, readers, settings)
 
   block_size = file_details.metadata_of(file).block_size

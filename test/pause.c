@@ -1,5 +1,5 @@
 // Preloaded by interrupted.py. It stops the program just before holes.c opens the log for the
-// PAUSE_AT'th time, which each of its operations does once. Stet's own file calls don't come here.
+// PAUSE_AT'th time, which each operation on it does once. Stet's own file calls don't come here.
 #define _GNU_SOURCE
 #undef _FORTIFY_SOURCE
 #include <fcntl.h>
