@@ -140,6 +140,33 @@ test "a reader stays inside the surviving part of the log" with scenarios {
   })
 }
 
+test "a reader isn't sent to a position of its own that's outside the surviving part"
+    with scenarios {
+  with_log(old_order.repeat(4), () => {
+    write_file(start_file, "100\n")
+    (position, reason) =
+      each((99, "the first surviving offset is 100"), (201, "the log ends at 200"))
+
+    add_reader("ann", position)
+    expect_refusal("register chat ann", "reader ann can't be at {position}, since {reason}")
+    expect read_file(ann_file) == "{position}\n"
+    expect logtrim("save chat ann 200") == ""
+    expect logtrim("register chat ann") == "200\n"
+  })
+}
+
+test "nor is anyone sent to a start that's past the log's end" with scenarios {
+  with_log(old_order.repeat(2), () => {
+    write_file(start_file, "101\n")
+    expect_refusal(
+      each("start chat", "register chat ann"),
+      "the log ends at 100, which is below its first surviving offset, 101",
+    )
+
+    expect read_file(ann_file) is none
+  })
+}
+
 test "a mistyped name is refused" with scenarios {
   with_log(chat, () => {
     expect_refusal("save chat ann 0", "reader ann isn't registered")
