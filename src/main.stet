@@ -113,13 +113,22 @@ fn trim_logs(logs: io.Folder, names: [Name], options: TrimOptions) -> u8 {
   exit_code
 }
 
+fn print_offset(offset: Size) { Console.print("{offset}") }
+
 fn run(folder: Path, command: Command) -> u8 {
+  // Nobody is sent to an offset that's below the start or past the log's end.
+  claim before print_offset(offset) {
+    (last Registry.start returned start and start <= offset)
+      and last Registry.start(_, log) returned _
+      and any io.File.size(measured) returned size { measured.name == log.name and offset <= size }
+  }
+
   logs = io.Folder.open_to_edit(folder)
   match command {
     :trim(names, options) => return trim_logs(logs, names, options)
     :register(log, reader) => {
       file = logs.open(log)  // A reader of a mistyped log would protect nothing.
-      Console.print("{Registry.new(logs, log).register(file, reader)}")
+      print_offset(Registry.new(logs, log).register(file, reader))
     }
     :save(log, reader, offset) => {
       file = logs.open(log)
@@ -128,7 +137,7 @@ fn run(folder: Path, command: Command) -> u8 {
     :unregister(log, reader) => Registry.new(logs, log).unregister(reader)
     :start(log) => {
       file = logs.open(log)
-      Console.print("{Registry.new(logs, log).start(file)}")
+      print_offset(Registry.new(logs, log).start(file))
     }
   }
 

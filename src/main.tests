@@ -167,6 +167,24 @@ test "nor is anyone sent to a start that's past the log's end" with scenarios {
   })
 }
 
+test "register refuses just the offsets that a trim does, and for the same reason" with scenarios {
+  (start, position) = (each(0, 30, 60, 61), each(0, 29, 30, 31, 59, 60, 61, 62))
+  contents = old_record.repeat(2)
+  with_log(erased(contents, min(start, contents.size)), () => {
+    write_file(start_file, "{start}\n")
+    add_reader("ann", position)
+    (register, first) = (run_command("logs register chat ann"), run_command("logs start chat"))
+    reason = run_command("logs trim chat --keep 30d --dry-run").stderr.replace("chat: ", "")
+    refusal = CommandResult { exit_code: 1, stderr: reason }
+
+    is_inside = start <= position <= contents.size
+    expect register == if is_inside { CommandResult { stdout: "{position}\n" } } else { refusal }
+    expect first
+      == if start <= contents.size { CommandResult { stdout: "{start}\n" } } else { refusal }
+    expect read_file(ann_file) == "{position}\n"
+  })
+}
+
 test "a mistyped name is refused" with scenarios {
   with_log(chat, () => {
     expect_refusal("save chat ann 0", "reader ann isn't registered")
