@@ -10,10 +10,7 @@ Each of these has been tried, except the first. Those that can lose records come
    and remove and recreate the log before its first trim: that trim erases unread records. So does one
    whose log is rewritten in place just before the punch, even if they're unexpired. Comparing the
    file's birth time would catch the first. Only a lock that writers take would close the second.
-3. **Should `start` and `register` refuse an offset that doesn't fit the log?** `start` prints a
-   replaced log's old start, and `register` prints a known reader's position even if the reader wrote
-   one outside the surviving part. Both exit with 0, and only a trim refuses.
-4. **Should `--drop-undated` fail if no record has a time?** With a mistyped `--time-field` it frees
+3. **Should `--drop-undated` fail if no record has a time?** With a mistyped `--time-field` it frees
    nothing and says why in its report, but exits with 0.
 
 ## Rules that must always hold
@@ -47,7 +44,8 @@ Each of these has been tried, except the first. Those that can lose records come
   nothing more is punched. Names can't begin with a dot.
 - The start and the readers go with a log's name. To rename a log, rename its folder in .logtrim too.
 - A log that has no published start begins at its first byte that isn't zero, or else at its end.
-- `start` and `unregister` work on a log that has been replaced. A damaged fingerprint stops the rest.
+- `unregister` works on a log that has been replaced, and so does `start` if it's long enough. A damaged
+  fingerprint stops the rest. `register` compares the fingerprint before it looks at any offset.
 - A trim renews the fingerprint. `register` and `save` do only if it's missing, is from before a copy,
   or has less than 4 KiB of surviving records, and they then sync the log. On a full disk it isn't
   renewed, and the command goes on.

@@ -3,7 +3,7 @@ import io
 import system
 import ./expiry { Expired, Policy }
 import ./holes { Holes }
-import ./registry { Name, Reader, Registry }
+import ./registry { Name, Reader, Registry, check_start }
 import ./report
 import ./trimming
 
@@ -137,7 +137,9 @@ fn run(folder: Path, command: Command) -> u8 {
     :unregister(log, reader) => Registry.new(logs, log).unregister(reader)
     :start(log) => {
       file = logs.open(log)
-      print_offset(Registry.new(logs, log).start(file))
+      start = Registry.new(logs, log).start(file)
+      check_start(start, file.size())
+      print_offset(start)
     }
   }
 

@@ -31,6 +31,7 @@ pub type Problem =
   | being_trimmed
   | trimmed_meanwhile
   | not_registered(reader: Text)
+  | shorter_than_start(size: Size, start: Size)
   | before_start(reader: Text, position: Size, start: Size)
   | past_end(reader: Text, position: Size, size: Size)
 
@@ -43,12 +44,18 @@ pub Problem is Shown {
       :being_trimmed => "another trim of this log is running"
       :trimmed_meanwhile => "a trim of this log ran during the dry run"
       :not_registered(reader) => "reader {reader} isn't registered"
+      :shorter_than_start(size, start) =>
+        "the log ends at {size}, which is below its first surviving offset, {start}"
       :before_start(reader, position, start) =>
         "reader {reader} can't be at {position}, since the first surviving offset is {start}"
       :past_end(reader, position, size) =>
         "reader {reader} can't be at {position}, since the log ends at {size}"
     }
   }
+}
+
+pub fn check_start(start: Size, size: Size) {
+  if size < start { fail Problem.shorter_than_start(size, start) }
 }
 
 pub data Reader { name: Text, position: Size }
@@ -296,7 +303,11 @@ pub fn Registry.register(self, log: io.File, reader: Name) -> Size {
   @create(log, lock)
   start = @start(log)
   @recognize_for_reader(log, start, lock)
+  check_start(start, log.size())
   if @read_offset(@reader_path(reader)) is some(position) {
+    // It may have written its own file just now, so the log is measured again.
+    Reader { name: reader, position }.check_inside(start, log.size())
+
     // The run that registered it may have been killed before it synced.
     @logs.sync(@readers_path())
     return position

@@ -7,7 +7,7 @@ import ./holes { FileId, Holes }
 import ./links { is_only_name }
 import ./progress { finished_end, slow_readers }
 import ./records { is_boundary, lacks, last_record_end }
-import ./registry { Name, Reader, ReadersLock, Registry }
+import ./registry { Name, Reader, ReadersLock, Registry, check_start }
 
 // How long a trim waits for one log's readers' lock, in all.
 const max_lock_wait = 30s
@@ -18,12 +18,7 @@ pub data Settings {
   step_bytes: StepBytes = usual_step_bytes,
 }
 
-pub type Refusal =
-  | no_readers
-  | readers_locked
-  | has_other_names
-  | shorter_than_start(size: Size, start: Size)
-  | live_below_start(start: Size)
+pub type Refusal = no_readers | readers_locked | has_other_names | live_below_start(start: Size)
 
 pub Refusal is Shown {
   fn text(self) -> LogLine {
@@ -31,8 +26,6 @@ pub Refusal is Shown {
       :no_readers => "no reader is registered (to trim by age alone, pass --allow-no-readers)"
       :readers_locked => "its readers are locked: gave up after waiting {max_lock_wait}"
       :has_other_names => "the log has another hard link, which would lose the same records"
-      :shorter_than_start(size, start) =>
-        "the log ends at {size}, which is below its first surviving offset, {start}"
       :live_below_start(start) => "what's below the first surviving offset, {start}, isn't all expired records: either the log has been replaced, or a trim with other options didn't finish"
     }
   }
@@ -246,7 +239,7 @@ fn identify(logs: io.Folder, name: Name, file: io.File) -> FileId {
 // Checks that `start` fits this log, and finds the expired records that follow it.
 fn scan(file: io.File, id: FileId, start: Size, policy: Policy) -> Expired {
   size = file.size()
-  if size < start { fail Refusal.shorter_than_start(size, start) }
+  check_start(start, size)
   if not has_only_leftovers(file, Holes.first_stored(id, start), start, policy) {
     fail Refusal.live_below_start(start)
   }
