@@ -338,6 +338,27 @@ test "a record that repeats names expires by the latest of its own times" with s
   })
 }
 
+test "a mistyped time field is a failure, even with --drop-undated" with scenarios {
+  contents = old_order.repeat(3)
+  with_log(contents, () => {
+    options = "--allow-no-readers --drop-undated --time-field tiem{each("", " --dry-run")}"
+    outcome = run_command("logs trim chat --keep 30d {options}")
+    expect outcome.exit_code == 1
+    expect outcome.stdout.ends_with("end at 0, before a record whose time can't be read\n")
+    expect outcome.stderr
+      == "logtrim: chat: no record from offset 0 on has a readable time (the time field is tiem)\n"
+    expect_trimmed(contents, 0)
+  })
+}
+
+test "that's judged by the log as the trim found it" with scenarios {
+  with_log(old_order + `{"time":12,"time":"soon"}` + "\n", () => {
+    trim = "trim chat --keep 30d --allow-no-readers --drop-undated"
+    expect logtrim(trim).ends_with("end at 50, before a record whose time can't be read\n")
+    expect run_command("logs {trim}").exit_code == 1
+  })
+}
+
 test "nothing is erased unless every reader's position makes sense" with scenarios {
   with_log(erased(chat, 30), () => {
     write_file(start_file, "30\n")
