@@ -144,10 +144,12 @@ pub fn Model.trim(edit self, trim: Trim) -> Expected {
     if is_read and record.end <= expired_end { start = record.end }
   }
 
+  has_no_times = surviving.all(record => record.entry.time(trim) is none)
   next = surviving.first_where(record => record.end > expired_end)
   (stop, is_stuck) = match next.map(record => record.entry.time(trim)) {
     none => ("after the last whole record", false)
-    some(none) => ("before a record whose time can't be read", not trim.drops_undated)
+    some(none) =>
+      ("before a record whose time can't be read", has_no_times or not trim.drops_undated)
     some(some(time)) => ("before a record from {time.text}", false)
   }
 
