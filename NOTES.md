@@ -10,8 +10,6 @@ Each of these has been tried, except the first. Those that can lose records come
    and remove and recreate the log before its first trim: that trim erases unread records. So does one
    whose log is rewritten in place just before the punch, even if they're unexpired. Comparing the
    file's birth time would catch the first. Only a lock that writers take would close the second.
-3. **Should `--drop-undated` fail if no record has a time?** With a mistyped `--time-field` it frees
-   nothing and says why in its report, but exits with 0.
 
 ## Rules that must always hold
 1. A surviving record keeps its exact bytes and its offset, even one that's appended during a trim.

@@ -8,7 +8,11 @@ import ./stamps { Stamp, stamp_of }
 pub data Policy { cutoff: Moment, time_field: Text, drops_undated: Bool = false }
 
 // What follows the expired records.
-pub type Stop = unexpired(Moment) | undated | end_of_log
+pub type Stop =
+  | unexpired(Moment)
+  | undated
+  | all_undated  // It read to the log's end, and none of the records had a time.
+  | end_of_log
 
 pub data Expired { end: Size, stop: Stop }
 
@@ -79,7 +83,8 @@ pub fn find_expired(file: io.File, start: Size, size: Size, policy: Policy) -> E
     }
   }
 
-  Expired { end, stop: if follows_undated { :undated } else { :end_of_log } }
+  if not follows_undated { return Expired { end, stop: :end_of_log } }
+  Expired { end, stop: if end == start { :all_undated } else { :undated } }
 }
 
 // Returns true if what's still stored below `start` is only what a trim may leave there: zeros,

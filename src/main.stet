@@ -104,9 +104,15 @@ fn trim_logs(logs: io.Folder, names: [Name], options: TrimOptions) -> u8 {
 
     for line in report.lines(name, outcome, options.dry_run) { Console.print(line) }
 
-    // Time won't move such a record out of the way, so someone has to look at it.
-    if outcome.plan.expired is Expired { end, stop: :undated } and not options.drop_undated {
+    // Time won't move such records out of the way, so someone has to look at them.
+    Expired { end, stop } = outcome.plan.expired
+    if stop is :undated and not options.drop_undated {
       exit_code = io.report(1, "logtrim: {name}: the record at {end} has no readable time")
+    } else if stop is :all_undated {
+      exit_code = io.report(
+        1,
+        "logtrim: {name}: no record from offset {end} on has a readable time (the time field is {options.time_field})",
+      )
     }
   }
 

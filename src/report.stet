@@ -25,7 +25,7 @@ pub fn lines(log: Str, outcome: Outcome, is_dry_run: Bool) -> List<Text> {
 fn describe(stop: Stop) -> Text {
   match stop {
     :unexpired(moment) => "before a record from {time.Timestamp.of(moment)}"
-    :undated => "before a record whose time can't be read"
+    :undated | :all_undated => "before a record whose time can't be read"
     :end_of_log => "after the last whole record"
   }
 }
