@@ -1,15 +1,7 @@
 # Notes
 
 ## Open questions
-Each of these has been tried, except the first. Those that can lose records come first.
-
-1. **Will readers write their own files on Btrfs?** A listing there might leave out a file that's
-   being renamed over, and the trim would pass that reader. No race showed that on ext4 or tmpfs.
-   README.md says to use `save` there. The alternative is for `register` to keep a list of readers.
-2. **Is the fingerprint enough?** Register a reader on an empty log, let it write its own position,
-   and remove and recreate the log before its first trim: that trim erases unread records. So does one
-   whose log is rewritten in place just before the punch, even if they're unexpired. Comparing the
-   file's birth time would catch the first. Only a lock that writers take would close the second.
+None.
 
 ## Rules that must always hold
 1. A surviving record keeps its exact bytes and its offset, even one that's appended during a trim.
@@ -42,8 +34,8 @@ Each of these has been tried, except the first. Those that can lose records come
   nothing more is punched. Names can't begin with a dot.
 - The start and the readers go with a log's name. To rename a log, rename its folder in .logtrim too.
 - A log that has no published start begins at its first byte that isn't zero, or else at its end.
-- `unregister` works on a log that has been replaced, and so does `start` if it's long enough. A damaged
-  fingerprint stops the rest. `register` compares the fingerprint before it looks at any offset.
+- `unregister` works on a log that has been replaced. A damaged fingerprint stops all but that and
+  `start`. `register` compares the fingerprint before it checks any offset.
 - A trim renews the fingerprint. `register` and `save` do only if it's missing, is from before a copy,
   or has less than 4 KiB of surviving records, and they then sync the log. On a full disk it isn't
   renewed, and the command goes on.
