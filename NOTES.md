@@ -10,8 +10,8 @@ None.
 3. Nothing that a registered reader hasn't read is removed. So a log that has been replaced is
    refused, as far as its fingerprint can tell (README.md). And `save` syncs the log first, so that
    a power cut can't leave a position past its end.
-4. An unexpired record stops the trim, even when older timestamps follow it, and whatever names it
-   repeats.
+4. An unexpired record stops the trim, in every format, even when older timestamps follow it, and
+   whatever names it repeats.
 5. The first surviving offset is published, and safe from a power cut, before anything below it is
    erased. It never moves back.
 6. A dry run creates nothing and changes nothing, anywhere, and never makes a trim fail.
@@ -19,14 +19,27 @@ None.
 8. Whatever links another account plants in FOLDER or .logtrim, a command run by root never writes,
    erases or gives away a file outside FOLDER.
 9. No lock on one log keeps a trim from reaching the others.
+10. With `--multiline`, a record's lines all go or all stay, wherever the readers are, and even while
+    lines are being appended.
+11. A number in the wrong unit, or a time with no known zone, is never read as a time.
 
 ## Other rules
 - A record that's exactly `--keep` old hasn't expired, and one from the future stops the trim.
-- A time that's a bare number isn't read, since a wrong guess at its unit would expire everything.
+- A time that's a bare number is only read with an `epoch-` format, since a wrong guess at its unit
+  would expire everything. Its fraction follows a dot, never a comma.
+- A `datetime`'s own zone is `Z`, or a sign and `HH:MM`, `HHMM` or `HH`, up to 23:59. `T` and `Z` are
+  capitals. Its second may be 60 only at the end of a UTC day, as in RFC 3339.
+- A fraction may have any number of digits, and those finer than a microsecond are dropped.
+- Square brackets aren't read around an `rfc3339` time, or inside a JSON string.
+- A zone's name is case-sensitive. Its rules are built into the program, and aren't the machine's.
 - A last line with no newline is still being written, and stays.
 - A line has no readable time if it's blank or has a zero byte, or is JSON that's invalid or is
   1 GiB or more. Bytes that aren't UTF-8 don't matter. A byte-order mark and blanks at the start of a
   line are skipped.
+- With `--multiline`, only a line's very first byte says whether it begins with a space or a tab, so
+  one that begins with a byte-order mark doesn't.
+- With `--multiline` and `--drop-undated`, an expired last record stays, but lets the undated ones
+  before it go.
 - A reader in the middle of a record keeps all of that record.
 - If a reader's file is damaged, or is below the start or past the log's end, that log isn't trimmed.
   A file in the registry that's over 4 KiB counts as damaged.
@@ -40,7 +53,8 @@ None.
   or has less than 4 KiB of surviving records, and they then sync the log. On a full disk it isn't
   renewed, and the command goes on.
 - A trim refuses a log that's shorter than its start, or has records below that which have to stay.
-  So an interrupted trim has to be finished with options that expire at least as much.
+  So an interrupted trim has to be finished with options that read its records the same way, and
+  expire at least as much.
 - One log's failure doesn't stop the others. A second trim of a log fails at once, and doesn't wait.
 - A dry run knows that a trim is running by a shared `fcntl` lock that the trim has on `.logtrim/LOG`,
   so it takes another program's for a trim too. It doesn't notice a plain `flock` there.
