@@ -32,6 +32,7 @@ None.
 - A fraction may have any number of digits, and those finer than a microsecond are dropped.
 - Square brackets aren't read around an `rfc3339` time, or inside a JSON string.
 - A zone's name is case-sensitive. Its rules are built into the program, and aren't the machine's.
+- A path of more than 10,000 names finds no time, since JSON isn't parsed any deeper.
 - A last line with no newline is still being written, and stays.
 - A line has no readable time if it's blank or has a zero byte, or is JSON that's invalid or is
   1 GiB or more. Bytes that aren't UTF-8 don't matter. A byte-order mark and blanks at the start of a

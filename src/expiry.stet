@@ -1,11 +1,11 @@
 // Finds where a log's expired records end.
 import io
 import ./records { Cursor, is_boundary, is_line, read_range }
-import ./stamps { Stamp, stamp_of }
+import ./stamps { Layout, Stamp, stamp_of }
 
 // A record has expired if its time is before `cutoff`. With `drops_undated`, one that has no
 // readable time expires along with the next one that does.
-pub data Policy { cutoff: Moment, time_field: Text, drops_undated: Bool = false }
+pub data Policy { cutoff: Moment, layout: Layout, drops_undated: Bool = false }
 
 // What follows the expired records.
 pub type Stop =
@@ -24,7 +24,7 @@ spec fn may_go(stamp: Stamp, policy: Policy) -> Bool {
 pub spec fn all_may_go(contents: List<u8>, start: Int, end: Int, policy: Policy) -> Bool {
   every from: Size, to: Size {
     if from < end and is_boundary(contents, start, from) and is_line(contents, from, to) {
-      may_go(stamp_of(contents[from..to - 1], policy.time_field), policy)
+      may_go(stamp_of(contents[from..to - 1], policy.layout), policy)
     }
   }
 }
@@ -34,7 +34,7 @@ spec fn ends_with_expired(contents: List<u8>, start: Int, end: Int, policy: Poli
   any from: Size {
     is_boundary(contents, start, from)
       and is_line(contents, from, end)
-      and stamp_of(contents[from..end - 1], policy.time_field) is :dated(time)
+      and stamp_of(contents[from..end - 1], policy.layout) is :dated(time)
       and time < policy.cutoff
   }
 }
@@ -56,7 +56,7 @@ pub fn find_expired(file: io.File, start: Size, size: Size, policy: Policy) -> E
     }
   }
 
-  var cursor = Cursor.new(file, start, size, policy.time_field)
+  var cursor = Cursor.new(file, start, size, policy.layout)
   var end = start, follows_undated = false
   while cursor.next() is some(record) {
     invariant start <= end <= cursor.at <= size
@@ -95,7 +95,7 @@ pub fn has_only_leftovers(file: io.File, first_stored: Size, start: Size, policy
   if read_range(file, start - 1, start)[0] is not 0 | '\n' { return false }
 
   // The hole's last zero marks the record that it ends in as a torn one.
-  var cursor = Cursor.new(file, max(first_stored - 1, 0), start, policy.time_field)
+  var cursor = Cursor.new(file, max(first_stored - 1, 0), start, policy.layout)
   while cursor.next() is some(record) {
     match record.stamp {
       :dated(time) if time < policy.cutoff => {}

@@ -3,7 +3,7 @@ import system { FakeDisk }
 with Fs, Disk, FileInfo, FileControl = FakeDisk.new()
 
 const cutoff = Moment.from_seconds(1_798_761_600)  // 2027-01-01T00:00:00Z
-const policy = Policy { cutoff, time_field: "time" }
+const policy = Policy { cutoff, layout: Layout {} }
 const old_line = "2026-12-31T23:59:59.999999999Z a\n"
 const new_line = "2027-01-01T00:00:00Z b\n"
 

@@ -5,6 +5,7 @@ import ./expiry { Expired, Policy }
 import ./holes { Holes }
 import ./registry { Name, Reader, Registry, check_start }
 import ./report
+import ./stamps { Layout }
 import ./trimming
 
 // Only a trim moves a start or punches a hole.
@@ -63,16 +64,34 @@ type Command =
 
 type Names = List<Name> where it.size > 0
 
+type TimePath = Text
+  where it.split('.').all(name => not name.is_empty()), "can't have an empty name"
+
 data TrimOptions {
-  keep: Duration,  // how long a record lasts, such as 30d or 12h
-  time_field: Text = "time",  // the field of a JSON record that holds its time
-  drop_undated: Bool,  // erase a record that has no readable time once a later one has expired
+  keep: Duration,          // how long a record lasts, such as 30d or 12h
+  time_field: Text?,       // the field of a JSON record that holds its time (time by default)
+  time_path: TimePath?,    // or the way to it through nested objects, such as meta.sent
+  drop_undated: Bool,      // erase a record that has no readable time once a later one has expired
   allow_no_readers: Bool,  // trim a log that has no registered reader
-  dry_run: Bool,  // report what a trim would do, and change nothing
-}
+  dry_run: Bool,           // report what a trim would do, and change nothing
+} where time_field is none or time_path is none, "--time-path can't be used with --time-field"
 
 Options is cli.Cli { folder as "FOLDER", command as "COMMAND" }
-TrimOptions is cli.Cli { time_field as "--time-field NAME" }
+
+TrimOptions is cli.Cli {
+  time_field as "--time-field NAME", time_path as "--time-path PATH"
+}
+
+fn layout_of(options: TrimOptions) -> Layout {
+  claim if options.time_path is none { result.time_path == [options.time_field else "time"] }
+
+  time_path: List<Text> = match options.time_path {
+    some(path) => path.split('.').map(name => copy name)
+    none => [options.time_field else "time"]
+  }
+
+  Layout { time_path }
+}
 
 // One log's failure doesn't keep the others from being trimmed. Returns the exit code.
 fn trim_logs(logs: io.Folder, names: [Name], options: TrimOptions) -> u8 {
@@ -80,13 +99,13 @@ fn trim_logs(logs: io.Folder, names: [Name], options: TrimOptions) -> u8 {
   claim before io.Folder.lock(_, wait, _) { wait <= 30s }
   claim before trimming.trim(_, _, settings) {
     settings.policy.drops_undated == options.drop_undated
-      and settings.policy.time_field == options.time_field
+      and identical(settings.policy.layout, layout_of(options))
       and any Clock.now returned now { settings.policy.cutoff == now - options.keep }
   }
 
   policy = Policy {
     cutoff: Clock.now() - options.keep,
-    time_field: options.time_field,
+    layout: layout_of(options),
     drops_undated: options.drop_undated,
   }
 
@@ -109,9 +128,10 @@ fn trim_logs(logs: io.Folder, names: [Name], options: TrimOptions) -> u8 {
     if stop is :undated and not options.drop_undated {
       exit_code = io.report(1, "logtrim: {name}: the record at {end} has no readable time")
     } else if stop is :all_undated {
+      field = settings.policy.layout.time_path.join(".")
       exit_code = io.report(
         1,
-        "logtrim: {name}: no record from offset {end} on has a readable time (the time field is {options.time_field})",
+        "logtrim: {name}: no record from offset {end} on has a readable time (the time field is {field})",
       )
     }
   }

@@ -359,6 +359,39 @@ test "that's judged by the log as the trim found it" with scenarios {
   })
 }
 
+test "a path finds a nested time, and a field is one name, dots and all" with scenarios {
+  record = `{"meta":{"sent":"2020-01-01T00:00:00Z"},"meta.sent":"2999-01-01T00:00:00Z"}` + "\n"
+  with_log(record, () => {
+    (option, start) = each(("--time-path", record.size), ("--time-field", 0))
+    _ = logtrim("trim chat --keep 30d --allow-no-readers {option} meta.sent")
+    expect_trimmed(record, start)
+  })
+}
+
+test "a mistyped path is named in the failure" with scenarios {
+  with_log(old_order, () => {
+    options = "--allow-no-readers --drop-undated --time-path meta.snet"
+    expect run_command("logs trim chat --keep 30d {options}").stderr
+      == "logtrim: chat: no record from offset 0 on has a readable time (the time field is meta.snet)\n"
+  })
+}
+
+test "options that make no sense exit with 2, and change nothing" with scenarios {
+  (options, reason) = each(
+    ("--time-path=", "empty name"),
+    ("--time-path .sent", "empty name"),
+    ("--time-path meta.", "empty name"),
+    ("--time-path meta..sent", "empty name"),
+    ("--time-path meta.sent --time-field time", "can't be used with --time-field"),
+  )
+
+  with_log(chat, () => {
+    outcome = run_command("logs trim chat --keep 30d --allow-no-readers {options}")
+    expect (outcome.exit_code, outcome.stdout) == (2, "") and outcome.stderr.contains(reason)
+    expect read_file("logs/chat") == chat and read_file(start_file) is none
+  })
+}
+
 test "nothing is erased unless every reader's position makes sense" with scenarios {
   with_log(erased(chat, 30), () => {
     write_file(start_file, "30\n")
@@ -562,7 +595,7 @@ test "whatever fails, the published start leads to intact records" with scenario
 
 // It stands in for main, whose steps are far larger than a simulated log.
 fn trim_chat_in_steps(step_bytes: StepBytes) -> u8 {
-  policy = Policy { cutoff: Clock.now() - 720h, time_field: "time" }
+  policy = Policy { cutoff: Clock.now() - 720h, layout: Layout {} }
   settings = trimming.Settings { policy, allows_no_readers: false, step_bytes }
   with Holes = FakeHoles {}, Process = FakeProcess {} {
     _ = trimming.trim(io.Folder.open_to_edit("logs"), "chat", settings) catch _ { return 1 }

@@ -1,6 +1,6 @@
 // Finds the records in a log. A record is a line, and it's whole once its newline has been written.
 import io
-import ./stamps { Stamp, stamp_of }
+import ./stamps { Layout, Stamp, stamp_of }
 
 // How much of a log is read at once.
 pub type ChunkBytes = Int where 1 <= it <= 1 << 30
@@ -33,7 +33,7 @@ pub spec fn is_line(contents: [u8], from: Int, end: Int) -> Bool {
 // Reads the whole records between two offsets, in order.
 pub type Cursor {
   pub readonly file: read io.File,
-  pub readonly time_field: Str,
+  pub readonly layout: read Layout,
   chunk_bytes: ChunkBytes,
   pub readonly limit: Size,
   pub readonly at: Size,  // where the next record begins
@@ -49,19 +49,19 @@ pub spec fn Cursor.agrees_with(self, contents: [u8]) -> Bool {
 }
 
 pub spec fn Cursor.reads_like(self, other: Cursor) -> Bool {
-  @file.name == other.file.name and @time_field == other.time_field and @limit == other.limit
+  @file.name == other.file.name and identical(@layout, other.layout) and @limit == other.limit
 }
 
 pub fn Cursor.new(
   file: io.File,
   from: Size,
   limit: Size,
-  time_field: Str,
+  layout: Layout,
   chunk_bytes: ChunkBytes = usual_chunk_bytes,
 ) -> Cursor {
   require from <= limit
 
-  Cursor { file, time_field, chunk_bytes, limit, at: from, chunk: [], used: 0 }
+  Cursor { file, layout, chunk_bytes, limit, at: from, chunk: [], used: 0 }
 }
 
 // Returns none if no whole record is left.
@@ -76,7 +76,7 @@ pub fn Cursor.next(edit self) -> Record? {
         and (old self).agrees_with(contents) {
       @agrees_with(contents)
         and is_line(contents, old @at, record.end)
-        and record.stamp == stamp_of(contents[old @at..record.end - 1], @time_field)
+        and record.stamp == stamp_of(contents[old @at..record.end - 1], @layout)
     }
   }
 
@@ -88,7 +88,7 @@ pub fn Cursor.next(edit self) -> Record? {
 
 fn Cursor.next_in_chunk(edit self) -> Record? {
   size = try @chunk[@used..].find('\n')
-  stamp = stamp_of(@chunk[@used..@used + size], @time_field)
+  stamp = stamp_of(@chunk[@used..@used + size], @layout)
   (@at, @used) = (@at + size + 1, @used + size + 1)
   Record { end: @at, stamp }
 }
@@ -97,7 +97,7 @@ fn Cursor.next_in_chunk(edit self) -> Record? {
 fn Cursor.next_long_record(edit self) -> Record? {
   newline = try find_byte(@file, '\n', @at, @limit, @chunk_bytes)
   has_zero = find_byte(@file, 0, @at, newline, @chunk_bytes) is not none
-  stamp = if has_zero { :zeroed } else { stamp_of(read_range(@file, @at, newline), @time_field) }
+  stamp = if has_zero { :zeroed } else { stamp_of(read_range(@file, @at, newline), @layout) }
   (@at, @chunk, @used) = (newline + 1, [], 0)
   Record { end: @at, stamp }
 }

@@ -12,13 +12,15 @@ table Piece | text: Str {
 // Small chunks put their edges everywhere, and make most records long ones.
 type SmallChunk = Int where 1 <= it <= 60
 
+const layout = Layout {}
+
 fn log_of(contents: [u8]) -> io.File {
   Fs.files["log"] = copy contents
   io.open("log")
 }
 
 fn read_records(file: io.File, from: Size, limit: Size, chunk_bytes: ChunkBytes) -> List<Record> {
-  var cursor = Cursor.new(file, from, limit, "time", chunk_bytes), records = List<Record>()
+  var cursor = Cursor.new(file, from, limit, layout, chunk_bytes), records = List<Record>()
   while cursor.next() is some(record) { records.push(record) }
   records
 }
@@ -34,7 +36,7 @@ test "a cursor finds each whole record between its offsets" (
   var expected = List<Record>(), end = parts[0].size
   for line in lines[..lines.size - 1] {
     end += line.size + 1
-    expected.push(Record { end, stamp: stamp_of(line, "time") })
+    expected.push(Record { end, stamp: stamp_of(line, layout) })
   }
 
   file = log_of(parts.join(""))

@@ -2,6 +2,10 @@
 import json
 import time
 
+// How a log's records are written. `time_path` leads to a JSON record's time, a name for each
+// level.
+pub data Layout { time_path: List<Text> = ["time"] }
+
 pub type Stamp =
   | dated(Moment)
   | undated
@@ -12,39 +16,51 @@ pub type Stamp =
 const blank = ascii_set(" \t\r")
 const byte_order_mark = "\u{feff}"
 
-// `line` is a record without its newline. If it's a JSON object, its time is in `time_field`, and
-// otherwise that's its first word.
-pub fn stamp_of(line: [u8], time_field: Str) -> Stamp {
+// `line` is a record without its newline. If it's a JSON object, its time is at the layout's path,
+// and otherwise that's its first word.
+pub fn stamp_of(line: [u8], layout: Layout) -> Stamp {
   claim if line.has(0) { result is :zeroed }
 
   if line.has(0) { return :zeroed }
   record = (line.strip_prefix(byte_order_mark) else line).trim_start_chars(blank)
-  found = if record.starts_with("\{") {
-    json_time(record, time_field)
-  } else {
-    leading_time(record)
-  }
+  found = if record.starts_with("\{") { json_time(record, layout) } else { leading_time(record) }
 
   if found is some(moment) { :dated(moment) } else { :undated }
 }
 
 fn leading_time(line: [u8]) -> Moment? { time.parse(line[..line.find_in(blank) else line.size]) }
 
-fn json_time(line: [u8], time_field: Str) -> Moment? {
+fn json_time(line: [u8], layout: Layout) -> Moment? {
   // Nearly every record is strict JSON, where looking up one name is quicker than comparing all.
-  document = json.parse(line) catch _ { return latest_json_time(line, time_field) }
-  time.parse(try document.at(time_field).as_text())
+  document = json.parse_with(line, json_options(layout, allow_duplicates: false)) catch _ {
+    return latest_json_time(line, layout)
+  }
+
+  var node = document.root()
+  for name in layout.time_path { node = try node.get(name) }
+  time.parse(try node.as_text())
 }
 
 // Neither a repeated name nor a chat message that was cut in the middle of a character spoils its
-// record's time. If the time field itself is repeated, the latest keeps the record longest.
-fn latest_json_time(line: [u8], time_field: Str) -> Moment? {
-  options = json.Options { allow_duplicates: true, keep_deeper_raw: true }
+// record's time. If a name on the path is repeated, the latest time keeps the record longest.
+fn latest_json_time(line: [u8], layout: Layout) -> Moment? {
+  options = json_options(layout, allow_duplicates: true)
   document = json.parse_with(line.utf8_lossy(), options) catch _ { return none }
-  members = try document.root().as_object()
+  latest_time_at(document.root(), layout.time_path)
+}
+
+fn latest_time_at(node: json.Node, path: [Text]) -> Moment? {
+  name = path.first() else return time.parse(try node.as_text())
+  members = try node.as_object()
   times = members.filter_map(member => {
-    if member.name == time_field { time.parse(try member.value.as_text()) } else { none }
+    if member.name == name { latest_time_at(member.value, path[1..]) } else { none }
   })
 
   times.max()
+}
+
+// What's nested deeper than usual is left unparsed, unless the path leads there.
+fn json_options(layout: Layout, allow_duplicates: Bool) -> json.Options {
+  max_depth = max(json.Options {}.max_depth, layout.time_path.size)
+  json.Options { max_depth, allow_duplicates, keep_deeper_raw: true }
 }

@@ -9,14 +9,14 @@ test "a line's time is its first word" {
     "2027-01-01T02:00:00.000+02:00 1999-01-01T00:00:00Z",
   )
 
-  expect stamp_of(line, "time") == :dated(new_year)
+  expect stamp_of(line, Layout {}) == :dated(new_year)
 }
 
 test "an object's time is in the chosen field, at its top level" {
   line = `{"old":{"at":"1999-01-01T00:00:00Z"},"at":"2027-01-01T00:00:00Z"}`
-  expect stamp_of(line, "at") == :dated(new_year)
-  expect stamp_of(line + "\r", "at") == :dated(new_year)
-  expect stamp_of(line, "time") == :undated
+  expect stamp_of(line, Layout { time_path: ["at"] }) == :dated(new_year)
+  expect stamp_of(line + "\r", Layout { time_path: ["at"] }) == :dated(new_year)
+  expect stamp_of(line, Layout {}) == :undated
 }
 
 table Blank | text: Str {
@@ -42,13 +42,13 @@ test "a record has its time however it's spaced, with or without a byte-order ma
     if tokens.get(at) is some(token) { line.add(token) }
   }
 
-  expect stamp_of(line, "time") == :dated(new_year)
+  expect stamp_of(line, Layout {}) == :dated(new_year)
 }
 
 test "a broken character in a message doesn't hide the time" {
   broken: List<u8> = each([0xf0, 0x9f], copy `\ud83d`.bytes)
   line = concat([`{"time":"2027-01-01T00:00:00Z","text":"`, broken, `"}`])
-  expect stamp_of(line, "time") == :dated(new_year)
+  expect stamp_of(line, Layout {}) == :dated(new_year)
 }
 
 // Each is spelled as it is between its quotes. The last two aren't UTF-8.
@@ -104,7 +104,47 @@ test "any object's time is the latest that its own time fields give" (members: L
     :undated
   }
 
-  expect stamp_of(object_of(members), "time") == expected
+  expect stamp_of(object_of(members), Layout {}) == expected
+}
+
+// Returns the hours since the new year of every time that's at `path`.
+fn hours_at(members: [Member], path: [Text]) -> List<Int> {
+  var hours = List<Int>()
+  for member in members {
+    is_on_path = if path[0] == "time" {
+      member.key is :time | :escaped_time
+    } else {
+      member.key is :item
+    }
+
+    if not is_on_path { continue }
+    if path.size == 1 and member.value is :moment(day, zone) { hours.push(24 * (day - 1) - zone) }
+    if path.size > 1 and member.value is :object(inner) { hours.append(hours_at(inner, path[1..])) }
+  }
+
+  hours
+}
+
+test "and it's the latest at the end of a path, whichever names on it are repeated" (
+  first: List<Member>,
+  second: List<Member>,
+  others: List<Member>,
+) {
+  members = others + [first, second].map(inner => Member { key: :item, value: :object(inner) })
+  time_path: List<Text> = each(["item", "time"], ["time", "item"], ["item", "item", "time"])
+  latest = hours_at(members, time_path).max().map(hours => Stamp.dated(new_year + 1h * hours))
+  expect stamp_of(object_of(members), Layout { time_path }) == (latest else :undated)
+}
+
+test "a path leads through objects, however many, and never through an array" {
+  (depth, other) = (each(1, 2, 99, 100, 101, 10_000), each("", `"a":0,`))
+  layout = Layout { time_path: List.filled(depth, "a") }
+  line = "\{{other}\"a\":".repeat(depth) + `"2027-01-01T00:00:00Z"` + "}".repeat(depth)
+  expect stamp_of(line, layout) == :dated(new_year)
+  expect stamp_of("\{{other}\"a\":[{line}]}", Layout { time_path: ["a"] + layout.time_path })
+    == :undated
+  expect stamp_of("\{{other}\"a\":[\"2027-01-01T00:00:00Z\"]}", Layout { time_path: ["a", "0"] })
+    == :undated
 }
 
 test "a time is never guessed" {
@@ -119,13 +159,13 @@ test "a time is never guessed" {
     `{"time":"1999-01-01T00:00:00Z","te{"time":"2027-01-01T00:00:00Z"}`,
   )
 
-  expect stamp_of(line, "time") == :undated
+  expect stamp_of(line, Layout {}) == :undated
 }
 
 test "a line with a zero byte has no time" {
-  expect stamp_of(concat(["2027-01-01T00:00:00Z a", [u8(0)], "b"]), "time") == :zeroed
+  expect stamp_of(concat(["2027-01-01T00:00:00Z a", [u8(0)], "b"]), Layout {}) == :zeroed
 }
 
 test "any bytes can be read" (line: List<u8>, is_object: Bool) {
-  _ = stamp_of(concat([if is_object { "\{" } else { "" }, line]), "time")
+  _ = stamp_of(concat([if is_object { "\{" } else { "" }, line]), Layout {})
 }
