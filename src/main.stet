@@ -6,6 +6,7 @@ import ./holes { Holes }
 import ./registry { Name, Reader, Registry, check_start }
 import ./report
 import ./stamps { Layout }
+import ./times { Format }
 import ./trimming
 
 // Only a trim moves a start or punches a hole.
@@ -68,21 +69,25 @@ type TimePath = Text
   where it.split('.').all(name => not name.is_empty()), "can't have an empty name"
 
 data TrimOptions {
-  keep: Duration,          // how long a record lasts, such as 30d or 12h
-  time_field: Text?,       // the field of a JSON record that holds its time (time by default)
-  time_path: TimePath?,    // or the way to it through nested objects, such as meta.sent
-  drop_undated: Bool,      // erase a record that has no readable time once a later one has expired
+  keep: Duration,  // how long a record lasts, such as 30d or 12h
+  time_format: Format = :rfc3339,  // how the records' times are written
+  time_field: Text?,  // the field of a JSON record that holds its time (time by default)
+  time_path: TimePath?,  // or the way to it through nested objects, such as meta.sent
+  drop_undated: Bool,  // erase a record that has no readable time once a later one has expired
   allow_no_readers: Bool,  // trim a log that has no registered reader
-  dry_run: Bool,           // report what a trim would do, and change nothing
+  dry_run: Bool,  // report what a trim would do, and change nothing
 } where time_field is none or time_path is none, "--time-path can't be used with --time-field"
 
 Options is cli.Cli { folder as "FOLDER", command as "COMMAND" }
 
 TrimOptions is cli.Cli {
-  time_field as "--time-field NAME", time_path as "--time-path PATH"
+  time_format as "--time-format FORMAT",
+  time_field as "--time-field NAME",
+  time_path as "--time-path PATH"
 }
 
 fn layout_of(options: TrimOptions) -> Layout {
+  claim result.time_format == options.time_format
   claim if options.time_path is none { result.time_path == [options.time_field else "time"] }
 
   time_path: List<Text> = match options.time_path {
@@ -90,7 +95,7 @@ fn layout_of(options: TrimOptions) -> Layout {
     none => [options.time_field else "time"]
   }
 
-  Layout { time_path }
+  Layout { time_format: options.time_format, time_path }
 }
 
 // One log's failure doesn't keep the others from being trimmed. Returns the exit code.

@@ -376,8 +376,74 @@ test "a mistyped path is named in the failure" with scenarios {
   })
 }
 
+// Trims a log of these lines by age alone, and checks where its expired records end and why.
+fn expect_expiry(lines: [Str], options: Str, end: Size, stop: Str, error: Str = "") {
+  contents = lines.join("\n") + "\n"
+  with_log(contents, () => {
+    for (flag, verb, start) in [(" --dry-run", "would be", 0), ("", "is", end)] {
+      outcome = run_command("logs trim chat --keep 30d --allow-no-readers {options}{flag}")
+      expect outcome.stdout.lines()[1..] == [
+        "  first surviving offset {verb} {end} (was 0)",
+        "  expired records end at {end}, {stop}",
+      ]
+
+      expect (outcome.exit_code, outcome.stderr)
+        == if error == "" { (0, "") } else { (1, "logtrim: chat: {error}\n") }
+      expect_trimmed(contents, start)
+    }
+  })
+}
+
+const before_unreadable = "before a record whose time can't be read"
+
+test "a nested count expires by the latest that's readable" with scenarios {
+  expect_expiry(
+    [
+      `{"meta":{"sent":1577836800000},"sent":4070908800000}`,
+      `{"meta":{"sent":"1577836800000.5"},"meta":[{"sent":4070908800000}]}`,
+      `{"meta":{"sent":1577836800000},"meta":{"sent":4070908800250,"sent":12}}`,
+      `{"meta":{"sent":1577836800000}}`,
+    ],
+    "--time-format epoch-ms --time-path meta.sent",
+    121,
+    "before a record from 2099-01-01T00:00:00.25Z",
+  )
+}
+
+test "a wrong unit reads nothing, and is a failure even with --drop-undated" with scenarios {
+  expect_expiry(
+    [
+      `{"time":1577836800}`,
+      `{"time":4070908800}`,
+      `{"time":1577836800000000}`,
+      `{"time":"2020-01-01T00:00:00Z"}`,
+    ],
+    "--time-format epoch-ms --drop-undated",
+    0,
+    before_unreadable,
+    error: "no record from offset 0 on has a readable time (the time field is time)",
+  )
+}
+
+test "a count from before 2000 stops the trim" with scenarios {
+  expect_expiry(
+    [
+      "946684800000000000 the first moment of 2000",
+      "[1577836800000000000][INFO] paid",
+      "1577836800000000001",
+      "946684799999999999 the last moment of 1999",
+      "1577836800000000000 paid",
+    ],
+    "--time-format epoch-ns",
+    97,
+    before_unreadable,
+    error: "the record at 97 has no readable time",
+  )
+}
+
 test "options that make no sense exit with 2, and change nothing" with scenarios {
   (options, reason) = each(
+    ("--time-format epoch", "has to be one of"),
     ("--time-path=", "empty name"),
     ("--time-path .sent", "empty name"),
     ("--time-path meta.", "empty name"),

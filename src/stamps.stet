@@ -1,10 +1,10 @@
 // Reads the time that a record carries.
 import json
-import time
+import ./times { Format }
 
 // How a log's records are written. `time_path` leads to a JSON record's time, a name for each
 // level.
-pub data Layout { time_path: List<Text> = ["time"] }
+pub data Layout { time_format: Format = :rfc3339, time_path: List<Text> = ["time"] }
 
 pub type Stamp =
   | dated(Moment)
@@ -17,18 +17,30 @@ const blank = ascii_set(" \t\r")
 const byte_order_mark = "\u{feff}"
 
 // `line` is a record without its newline. If it's a JSON object, its time is at the layout's path,
-// and otherwise that's its first word.
+// and otherwise that begins it.
 pub fn stamp_of(line: [u8], layout: Layout) -> Stamp {
   claim if line.has(0) { result is :zeroed }
 
   if line.has(0) { return :zeroed }
   record = (line.strip_prefix(byte_order_mark) else line).trim_start_chars(blank)
-  found = if record.starts_with("\{") { json_time(record, layout) } else { leading_time(record) }
+  found = if record.starts_with("\{") {
+    json_time(record, layout)
+  } else {
+    leading_time(record, layout)
+  }
 
   if found is some(moment) { :dated(moment) } else { :undated }
 }
 
-fn leading_time(line: [u8]) -> Moment? { time.parse(line[..line.find_in(blank) else line.size]) }
+fn leading_time(line: [u8], layout: Layout) -> Moment? {
+  text = if layout.time_format is not :rfc3339 and line.starts_with("[") {
+    line[1..try line.find(']')]
+  } else {
+    line[..line.find_in(blank) else line.size]
+  }
+
+  times.parse(text, layout.time_format)
+}
 
 fn json_time(line: [u8], layout: Layout) -> Moment? {
   // Nearly every record is strict JSON, where looking up one name is quicker than comparing all.
@@ -38,7 +50,14 @@ fn json_time(line: [u8], layout: Layout) -> Moment? {
 
   var node = document.root()
   for name in layout.time_path { node = try node.get(name) }
-  time.parse(try node.as_text())
+  time_in(node, layout)
+}
+
+fn time_in(node: json.Node, layout: Layout) -> Moment? {
+  match node.value() {
+    :text(text) | :number(text) => times.parse(text, layout.time_format)
+    else => none
+  }
 }
 
 // Neither a repeated name nor a chat message that was cut in the middle of a character spoils its
@@ -46,17 +65,17 @@ fn json_time(line: [u8], layout: Layout) -> Moment? {
 fn latest_json_time(line: [u8], layout: Layout) -> Moment? {
   options = json_options(layout, allow_duplicates: true)
   document = json.parse_with(line.utf8_lossy(), options) catch _ { return none }
-  latest_time_at(document.root(), layout.time_path)
+  latest_time_at(document.root(), layout.time_path, layout)
 }
 
-fn latest_time_at(node: json.Node, path: [Text]) -> Moment? {
-  name = path.first() else return time.parse(try node.as_text())
+fn latest_time_at(node: json.Node, path: [Text], layout: Layout) -> Moment? {
+  name = path.first() else return time_in(node, layout)
   members = try node.as_object()
-  times = members.filter_map(member => {
-    if member.name == name { latest_time_at(member.value, path[1..]) } else { none }
+  found = members.filter_map(member => {
+    if member.name == name { latest_time_at(member.value, path[1..], layout) } else { none }
   })
 
-  times.max()
+  found.max()
 }
 
 // What's nested deeper than usual is left unparsed, unless the path leads there.

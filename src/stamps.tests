@@ -153,6 +153,7 @@ test "a time is never guessed" {
     "hello 2027-01-01T00:00:00Z",
     "2027-01-01T00:00:00 has no zone",
     "2027-02-30T00:00:00Z",
+    "[2027-01-01T00:00:00Z] hello",
     "1798761600 hello",
     `{"time":1798761600}`,
     `{"time":12,"time":"soon"}`,
@@ -162,10 +163,48 @@ test "a time is never guessed" {
   expect stamp_of(line, Layout {}) == :undated
 }
 
+test "a count is a field's whole value, or begins a line, in brackets or before a blank" {
+  line = each(
+    `{"time":1798761600}`,
+    `{"time": 1798761600.0 }`,
+    `{"time":"1798761600"}`,
+    `{"time":1798761599,"time":"1798761600","time":1798761601000}`,
+    "1798761600",
+    "1798761600\thello",
+    "1798761600\r",
+    "[1798761600]",
+    "[1798761600][INFO] hello",
+  )
+
+  expect stamp_of(each("", "\u{feff} ") + line, Layout { time_format: :epoch_s })
+    == :dated(new_year)
+}
+
+test "and it's read nowhere else" {
+  line = each(
+    `{"time":1.7987616e9}`,
+    `{"time":-1798761600}`,
+    `{"time":"[1798761600]"}`,
+    `{"time":" 1798761600"}`,
+    `{"time":"1798761600 hello"}`,
+    `{"time":[1798761600]}`,
+    `{"time":"2027-01-01T00:00:00Z"}`,
+    "2027-01-01T00:00:00Z 1798761600",
+    "1798761600: hello",
+    "1798761600] hello",
+    "[1798761600 hello",
+    "[1798761600 hello]",
+    "[ 1798761600]",
+    "[]",
+  )
+
+  expect stamp_of(line, Layout { time_format: :epoch_s }) == :undated
+}
+
 test "a line with a zero byte has no time" {
   expect stamp_of(concat(["2027-01-01T00:00:00Z a", [u8(0)], "b"]), Layout {}) == :zeroed
 }
 
-test "any bytes can be read" (line: List<u8>, is_object: Bool) {
-  _ = stamp_of(concat([if is_object { "\{" } else { "" }, line]), Layout {})
+test "any bytes can be read" (line: List<u8>, time_format: Format) {
+  _ = stamp_of(concat([each("", "\{", "["), line]), Layout { time_format })
 }
