@@ -1,6 +1,7 @@
 import cli
 import io
 import system
+import tzdata
 import ./expiry { Expired, Policy }
 import ./holes { Holes }
 import ./registry { Name, Reader, Registry, check_start }
@@ -65,29 +66,37 @@ type Command =
 
 type Names = List<Name> where it.size > 0
 
+type ZoneName = Text
+  where tzdata.load(it) is not none, "has to be an IANA name, such as Europe/Berlin or UTC"
+
 type TimePath = Text
   where it.split('.').all(name => not name.is_empty()), "can't have an empty name"
 
 data TrimOptions {
   keep: Duration,  // how long a record lasts, such as 30d or 12h
-  time_format: Format = :rfc3339,  // how the records' times are written
+  time_format: Format = :rfc3339,  // rfc3339, datetime, epoch-s, epoch-ms, epoch-us or epoch-ns
+  time_zone: ZoneName?,  // the zone of a datetime that has none, such as Europe/Berlin
   time_field: Text?,  // the field of a JSON record that holds its time (time by default)
   time_path: TimePath?,  // or the way to it through nested objects, such as meta.sent
   drop_undated: Bool,  // erase a record that has no readable time once a later one has expired
   allow_no_readers: Bool,  // trim a log that has no registered reader
   dry_run: Bool,  // report what a trim would do, and change nothing
-} where time_field is none or time_path is none, "--time-path can't be used with --time-field"
+}
+  where time_field is none or time_path is none, "--time-path can't be used with --time-field",
+    time_zone is none or time_format is :datetime, "--time-zone needs --time-format datetime"
 
 Options is cli.Cli { folder as "FOLDER", command as "COMMAND" }
 
 TrimOptions is cli.Cli {
   time_format as "--time-format FORMAT",
+  time_zone as "--time-zone NAME",
   time_field as "--time-field NAME",
   time_path as "--time-path PATH"
 }
 
 fn layout_of(options: TrimOptions) -> Layout {
   claim result.time_format == options.time_format
+  claim (result.time_zone is none) == (options.time_zone is none)
   claim if options.time_path is none { result.time_path == [options.time_field else "time"] }
 
   time_path: List<Text> = match options.time_path {
@@ -95,7 +104,8 @@ fn layout_of(options: TrimOptions) -> Layout {
     none => [options.time_field else "time"]
   }
 
-  Layout { time_format: options.time_format, time_path }
+  time_zone = options.time_zone.map(name => tzdata.load(name) else panic("its type checked it"))
+  Layout { time_format: options.time_format, time_zone, time_path }
 }
 
 // One log's failure doesn't keep the others from being trimmed. Returns the exit code.

@@ -441,9 +441,53 @@ test "a count from before 2000 stops the trim" with scenarios {
   )
 }
 
+test "a datetime with no zone of its own is in the one that's given" with scenarios {
+  expect_expiry(
+    [
+      "2020-01-01 00:00:00,123 INFO hello",
+      "[2020-01-01T00:00:01][WARN] slow",
+      `{"time":"2020-01-01 00:00:02.5-0800"}`,
+      "2099-10-25 02:30:00,5 INFO the clocks show this twice",
+      "2020-01-01 00:00:00 INFO late",
+    ],
+    "--time-format datetime --time-zone Europe/Berlin",
+    106,
+    "before a record from 2099-10-25T01:30:00.5Z",
+  )
+}
+
+test "and if none is, it stops the trim" with scenarios {
+  expect_expiry(
+    [
+      "2020-01-01 00:00:00Z hello",
+      "[2020-01-01 00:00:01+01:00] paid",
+      "2020-01-01 00:00:02 +0100 has no zone of its own",
+      "2020-01-01 00:00:03Z bye",
+    ],
+    "--time-format datetime",
+    60,
+    before_unreadable,
+    error: "the record at 60 has no readable time",
+  )
+}
+
+test "a datetime that's past the year 9999 in UTC hasn't expired" with scenarios {
+  expect_expiry(
+    ["9999-12-31 23:59:59{each("", "-08:00")}", "2020-01-01 00:00:00"],
+    "--time-format datetime --time-zone America/Los_Angeles --drop-undated",
+    0,
+    "before a record from 9999-12-31T23:59:59.999999999Z",
+  )
+}
+
 test "options that make no sense exit with 2, and change nothing" with scenarios {
   (options, reason) = each(
     ("--time-format epoch", "has to be one of"),
+    ("--time-format epoch_s", "has to be one of"),
+    ("--time-format datetime --time-zone Europe/Berlinn", "IANA name"),
+    ("--time-format datetime --time-zone localtime", "IANA name"),
+    ("--time-zone UTC", "needs --time-format datetime"),
+    ("--time-format epoch-s --time-zone UTC", "needs --time-format datetime"),
     ("--time-path=", "empty name"),
     ("--time-path .sent", "empty name"),
     ("--time-path meta.", "empty name"),

@@ -1,10 +1,14 @@
 // Reads the time that a record carries.
 import json
-import ./times { Format }
+import zone { Zone }
+import ./times { Format, datetime_bytes }
 
-// How a log's records are written. `time_path` leads to a JSON record's time, a name for each
-// level.
-pub data Layout { time_format: Format = :rfc3339, time_path: List<Text> = ["time"] }
+// How a log's records are written.
+pub data Layout {
+  time_format: Format = :rfc3339,
+  time_zone: Zone? = none,           // for a datetime that has no zone of its own
+  time_path: List<Text> = ["time"],  // the names that lead to a JSON record's time
+}
 
 pub type Stamp =
   | dated(Moment)
@@ -36,10 +40,12 @@ fn leading_time(line: [u8], layout: Layout) -> Moment? {
   text = if layout.time_format is not :rfc3339 and line.starts_with("[") {
     line[1..try line.find(']')]
   } else {
-    line[..line.find_in(blank) else line.size]
+    // A datetime may have a space inside it.
+    from = if layout.time_format is :datetime { min(datetime_bytes, line.size) } else { 0 }
+    line[..from + (line[from..].find_in(blank) else line.size - from)]
   }
 
-  times.parse(text, layout.time_format)
+  times.parse(text, layout.time_format, layout.time_zone)
 }
 
 fn json_time(line: [u8], layout: Layout) -> Moment? {
@@ -55,7 +61,7 @@ fn json_time(line: [u8], layout: Layout) -> Moment? {
 
 fn time_in(node: json.Node, layout: Layout) -> Moment? {
   match node.value() {
-    :text(text) | :number(text) => times.parse(text, layout.time_format)
+    :text(text) | :number(text) => times.parse(text, layout.time_format, layout.time_zone)
     else => none
   }
 }

@@ -65,10 +65,17 @@ fn Key.spelling(self) -> List<u8> {
 }
 
 // Its zone makes a time's text sort differently from the time.
-type Zone = Int where 0 <= it <= 9
+type HoursAhead = Int where 0 <= it <= 9
 type Day = Int where 1 <= it <= 3
 
-type Value = moment(Day, Zone) | word | number | null | object(List<Member>) | deep(List<Member>)
+type Value =
+  | moment(Day, HoursAhead)
+  | word
+  | number
+  | null
+  | object(List<Member>)
+  | deep(List<Member>)
+
 type Member { key: Key, value: Value }
 
 fn Value.spelling(self) -> List<u8> {
@@ -199,6 +206,29 @@ test "and it's read nowhere else" {
   )
 
   expect stamp_of(line, Layout { time_format: :epoch_s }) == :undated
+}
+
+test "a datetime is found in the same places, though it has a space inside it" {
+  layout = Layout { time_format: :datetime, time_zone: Zone.new_utc() }
+  line = each(
+    `{"time":"2027-01-01 00:00:00"}`,
+    "2027-01-01 00:00:00",
+    "\u{feff}\t2027-01-01 00:00:00,000\r",
+    "2027-01-01T01:00:00+01:00 hello",
+    "2027-01-01 00:00:00 +0100 isn't its zone",
+    "[2027-01-01 00:00:00][INFO] hello",
+  )
+
+  expect stamp_of(line, layout) == :dated(new_year)
+
+  other = each(
+    `{"time":"2027-01-01 00:00:00 hello"}`,
+    "2027-01-01 hello",
+    "2027-01-01 00:00:00, hello",
+    "[2027-01-01 00:00:00 +0100] hello",
+  )
+
+  expect stamp_of(other, layout) == :undated
 }
 
 test "a line with a zero byte has no time" {

@@ -1,16 +1,28 @@
 // Reads a time in each of the formats that a log may use.
 import time
+import zone { LocalTime, Zone }
 
-pub type Format = rfc3339 | epoch_s | epoch_ms | epoch_us | epoch_ns
+pub type Format = rfc3339 | epoch_s | epoch_ms | epoch_us | epoch_ns | datetime
 
-// All of `text` has to be the time.
-pub fn parse(text: [u8], format: Format) -> Moment? {
+// If `cli` read this as a choice, it would take epoch_s as well as epoch-s.
+pub Format is Shown, FromText {
+  misfit = "has to be one of rfc3339, epoch-s, epoch-ms, epoch-us, epoch-ns or datetime"
+  fn text(self) -> Text { @name.replace("_", "-") }
+  fn read(text: Str) -> Format? { Format.all.first_where(format => format.text() == text) }
+}
+
+// The size of "2020-01-31 23:59:59".
+pub const datetime_bytes = 19
+
+// All of `text` has to be the time. `local` is the zone of a datetime that has none of its own.
+pub fn parse(text: [u8], format: Format, local: read Zone? = none) -> Moment? {
   match format {
     :rfc3339 => time.parse(text)
     :epoch_s => parse_count(text, 1)
     :epoch_ms => parse_count(text, 1000)
     :epoch_us => parse_count(text, 1_000_000)
     :epoch_ns => parse_count(text, 1_000_000_000)
+    :datetime => parse_datetime(text, local)
   }
 }
 
@@ -28,6 +40,55 @@ fn parse_count(text: [u8], per_second: PerSecond) -> Moment? {
 
   millionths = if fraction is some(digits) { try parse_millionths(digits) } else { 0 }
   Moment.from_seconds(seconds) + 1us * ((count % per_second * 1_000_000 + millionths) / per_second)
+}
+
+const decimal_digit = ascii_set("0123456789")
+
+fn parse_datetime(text: [u8], local: read Zone?) -> Moment? {
+  if text.size < datetime_bytes or text[10] is not ' ' | 'T' { return none }
+  is_leap_second = text[16..datetime_bytes] == ":60"
+  clock = try time.TimeOfDay.parse(text[11..if is_leap_second { 16 } else { datetime_bytes }])
+  wall = LocalTime { date: try time.Date.parse(text[..10]), time: clock }
+
+  var at = datetime_bytes, millionths = 0
+  if text.get(at) is some('.' | ',') {
+    at = text.skip(at + 1, decimal_digit)
+    millionths = try parse_millionths(text[datetime_bytes + 1..at])
+  }
+
+  var moment = if at == text.size {
+    latest_moment(wall, try local)
+  } else {
+    wall.date.at(wall.time) - try parse_offset(text[at..])
+  }
+
+  if is_leap_second {
+    moment += 1m
+    if moment != moment.round_down(24h) { return none }
+  }
+
+  moment + 1us * millionths
+}
+
+// If the clocks show a time twice or skip it, the later moment keeps its record longest.
+fn latest_moment(wall: LocalTime, local: Zone) -> Moment {
+  match local.to_moment(wall) {
+    :unique(moment) | :ambiguous(_, moment) | :skipped(_, moment) => moment
+  }
+}
+
+// Reads a zone such as Z, +01:00, -0800 or +01, and returns how far it's ahead of UTC.
+fn parse_offset(text: [u8]) -> Duration? {
+  minute_digits = match text {
+    ['Z'] => return 0s
+    ['+' | '-', _, _] => "00".bytes
+    ['+' | '-', _, _, _, _] | ['+' | '-', _, _, ':', _, _] => text.last_items(2)
+    else => return none
+  }
+
+  (hours, minutes) = (try text[1..3].parse_digits(10), try minute_digits.parse_digits(10))
+  if hours > 23 or minutes > 59 { return none }
+  (1h * hours + 1m * minutes) * if text[0] == '-' { -1 } else { 1 }
 }
 
 // Reads the digits of a fraction. A cutoff is a whole microsecond, so dropping the finer ones never

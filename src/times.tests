@@ -1,3 +1,5 @@
+import tzdata
+
 fn utc(text: Str) -> Moment { time.parse(text) else panic("it isn't RFC 3339") }
 
 table Unit | format: Format | places: Int {
@@ -59,4 +61,81 @@ test "a count is only digits and a fraction" {
   expect parse(text, :epoch_s) is none
 }
 
-test "any bytes can be read" (text: List<u8>, format: Format) { _ = parse(text, format) }
+fn zone_named(name: Str) -> Zone { tzdata.load(name) else panic("there's no such zone") }
+
+test "a datetime has a space or a T, any fraction, and any form of zone" {
+  (fraction, micros) = each(("", 0), (".5", 500_000), (",123", 123_000), (".123456789012", 123_456))
+  (own_zone, ahead) = each(
+    ("", 9h),
+    ("Z", 0s),
+    ("+01:00", 1h),
+    ("-0800", -8h),
+    ("-00:30", -30m),
+    ("+0545", 5h + 45m),
+    ("+01", 1h),
+  )
+
+  text = "2020-01-31{each(" ", "T")}23:59:59{fraction}{own_zone}"
+  expected = utc("2020-01-31T23:59:59Z") + 1us * micros - ahead
+  expect parse(text, :datetime, zone_named("Asia/Tokyo")) == expected
+  expect parse(text, :datetime) == if own_zone == "" { none } else { expected }
+}
+
+test "a time that the clocks show twice, or skip, is the later moment" {
+  (name, text, expected) = each(
+    ("Europe/Berlin", "2020-10-25 01:59:59,9", "2020-10-24T23:59:59.9Z"),
+    ("Europe/Berlin", "2020-10-25 02:00:00", "2020-10-25T01:00:00Z"),
+    ("Europe/Berlin", "2020-10-25 02:59:59", "2020-10-25T01:59:59Z"),
+    ("Europe/Berlin", "2020-03-29 02:30:00", "2020-03-29T01:30:00Z"),
+    ("Europe/Berlin", "2020-03-29 03:00:00", "2020-03-29T01:00:00Z"),
+    ("America/New_York", "2099-11-01 01:30:00", "2099-11-01T06:30:00Z"),
+    ("Pacific/Apia", "2011-12-30 12:00:00", "2011-12-30T22:00:00Z"),  // It skipped that whole day.
+  )
+
+  expect parse(text, :datetime, zone_named(name)) == utc(expected)
+}
+
+test "a record is never older than it really is, whatever its zone's clocks do" (seconds: u32) {
+  local = zone_named(each("Europe/Berlin", "Europe/Dublin", "Australia/Lord_Howe"))
+  change = local.next_change(Moment.from_seconds(seconds)) else panic("its clocks keep changing")
+  written = change + 20m * each(-4..=4)
+  found = parse(local.format("%F %T", written), :datetime, local) else panic("it wasn't read")
+  expect written <= found <= written + 1h
+}
+
+test "a leap second is read at the end of a UTC day, as in RFC 3339" {
+  text = each("2016-12-31 23:59:60.5Z", "2016-12-31 15:59:60,5-0800", "2017-01-01 00:59:60.5")
+  expect parse(text, :datetime, zone_named("Europe/Berlin")) == utc("2016-12-31T23:59:60.5Z")
+}
+
+test "a datetime that's damaged isn't read, even with a zone to fall back on" {
+  text = each(
+    "2020-01-31",
+    "2020-01-31 23:59",
+    "2020-01-31 23:59+01",
+    "2020-01-31_23:59:59",
+    "2020/01/31 23:59:59",
+    "2020-02-30 23:59:59",
+    "2020-01-31 24:00:00",
+    "2020-01-31 12:00:60",
+    "2020-01-31 23:59:61",
+    "2020-01-31 23:59:599",
+    "2020-01-31 23:59:59.",
+    "2020-01-31 23:59:59,Z",
+    "2020-01-31 23:59:59 Z",
+    "2020-01-31 23:59:59CET",
+    "2020-01-31 23:59:59Zulu",
+    "2020-01-31 23:59:59+1:00",
+    "2020-01-31 23:59:59+01:",
+    "2020-01-31 23:59:59+24:00",
+    "2020-01-31 23:59:59+0160",
+    "1577836800",
+  )
+
+  expect parse(text, :datetime, zone_named("UTC")) is none
+}
+
+test "any bytes can be read" (text: List<u8>, format: Format) {
+  front = each("", "0000-01-01 00:00:00", "9999-12-31 23:59:60")
+  _ = parse(concat([front, text]), format, zone_named(each("Asia/Tokyo", "America/Los_Angeles")))
+}
