@@ -1,7 +1,7 @@
 // Turns the beginning of a log into a hole, and finds where one ends.
 import io
 import ./holes { FileId, Holes }
-import ./records { last_record_end, read_range, usual_chunk_bytes }
+import ./records { last_line_end, read_range, usual_chunk_bytes }
 
 pub type StepBytes = Int where 1 <= it <= 1 << 30
 
@@ -14,7 +14,7 @@ pub const usual_step_bytes: StepBytes = 16 * 1024 * 1024
 pub fn erase(file: io.File, id: FileId, start: Size, step_bytes: StepBytes) -> Int {
   claim before Holes.punch(punched, end) { punched == id and end <= start }
   claim before Holes.punch(_, end) {
-    end == start or last last_record_end returned some(found) and found == end
+    end == start or last last_line_end returned some(found) and found == end
   }
 
   claim if succeeds and start > 0 { Holes.punch(end: start) returned _ }
@@ -24,7 +24,7 @@ pub fn erase(file: io.File, id: FileId, start: Size, step_bytes: StepBytes) -> I
 
   var at = Holes.first_stored(id, start)
   while start - at > step_bytes {
-    if last_record_end(file, at, at + step_bytes) is some(end) { Holes.punch(id, end) }
+    if last_line_end(file, at, at + step_bytes) is some(end) { Holes.punch(id, end) }
     at += step_bytes
   }
 

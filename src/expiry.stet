@@ -58,7 +58,7 @@ pub fn find_expired(file: io.File, start: Size, size: Size, policy: Policy) -> E
 
   var cursor = Cursor.new(file, start, size, policy.layout)
   var end = start, follows_undated = false
-  while cursor.next() is some(record) {
+  while cursor.next() is some(line) {
     invariant start <= end <= cursor.at <= size
     invariant every contents: List<u8> {
       if io.holds(file.name, contents) {
@@ -75,8 +75,8 @@ pub fn find_expired(file: io.File, start: Size, size: Size, policy: Policy) -> E
       }
     }
 
-    match record.stamp {
-      :dated(time) if time < policy.cutoff => (end, follows_undated) = (record.end, false)
+    match line.stamp {
+      :dated(time) if time < policy.cutoff => (end, follows_undated) = (line.end, false)
       :dated(time) if not follows_undated => return Expired { end, stop: :unexpired(time) }
       :undated | :zeroed if policy.drops_undated => follows_undated = true
       :dated(_) | :undated | :zeroed => return Expired { end, stop: :undated }
@@ -96,8 +96,8 @@ pub fn has_only_leftovers(file: io.File, first_stored: Size, start: Size, policy
 
   // The hole's last zero marks the record that it ends in as a torn one.
   var cursor = Cursor.new(file, max(first_stored - 1, 0), start, policy.layout)
-  while cursor.next() is some(record) {
-    match record.stamp {
+  while cursor.next() is some(line) {
+    match line.stamp {
       :dated(time) if time < policy.cutoff => {}
       :zeroed => {}
       :undated if policy.drops_undated => {}

@@ -6,7 +6,7 @@ import file_details
 import io
 import json { Json }
 import sha256
-import ./records { last_record_end, read_range }
+import ./records { last_line_end, read_range }
 
 const sample_bytes = 4096
 
@@ -20,7 +20,7 @@ pub Fingerprint is Json { is_saved = true }
 // Samples the last whole records above `start`, since a change in the length of any earlier one
 // would move them. The sample is empty if there are none.
 pub fn Fingerprint.of_log(file: io.File, start: Size) -> Fingerprint {
-  to = last_record_end(file, start, file.size(), sample_bytes) else start
+  to = last_line_end(file, start, file.size(), sample_bytes) else start
   from = max(start, to - sample_bytes)
   Fingerprint { inode: inode_of(file), from, to, sha256: hash(read_range(file, from, to)) }
 }

@@ -1,4 +1,4 @@
-// Finds the records in a log. A record is a line, and it's whole once its newline has been written.
+// Finds the lines and records in a log. A line is whole once its newline has been written.
 import io
 import ./stamps { Layout, Stamp, stamp_of }
 
@@ -7,8 +7,8 @@ pub type ChunkBytes = Int where 1 <= it <= 1 << 30
 
 pub const usual_chunk_bytes: ChunkBytes = 256 * 1024
 
-// `end` is the offset just past the record's newline.
-pub data Record { end: Size, stamp: Stamp }
+// `end` is the offset just past the line's newline.
+pub data Line { end: Size, stamp: Stamp }
 
 pub spec fn lacks(contents: [u8], byte: u8, from: Int, to: Int) -> Bool {
   every at in from..to {
@@ -20,7 +20,7 @@ pub spec fn follows_newline(contents: [u8], at: Int) -> Bool {
   0 < at <= contents.size and contents[at - 1] == '\n'
 }
 
-// Whether a record begins at `at`, given that one begins at `start`.
+// Whether a line begins at `at`, given that one begins at `start`.
 pub spec fn is_boundary(contents: [u8], start: Int, at: Int) -> Bool {
   at == start or (at > start and follows_newline(contents, at))
 }
@@ -30,13 +30,13 @@ pub spec fn is_line(contents: [u8], from: Int, end: Int) -> Bool {
   0 <= from < end and follows_newline(contents, end) and lacks(contents, '\n', from, end - 1)
 }
 
-// Reads the whole records between two offsets, in order.
+// Reads the whole lines between two offsets, in order.
 pub type Cursor {
   pub readonly file: read io.File,
   pub readonly layout: read Layout,
   chunk_bytes: ChunkBytes,
   pub readonly limit: Size,
-  pub readonly at: Size,  // where the next record begins
+  pub readonly at: Size,  // where the next line begins
   chunk: List<u8>,        // `chunk[used..]` is a copy of the file's bytes from `at` on
   used: Size,
 }
@@ -64,42 +64,42 @@ pub fn Cursor.new(
   Cursor { file, layout, chunk_bytes, limit, at: from, chunk: [], used: 0 }
 }
 
-// Returns none if no whole record is left.
-pub fn Cursor.next(edit self) -> Record? {
+// Returns none if no whole line is left.
+pub fn Cursor.next(edit self) -> Line? {
   claim never uses files except [files.read]
   claim @reads_like(old self)
-  claim if succeeds and result is some(record) { old @at < record.end == @at }
+  claim if succeeds and result is some(line) { old @at < line.end == @at }
   claim every contents: List<u8> {
     if succeeds
-        and result is some(record)
+        and result is some(line)
         and io.holds(@file.name, contents)
         and (old self).agrees_with(contents) {
       @agrees_with(contents)
-        and is_line(contents, old @at, record.end)
-        and record.stamp == stamp_of(contents[old @at..record.end - 1], @layout)
+        and is_line(contents, old @at, line.end)
+        and line.stamp == stamp_of(contents[old @at..line.end - 1], @layout)
     }
   }
 
-  if @next_in_chunk() is some(record) { return record }
+  if @next_in_chunk() is some(line) { return line }
 
   (@chunk, @used) = (read_range(@file, @at, min(@at + @chunk_bytes, @limit)), 0)
-  @next_in_chunk() else @next_long_record()
+  @next_in_chunk() else @next_long_line()
 }
 
-fn Cursor.next_in_chunk(edit self) -> Record? {
+fn Cursor.next_in_chunk(edit self) -> Line? {
   size = try @chunk[@used..].find('\n')
   stamp = stamp_of(@chunk[@used..@used + size], @layout)
   (@at, @used) = (@at + size + 1, @used + size + 1)
-  Record { end: @at, stamp }
+  Line { end: @at, stamp }
 }
 
-// Looks before it loads the record, since a hole reads as one enormous line of zeros.
-fn Cursor.next_long_record(edit self) -> Record? {
+// Looks before it loads the line, since a hole reads as one enormous line of zeros.
+fn Cursor.next_long_line(edit self) -> Line? {
   newline = try find_byte(@file, '\n', @at, @limit, @chunk_bytes)
   has_zero = find_byte(@file, 0, @at, newline, @chunk_bytes) is not none
   stamp = if has_zero { :zeroed } else { stamp_of(read_range(@file, @at, newline), @layout) }
   (@at, @chunk, @used) = (newline + 1, [], 0)
-  Record { end: @at, stamp }
+  Line { end: @at, stamp }
 }
 
 fn find_byte(file: io.File, byte: u8, from: Size, to: Size, chunk_bytes: ChunkBytes) -> Size? {
@@ -126,7 +126,7 @@ fn find_byte(file: io.File, byte: u8, from: Size, to: Size, chunk_bytes: ChunkBy
 }
 
 // Returns the offset just past the last newline in `from..to`, or none if there isn't one.
-pub fn last_record_end(
+pub fn last_line_end(
   file: io.File,
   from: Size,
   to: Size,

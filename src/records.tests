@@ -9,7 +9,7 @@ table Piece | text: Str {
   zero      | "\u{0}"
 }
 
-// Small chunks put their edges everywhere, and make most records long ones.
+// Small chunks put their edges everywhere, and make most lines long ones.
 type SmallChunk = Int where 1 <= it <= 60
 
 const layout = Layout {}
@@ -19,13 +19,13 @@ fn log_of(contents: [u8]) -> io.File {
   io.open("log")
 }
 
-fn read_records(file: io.File, from: Size, limit: Size, chunk_bytes: ChunkBytes) -> List<Record> {
-  var cursor = Cursor.new(file, from, limit, layout, chunk_bytes), records = List<Record>()
-  while cursor.next() is some(record) { records.push(record) }
-  records
+fn read_lines(file: io.File, from: Size, limit: Size, chunk_bytes: ChunkBytes) -> List<Line> {
+  var cursor = Cursor.new(file, from, limit, layout, chunk_bytes), lines = List<Line>()
+  while cursor.next() is some(line) { lines.push(line) }
+  lines
 }
 
-test "a cursor finds each whole record between its offsets" (
+test "a cursor finds each whole line between its offsets" (
   before: List<Piece>,
   inside: List<Piece>,
   after: List<Piece>,
@@ -33,23 +33,23 @@ test "a cursor finds each whole record between its offsets" (
 ) {
   parts = [before, inside, after].map(pieces => pieces.map(piece => piece.text).join(""))
   lines = parts[1].split('\n').list()
-  var expected = List<Record>(), end = parts[0].size
+  var expected = List<Line>(), end = parts[0].size
   for line in lines[..lines.size - 1] {
     end += line.size + 1
-    expected.push(Record { end, stamp: stamp_of(line, layout) })
+    expected.push(Line { end, stamp: stamp_of(line, layout) })
   }
 
   file = log_of(parts.join(""))
-  expect read_records(file, parts[0].size, parts[0].size + parts[1].size, chunk_bytes) == expected
+  expect read_lines(file, parts[0].size, parts[0].size + parts[1].size, chunk_bytes) == expected
 }
 
-test "an offset inside a record leads back to its start" {
+test "an offset inside a line leads back to its start" {
   file = log_of("ab\ncdef\n\ng")
   chunk_bytes = each(1..12)
-  starts = [3, 4, 5, 6, 7, 8, 9, 10].map(offset => last_record_end(file, 3, offset, chunk_bytes))
+  starts = [3, 4, 5, 6, 7, 8, 9, 10].map(offset => last_line_end(file, 3, offset, chunk_bytes))
   expect starts == [none, none, none, none, none, 8, 9, 9]
 }
 
 test "a log that shrinks is an error, and not its end" {
-  expect read_records(log_of("a\nb\n"), 0, 9, 2) fails io.Error { reason: :changed, .. }
+  expect read_lines(log_of("a\nb\n"), 0, 9, 2) fails io.Error { reason: :changed, .. }
 }

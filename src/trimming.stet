@@ -6,7 +6,7 @@ import ./expiry { Expired, Policy, find_expired, has_only_leftovers }
 import ./holes { FileId, Holes }
 import ./links { is_only_name }
 import ./progress { finished_end, slow_readers }
-import ./records { is_boundary, lacks, last_record_end }
+import ./records { is_boundary, lacks, last_line_end }
 import ./registry { Name, Reader, ReadersLock, Registry, check_start }
 
 // How long a trim waits for one log's readers' lock, in all.
@@ -273,6 +273,6 @@ fn make_plan(
   size = file.size()  // A reader may have read what was appended during the scan.
   for reader in readers { reader.check_inside(old_start, size) }
 
-  start = last_record_end(file, old_start, finished_end(expired.end, readers)) else old_start
+  start = last_line_end(file, old_start, finished_end(expired.end, readers)) else old_start
   Plan { old_start, start, expired, slow_readers: slow_readers(expired.end, readers) }
 }
