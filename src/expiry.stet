@@ -78,8 +78,8 @@ pub fn find_expired(file: io.File, start: Size, size: Size, policy: Policy) -> E
     match line.stamp {
       :dated(time) if time < policy.cutoff => (end, follows_undated) = (line.end, false)
       :dated(time) if not follows_undated => return Expired { end, stop: :unexpired(time) }
-      :undated | :zeroed if policy.drops_undated => follows_undated = true
-      :dated(_) | :undated | :zeroed => return Expired { end, stop: :undated }
+      :undated | :zeroed | :continued if policy.drops_undated => follows_undated = true
+      :dated(_) | :undated | :zeroed | :continued => return Expired { end, stop: :undated }
     }
   }
 
@@ -99,7 +99,7 @@ pub fn has_only_leftovers(file: io.File, first_stored: Size, start: Size, policy
   while cursor.next() is some(line) {
     match line.stamp {
       :dated(time) if time < policy.cutoff => {}
-      :zeroed => {}
+      :zeroed | :continued => {}
       :undated if policy.drops_undated => {}
       :dated(_) | :undated => return false
     }

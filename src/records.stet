@@ -8,7 +8,7 @@ pub type ChunkBytes = Int where 1 <= it <= 1 << 30
 pub const usual_chunk_bytes: ChunkBytes = 256 * 1024
 
 // `end` is the offset just past the line's newline.
-pub data Line { end: Size, stamp: Stamp }
+pub data Line { start: Size, end: Size, stamp: Stamp }
 
 pub spec fn lacks(contents: [u8], byte: u8, from: Int, to: Int) -> Bool {
   every at in from..to {
@@ -68,7 +68,7 @@ pub fn Cursor.new(
 pub fn Cursor.next(edit self) -> Line? {
   claim never uses files except [files.read]
   claim @reads_like(old self)
-  claim if succeeds and result is some(line) { old @at < line.end == @at }
+  claim if succeeds and result is some(line) { old @at == line.start < line.end == @at }
   claim every contents: List<u8> {
     if succeeds
         and result is some(line)
@@ -89,8 +89,9 @@ pub fn Cursor.next(edit self) -> Line? {
 fn Cursor.next_in_chunk(edit self) -> Line? {
   size = try @chunk[@used..].find('\n')
   stamp = stamp_of(@chunk[@used..@used + size], @layout)
-  (@at, @used) = (@at + size + 1, @used + size + 1)
-  Line { end: @at, stamp }
+  line = Line { start: @at, end: @at + size + 1, stamp }
+  (@at, @used) = (line.end, @used + size + 1)
+  line
 }
 
 // Looks before it loads the line, since a hole reads as one enormous line of zeros.
@@ -98,8 +99,9 @@ fn Cursor.next_long_line(edit self) -> Line? {
   newline = try find_byte(@file, '\n', @at, @limit, @chunk_bytes)
   has_zero = find_byte(@file, 0, @at, newline, @chunk_bytes) is not none
   stamp = if has_zero { :zeroed } else { stamp_of(read_range(@file, @at, newline), @layout) }
-  (@at, @chunk, @used) = (newline + 1, [], 0)
-  Line { end: @at, stamp }
+  line = Line { start: @at, end: newline + 1, stamp }
+  (@at, @chunk, @used) = (line.end, [], 0)
+  line
 }
 
 fn find_byte(file: io.File, byte: u8, from: Size, to: Size, chunk_bytes: ChunkBytes) -> Size? {
@@ -153,6 +155,49 @@ pub fn last_line_end(
   }
 
   none
+}
+
+// Returns the last offset above `from`, and no higher than `to`, where a record begins. If records
+// have several lines, only a line that's whole by `limit` can begin one.
+pub fn last_record_start(
+  file: io.File,
+  from: Size,
+  to: Size,
+  limit: Size,
+  layout: Layout,
+  chunk_bytes: ChunkBytes = usual_chunk_bytes,
+) -> Size? {
+  require to <= limit
+
+  if not layout.is_multiline { return last_line_end(file, from, to, chunk_bytes) }
+  var end = to
+  while end > from {
+    at = max(end - chunk_bytes, from)
+    if last_first_line(file, at, end, limit, layout, chunk_bytes) is some(found) { return found }
+    end = at
+  }
+
+  none
+}
+
+// Does the same by reading forward, which suits a short stretch.
+fn last_first_line(
+  file: io.File,
+  from: Size,
+  to: Size,
+  limit: Size,
+  layout: Layout,
+  chunk_bytes: ChunkBytes,
+) -> Size? {
+  require to <= limit
+
+  newline = try find_byte(file, '\n', from, to, chunk_bytes)
+  var cursor = Cursor.new(file, newline + 1, limit, layout, chunk_bytes), found: Size? = none
+  while cursor.at <= to and cursor.next() is some(line) {
+    if line.stamp is not :continued { found = line.start }
+  }
+
+  found
 }
 
 // A log only grows, so if bytes that were there have gone, something else has changed it.

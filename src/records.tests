@@ -35,8 +35,9 @@ test "a cursor finds each whole line between its offsets" (
   lines = parts[1].split('\n').list()
   var expected = List<Line>(), end = parts[0].size
   for line in lines[..lines.size - 1] {
+    start = end
     end += line.size + 1
-    expected.push(Line { end, stamp: stamp_of(line, layout) })
+    expected.push(Line { start, end, stamp: stamp_of(line, layout) })
   }
 
   file = log_of(parts.join(""))
@@ -48,6 +49,35 @@ test "an offset inside a line leads back to its start" {
   chunk_bytes = each(1..12)
   starts = [3, 4, 5, 6, 7, 8, 9, 10].map(offset => last_line_end(file, 3, offset, chunk_bytes))
   expect starts == [none, none, none, none, none, 8, 9, 9]
+}
+
+table Kind | text: Str                         | begins_record: Bool {
+  dated    | "2027-01-01T00:00:00Z hello\n"    | true
+  zeroed   | "\tat \u{0}\n"                    | true
+  quoted   | " 2027-01-01T00:00:00Z\n"         | false
+  inner    | "at 2027-01-01T00:00:00Z hello\n" | false
+  blank    | "\n"                              | false
+}
+
+test "an offset inside a record of several lines leads back to its first" (
+  kinds: List<Kind>,
+  from: u8,
+  cut_off: u8,
+  chunk_bytes: SmallChunk,
+) {
+  contents = kinds.map(kind => kind.text).join("")
+  limit = contents.size - cut_off % (contents.size + 1)
+  var starts = List<Size>(), at = 0
+  for kind in kinds {
+    if kind.begins_record and at > from and at + kind.text.size <= limit { starts.push(at) }
+    at += kind.text.size
+  }
+
+  file = log_of(contents)
+  for to in 0..=limit {
+    expect last_record_start(file, from, to, limit, Layout { is_multiline: true }, chunk_bytes)
+      == starts.filter(start => start <= to).last()
+  }
 }
 
 test "a log that shrinks is an error, and not its end" {

@@ -8,6 +8,7 @@ pub data Layout {
   time_format: Format = :rfc3339,
   time_zone: Zone? = none,           // for a datetime that has no zone of its own
   time_path: List<Text> = ["time"],  // the names that lead to a JSON record's time
+  is_multiline: Bool = false,        // whether a record may have more than one line
 }
 
 pub type Stamp =
@@ -16,16 +17,19 @@ pub type Stamp =
   // It has a zero byte, as a hole or a power cut leaves. Such a line may be parts of several
   // records, so no time in it speaks for the whole.
   | zeroed
+  // It belongs to the record before it. If there's none, it begins one that has no time.
+  | continued
 
 const blank = ascii_set(" \t\r")
 const byte_order_mark = "\u{feff}"
 
-// `line` is a record without its newline. If it's a JSON object, its time is at the layout's path,
+// `line` comes without its newline. If it's a JSON object, its time is at the layout's path,
 // and otherwise that begins it.
 pub fn stamp_of(line: [u8], layout: Layout) -> Stamp {
   claim if line.has(0) { result is :zeroed }
 
   if line.has(0) { return :zeroed }
+  if layout.is_multiline and line is [' ' | '\t', ..] { return :continued }
   record = (line.strip_prefix(byte_order_mark) else line).trim_start_chars(blank)
   found = if record.starts_with("\{") {
     json_time(record, layout)
@@ -33,7 +37,8 @@ pub fn stamp_of(line: [u8], layout: Layout) -> Stamp {
     leading_time(record, layout)
   }
 
-  if found is some(moment) { :dated(moment) } else { :undated }
+  if found is some(moment) { return :dated(moment) }
+  if layout.is_multiline { :continued } else { :undated }
 }
 
 fn leading_time(line: [u8], layout: Layout) -> Moment? {

@@ -235,6 +235,21 @@ test "a line with a zero byte has no time" {
   expect stamp_of(concat(["2027-01-01T00:00:00Z a", [u8(0)], "b"]), Layout {}) == :zeroed
 }
 
+test "of several lines, one begins a record if it has a zero byte, or a time and no indent" {
+  (line, expected): (Str, Stamp) = each(
+    ("2027-01-01T00:00:00Z hello", :dated(new_year)),
+    ("\u{feff}2027-01-01T00:00:00Z hello", :dated(new_year)),
+    (`{"time":"2027-01-01T00:00:00Z"}`, :dated(new_year)),
+    ("\tat \u{0}", :zeroed),
+    (" 2027-01-01T00:00:00Z hello", :continued),
+    ("\t" + `{"time":"2027-01-01T00:00:00Z"}`, :continued),
+    ("2027-01-01 00:00:00 is in another format", :continued),
+    ("", :continued),
+  )
+
+  expect stamp_of(line, Layout { is_multiline: true }) == expected
+}
+
 test "any bytes can be read" (line: List<u8>, time_format: Format) {
   _ = stamp_of(concat([each("", "\{", "["), line]), Layout { time_format })
 }
