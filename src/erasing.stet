@@ -1,7 +1,8 @@
 // Turns the beginning of a log into a hole, and finds where one ends.
 import io
 import ./holes { FileId, Holes }
-import ./records { last_line_end, read_range, usual_chunk_bytes }
+import ./records { last_record_start, read_range, usual_chunk_bytes }
+import ./stamps { Layout }
 
 pub type StepBytes = Int where 1 <= it <= 1 << 30
 
@@ -11,10 +12,10 @@ pub const usual_step_bytes: StepBytes = 16 * 1024 * 1024
 // Erases everything below `start`, and returns the number of bytes freed. Each step ends where a
 // record does, so a run that's killed between two of them leaves none half erased. Each begins at
 // 0, so that it takes in the block where the last one ended, which was only zeroed.
-pub fn erase(file: io.File, id: FileId, start: Size, step_bytes: StepBytes) -> Int {
+pub fn erase(file: io.File, id: FileId, start: Size, layout: Layout, step_bytes: StepBytes) -> Int {
   claim before Holes.punch(punched, end) { punched == id and end <= start }
   claim before Holes.punch(_, end) {
-    end == start or last last_line_end returned some(found) and found == end
+    end == start or last last_record_start returned some(found) and found == end
   }
 
   claim if succeeds and start > 0 { Holes.punch(end: start) returned _ }
@@ -24,7 +25,10 @@ pub fn erase(file: io.File, id: FileId, start: Size, step_bytes: StepBytes) -> I
 
   var at = Holes.first_stored(id, start)
   while start - at > step_bytes {
-    if last_line_end(file, at, at + step_bytes) is some(end) { Holes.punch(id, end) }
+    if last_record_start(file, at, at + step_bytes, start, layout) is some(end) {
+      Holes.punch(id, end)
+    }
+
     at += step_bytes
   }
 

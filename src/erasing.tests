@@ -13,15 +13,26 @@ IdleHoles is Holes {
 
 with Holes = IdleHoles {}, Fs, Disk, FileInfo, FileControl = FakeDisk.new()
 
-fn punched_ends(contents: Str, start: Size, step_bytes: StepBytes) -> List<Size> {
+fn punched_ends(
+  contents: Str,
+  start: Size,
+  step_bytes: StepBytes,
+  is_multiline: Bool = false,
+) -> List<Size> {
   Fs.files["log"] = copy contents.bytes
   id = FileId { path: copy "log".bytes, device: 1, inode: 1 }
-  _ = erase(io.open_to_write("log"), id, start, step_bytes)
+  _ = erase(io.open_to_write("log"), id, start, Layout { is_multiline }, step_bytes)
   Holes.punch.calls.map(call => call.args.end)
 }
 
 test "a hole grows by whole records, even where one is longer than a step" {
   expect punched_ends("ab\nc\nd\nefghijklmno\np\nkeep\n", 21, step_bytes: 4) == [3, 7, 19, 21]
+}
+
+test "and where one has several lines" {
+  record = "2020-01-01T00:00:00Z\n\tat\nerror\n"  // It has 31 bytes.
+  ends = punched_ends(record.repeat(4), 93, step_bytes: each(1..=30), is_multiline: true)
+  expect ends == [31, 62, 93]
 }
 
 test "nothing is punched if there's nothing to erase" {

@@ -12,6 +12,7 @@ pub type Stop =
   | unexpired(Moment)
   | undated
   | all_undated  // It read to the log's end, and none of the records had a time.
+  | growing      // It's the last record and has expired, but may get more lines.
   | end_of_log
 
 pub data Expired { end: Size, stop: Stop }
@@ -57,7 +58,7 @@ pub fn find_expired(file: io.File, start: Size, size: Size, policy: Policy) -> E
   }
 
   var cursor = Cursor.new(file, start, size, policy.layout)
-  var end = start, follows_undated = false
+  var end = start, follows_undated = false, is_growing = false
   while cursor.next() is some(line) {
     invariant start <= end <= cursor.at <= size
     invariant every contents: List<u8> {
@@ -75,14 +76,23 @@ pub fn find_expired(file: io.File, start: Size, size: Size, policy: Policy) -> E
       }
     }
 
+    if line.stamp is :continued and line.start > start { continue }
+
+    // An expired record of several lines only ends where the next one begins.
+    if is_growing { (end, is_growing) = (line.start, false) }
+
     match line.stamp {
-      :dated(time) if time < policy.cutoff => (end, follows_undated) = (line.end, false)
+      :dated(time) if time < policy.cutoff => {
+        (is_growing, follows_undated) = (policy.layout.is_multiline, false)
+        end = if is_growing { line.start } else { line.end }
+      }
       :dated(time) if not follows_undated => return Expired { end, stop: :unexpired(time) }
       :undated | :zeroed | :continued if policy.drops_undated => follows_undated = true
       :dated(_) | :undated | :zeroed | :continued => return Expired { end, stop: :undated }
     }
   }
 
+  if is_growing { return Expired { end, stop: :growing } }
   if not follows_undated { return Expired { end, stop: :end_of_log } }
   Expired { end, stop: if end == start { :all_undated } else { :undated } }
 }
@@ -99,9 +109,10 @@ pub fn has_only_leftovers(file: io.File, first_stored: Size, start: Size, policy
   while cursor.next() is some(line) {
     match line.stamp {
       :dated(time) if time < policy.cutoff => {}
-      :zeroed | :continued => {}
-      :undated if policy.drops_undated => {}
-      :dated(_) | :undated => return false
+      :zeroed => {}
+      :continued if line.start > 0 => {}
+      :undated | :continued if policy.drops_undated => {}
+      :dated(_) | :undated | :continued => return false
     }
   }
 

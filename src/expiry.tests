@@ -47,21 +47,64 @@ test "what's below the start isn't looked at" {
     == Expired { end: new_line.size + old_line.size, stop: :end_of_log }
 }
 
-fn is_leftover(contents: Str) -> Bool {
+const multiline = Policy { cutoff, layout: Layout { is_multiline: true } }
+const trace = old_line + "\n  " + new_line + "error\n"
+
+fn expired_traces(contents: Str, start: Size = 0, drops_undated: Bool = false) -> Expired {
+  Fs.files["log"] = copy contents.bytes
+  find_expired(io.open("log"), start, contents.size, Policy { ..multiline, drops_undated })
+}
+
+test "a record of several lines expires by its first, and ends where another begins" {
+  expect expired_traces(trace + new_line + trace + trace)
+    == Expired { end: trace.size, stop: :unexpired(cutoff) }
+  expect expired_traces(trace + "\tat \u{0}\n" + trace + trace)
+    == Expired { end: trace.size, stop: :undated }
+}
+
+test "the last record stays until a whole line begins another" {
+  unfinished = each("", "\tat", "\u{0}", old_line.trim())
+  expect expired_traces(trace + unfinished) == Expired { end: 0, stop: :growing }
+  expect expired_traces(trace + trace + unfinished) == Expired { end: trace.size, stop: :growing }
+  expect expired_traces(unfinished) == Expired { end: 0, stop: :end_of_log }
+}
+
+test "the line at the start begins a record, which has no time if it would have continued one" {
+  (front, orphan) = (each("", old_line), each("\n", "error\n", " " + old_line) + "\tat\n")
+  start = front.size
+  expect expired_traces(front + orphan + trace + trace, start)
+    == Expired { end: start, stop: :undated }
+  expect expired_traces(front + orphan, start, true) == Expired { end: start, stop: :all_undated }
+  expect expired_traces(front + orphan + new_line, start, true)
+    == Expired { end: start, stop: :undated }
+
+  // The last record stays, but it has expired, and so has the one that has no time.
+  expect expired_traces(front + orphan + trace, start, true)
+    == Expired { end: start + orphan.size, stop: :growing }
+}
+
+fn is_leftover(contents: Str, judge: Policy = policy) -> Bool {
   Fs.files["log"] = copy contents.bytes
   first_stored = contents.bytes.find_where(byte => byte != 0) else contents.size
-  has_only_leftovers(io.open("log"), first_stored, contents.size, policy)
+  has_only_leftovers(io.open("log"), first_stored, contents.size, judge)
 }
 
 test "a power cut may have left any stretch of the expired records unerased" {
-  var contents = copy old_line.repeat(2).bytes
+  (record, judge) = each((old_line, policy), (trace, multiline))
+  var contents = copy record.repeat(2).bytes
   to = each(0..=contents.size)
   for at in each(0..=to)..to { contents[at] = 0 }
-  expect is_leftover(contents.utf8_lossy())
+  expect is_leftover(contents.utf8_lossy(), judge)
 }
 
 test "a record that has to stay isn't a leftover" {
   expect not is_leftover("\u{0}" + old_line + each(new_line, "hello\n") + old_line)
+}
+
+test "nor is one of several lines" {
+  expect not is_leftover("\u{0}" + trace + new_line + "\tat\n", multiline)
+  expect not is_leftover("\tat\n" + trace, multiline)
+  expect is_leftover("\tat\n" + trace, Policy { ..multiline, drops_undated: true })
 }
 
 test "a start in the middle of a record wasn't chosen for this log" {

@@ -78,6 +78,7 @@ data TrimOptions {
   time_zone: ZoneName?,  // the zone of a datetime that has none, such as Europe/Berlin
   time_field: Text?,  // the field of a JSON record that holds its time (time by default)
   time_path: TimePath?,  // or the way to it through nested objects, such as meta.sent
+  multiline: Bool,  // keep a line that has no time, or is indented, with the record before it
   drop_undated: Bool,  // erase a record that has no readable time once a later one has expired
   allow_no_readers: Bool,  // trim a log that has no registered reader
   dry_run: Bool,  // report what a trim would do, and change nothing
@@ -95,7 +96,7 @@ TrimOptions is cli.Cli {
 }
 
 fn layout_of(options: TrimOptions) -> Layout {
-  claim result.time_format == options.time_format
+  claim result.time_format == options.time_format and result.is_multiline == options.multiline
   claim (result.time_zone is none) == (options.time_zone is none)
   claim if options.time_path is none { result.time_path == [options.time_field else "time"] }
 
@@ -105,7 +106,7 @@ fn layout_of(options: TrimOptions) -> Layout {
   }
 
   time_zone = options.time_zone.map(name => tzdata.load(name) else panic("its type checked it"))
-  Layout { time_format: options.time_format, time_zone, time_path }
+  Layout { time_format: options.time_format, time_zone, time_path, is_multiline: options.multiline }
 }
 
 // One log's failure doesn't keep the others from being trimmed. Returns the exit code.

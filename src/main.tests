@@ -480,6 +480,66 @@ test "a datetime that's past the year 9999 in UTC hasn't expired" with scenarios
   )
 }
 
+// Its records begin at 0, 79 and 145.
+const traces = [
+  "2020-01-01T00:00:00Z ERROR refund\nTraceback:\n\n  2999-01-01T00:00:00Z is quoted\n",
+  "2020-01-01T00:00:01Z ERROR payment\n\tat charge\nValueError: no card\n",
+  "2999-06-01T00:00:00Z INFO bye\n",
+].join("")
+
+test "a reader inside a record of several lines holds it back" with scenarios {
+  with_log(traces, () => {
+    write_file(start_file, "0\n")
+    add_reader("ann", 125)
+    expect logtrim("trim chat --keep 30d --multiline").lines()[1..] == [
+      "  first surviving offset is 79 (was 0)",
+      "  expired records end at 145, before a record from 2999-06-01T00:00:00Z",
+      "  held back by ann at 125: 20 bytes expired but unread",
+    ]
+
+    expect_trimmed(traces, 79)
+  })
+}
+
+test "wherever it is" with scenarios {
+  run_as_written()
+  with_log(traces, () => {
+    position = each(0..=traces.size)
+    add_reader("ann", position)
+    _ = logtrim("trim chat --keep 30d --multiline")
+    expect_trimmed(traces, if position < 79 { 0 } else if position < 145 { 79 } else { 145 })
+  })
+}
+
+test "the last record stays, and that's no failure" with scenarios {
+  contents = [
+    "\tat an older trace\nValueError\n",
+    "2020-01-01 00:00:00 ERROR refund\n\tat refund\n",
+    "2020-01-01 00:00:01 ERROR payment\n\tat charge\n",
+    "2020-01-01 00:00:02 INFO half writ",
+  ].join("")
+
+  with_log(contents, () => {
+    options = "--allow-no-readers --multiline --drop-undated --time-format datetime --time-zone UTC"
+    expect logtrim("trim chat --keep 30d {options}").lines()[1..] == [
+      "  first surviving offset is 74 (was 0)",
+      "  expired records end at 74, before the last record, which may still grow",
+    ]
+
+    expect_trimmed(contents, 74)
+  })
+}
+
+test "the next trim finishes a hole that ends among a record's later lines" with scenarios {
+  run_as_written()
+  with_log(erased(traces, each(0..=145)), () => {
+    write_file(start_file, "145\n")
+    add_reader("ann", 145)
+    _ = logtrim("trim chat --keep 30d --multiline")
+    expect_trimmed(traces, 145)
+  })
+}
+
 test "options that make no sense exit with 2, and change nothing" with scenarios {
   (options, reason) = each(
     ("--time-format epoch", "has to be one of"),

@@ -167,9 +167,9 @@ pub fn last_record_start(
   layout: Layout,
   chunk_bytes: ChunkBytes = usual_chunk_bytes,
 ) -> Size? {
-  require to <= limit
-
   if not layout.is_multiline { return last_line_end(file, from, to, chunk_bytes) }
+  if limit < to { fail file.error(:changed) }  // The log has shrunk since `to` was found.
+
   var end = to
   while end > from {
     at = max(end - chunk_bytes, from)

@@ -82,4 +82,7 @@ test "an offset inside a record of several lines leads back to its first" (
 
 test "a log that shrinks is an error, and not its end" {
   expect read_lines(log_of("a\nb\n"), 0, 9, 2) fails io.Error { reason: :changed, .. }
+  expect last_record_start(log_of("a\nb\n"), 0, 4, 2, Layout {
+    is_multiline: true,
+  }) fails io.Error { reason: :changed, .. }
 }

@@ -26,6 +26,7 @@ fn describe(stop: Stop) -> Text {
   match stop {
     :unexpired(moment) => "before a record from {time.Timestamp.of(moment)}"
     :undated | :all_undated => "before a record whose time can't be read"
+    :growing => "before the last record, which may still grow"
     :end_of_log => "after the last whole record"
   }
 }

@@ -6,7 +6,7 @@ import ./expiry { Expired, Policy, find_expired, has_only_leftovers }
 import ./holes { FileId, Holes }
 import ./links { is_only_name }
 import ./progress { finished_end, slow_readers }
-import ./records { is_boundary, lacks, last_line_end }
+import ./records { is_boundary, lacks, last_record_start }
 import ./registry { Name, Reader, ReadersLock, Registry, check_start }
 
 // How long a trim waits for one log's readers' lock, in all.
@@ -153,7 +153,7 @@ pub fn trim(logs: io.Folder, name: Name, settings: Settings) -> Outcome {
   registry.publish(plan.start, turn, lock)
   _ = take lock
 
-  freed_bytes = erase(file, id, plan.start, settings.step_bytes) catch e {
+  freed_bytes = erase(file, id, plan.start, settings.policy.layout, settings.step_bytes) catch e {
     fail NotErased { start: plan.start, reason: "{e}" }
   }
 
@@ -273,6 +273,7 @@ fn make_plan(
   size = file.size()  // A reader may have read what was appended during the scan.
   for reader in readers { reader.check_inside(old_start, size) }
 
-  start = last_line_end(file, old_start, finished_end(expired.end, readers)) else old_start
+  finished = finished_end(expired.end, readers)
+  start = last_record_start(file, old_start, finished, size, settings.policy.layout) else old_start
   Plan { old_start, start, expired, slow_readers: slow_readers(expired.end, readers) }
 }
