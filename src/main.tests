@@ -6,7 +6,7 @@ import tasks
 import unix { FakeProcess, FileControl, Process }
 import ./erasing { StepBytes }
 import ./holes { FileId, Holes }
-import ./model { Entry, Expected, Model, Place, Time, Trim }
+import ./model { Entry, Expected, Model, Place, Style, Time, Trim }
 import ./records { usual_chunk_bytes }
 import server/scenarios {
   CommandResult, check_all_or_nothing, check_concurrent, kill, main_host, power_loss, read_file,
@@ -1710,6 +1710,7 @@ type Step =
   | unregister(Who)
   | remove_registry
   | trim(Trim)
+  | trim_as(Style, Trim)
 
 fn expect_as_modeled(arguments: Str, expected: Expected) {
   outcome = run_command("logs {arguments}")
@@ -1739,7 +1740,8 @@ fn take_step(edit model: Model, step: Step) {
       in_logs(logs => logs.remove_tree(".logtrim/chat"))
       model.forget_readers()
     }
-    :trim(trim) => expect_as_modeled(trim.arguments(), model.trim(trim))
+    :trim(trim) => expect_as_modeled(trim.arguments(model.style), model.trim(trim, model.style))
+    :trim_as(style, trim) => expect_as_modeled(trim.arguments(style), model.trim(trim, style))
   }
 
   expect_trimmed(model.contents, model.start)
@@ -1760,9 +1762,12 @@ fn steps_of(rounds: [Round]) -> List<Step> {
   )
 }
 
-test "any commands, with any options, match a model" (entries: List<(Entry, u8)>, rounds: Rounds)
-    with scenarios {
-  var model = Model.new()
+test "any commands, with any options, match a model" (
+  style: Style,
+  entries: List<(Entry, u8)>,
+  rounds: Rounds,
+) with scenarios {
+  var model = Model.new(style)
   for (entry, padding) in entries { _ = model.append(entry, padding) }
   expect_like_model(model, steps_of(rounds))
 }
@@ -1772,11 +1777,26 @@ test "so do trims of any three records, with a reader at the end of any of them"
   entries: List<Entry> = [:text(:years_ago), :object(:future, :years_ago), :no_time]
   var model = Model.new()
   for _ in 0..3 { _ = model.append(each(entries), 1) }
-  trim = Trim { reads_at: each(false, true), drops_undated: each(false, true) }
+  trim = Trim { field: each(:time, :at), drops_undated: each(false, true) }
   expect_like_model(model, steps_of([
-    Round { steps: [], place: Place { records_back: u8(each(0..=3)) }, trim },
-    Round { steps: each([], [:remove_registry]), place: Place { records_back: 0 }, trim },
+    Round { steps: [], place: Place { lines_back: u8(each(0..=3)) }, trim },
+    Round { steps: each([], [:remove_registry]), place: Place { lines_back: 0 }, trim },
   ]))
+}
+
+test "and of any four lines, with --multiline" with scenarios {
+  set_time_limit(120s)
+  run_as_written()
+  entries: List<Entry> = [:text(:years_ago), :text(:future), :indented(:future), :has_zero(:future)]
+  var model = Model.new()
+  for _ in 0..4 { _ = model.append(each(entries), 1) }
+  trim = Trim { is_multiline: true, drops_undated: each(false, true) }
+  steps = steps_of([
+    Round { steps: [], place: Place { lines_back: u8(each(1..=3)) }, trim },
+    Round { steps: [:append(:no_time, 1, true)], place: Place { lines_back: 0 }, trim },
+  ])
+
+  as_root_with_log(copy model.contents, () => for step in steps { take_step(edit model, step) })
 }
 
 // The first chunk's edge falls anywhere in a record or at its end, and a later one is over a chunk.

@@ -2,42 +2,70 @@
 // program.
 
 // A test's clock starts on 2027-03-01.
-pub table Time | text: Str              | hours_ago: Int {
-  years_ago    | "2020-01-01T00:00:00Z" | 62_000
-  months_ago   | "2027-01-01T00:00:00Z" | 1400
-  yesterday    | "2027-02-28T00:00:00Z" | 33
-  future       | "2099-01-01T00:00:00Z" | -600_000
+pub table Time | text: Str              | in_berlin: Str        | seconds: Int  | hours_ago: Int {
+  years_ago    | "2020-01-01T00:00:00Z" | "2020-01-01 01:00:00" | 1_577_836_800 | 62_000
+  months_ago   | "2027-01-01T00:00:00Z" | "2027-01-01 01:00:00" | 1_798_761_600 | 1400
+  yesterday    | "2027-02-28T00:00:00Z" | "2027-02-28 01:00:00" | 1_803_772_800 | 33
+  future       | "2099-01-01T00:00:00Z" | "2099-01-01 01:00:00" | 4_070_908_800 | -600_000
 }
 
+// How a log writes its times, and the options that read them.
+pub table Style | options: Str {
+  rfc3339       | ""
+  seconds       | " --time-format epoch-s"
+  millis        | " --time-format epoch-ms"
+  berlin        | " --time-format datetime --time-zone Europe/Berlin"
+}
+
+fn Style.spell(self, time: Time) -> Text {
+  match self {
+    :rfc3339 => time.text
+    :seconds => "{time.seconds}"
+    :millis => "{time.seconds}000"
+    :berlin => time.in_berlin
+  }
+}
+
+pub table Field | options: Str {
+  time          | ""
+  at            | " --time-field at"
+  nested        | " --time-path meta.time"
+}
+
+// Each is one line.
 pub type Entry =
   | text(Time)
+  | indented(Time)
   | object(time: Time?, at: Time?)
+  | nested(Time)
   | repeats_time(first: Time?, second: Time?)
   | no_time
   | has_zero(Time)
 
-fn Entry.line(self, padding: Size) -> Text {
+fn Entry.line(self, style: Style, padding: Size) -> Text {
   filler = "x".repeat(padding)
   match self {
-    :text(time) => "{time.text} {filler}\n"
-    :object(time, at) => "\{{member("time", time)}{member("at", at)}\"text\":\"{filler}\"}\n"
-    :repeats_time(first, second) =>
-      "\{{member("time", first)}\"time\":0,{member("time", second)}\"time\":\"{filler}\"}\n"
+    :text(time) => "{style.spell(time)} {filler}\n"
+    :indented(time) => "\t{style.spell(time)} {filler}\n"
+    :object(time, at) =>
+      "\{{style.member("time", time)}{style.member("at", at)}\"text\":\"{filler}\"}\n"
+    :nested(time) => "\{\"meta\":\{{style.member("time", time)}\"text\":\"{filler}\"}}\n"
+    :repeats_time(first, second) => "\{{style.member("time", first)}\"time\":0,{style.member("time", second)}\"time\":\"{filler}\"}\n"
     :no_time => "{filler}\n"
-    :has_zero(time) => "{time.text} {filler}\u{0}\n"
+    :has_zero(time) => "{style.spell(time)} {filler}\u{0}\n"
   }
 }
 
-fn member(name: Str, time: Time?) -> Text {
-  if time is some(known) { "\"{name}\":\"{known.text}\"," } else { "" }
+fn Style.member(self, name: Str, time: Time?) -> Text {
+  if time is some(known) { "\"{name}\":\"{@spell(known)}\"," } else { "" }
 }
 
-fn Entry.time(self, trim: Trim) -> Time? {
-  match self {
-    :text(time) => time
-    :object(time, at) => if trim.reads_at { at } else { time }
-    :repeats_time(first, second) => if trim.reads_at { none } else { later(first, second) }
-    :no_time | :has_zero(_) => none
+fn Entry.time(self, field: Field) -> Time? {
+  match (self, field) {
+    (:text(time) | :indented(time), _) | (:nested(time), :nested) => time
+    (:object(time, _), :time) | (:object(_, time), :at) => time
+    (:repeats_time(first, second), :time) => later(first, second)
+    else => none
   }
 }
 
@@ -48,7 +76,8 @@ fn later(first: Time?, second: Time?) -> Time? {
 
 pub data Trim {
   keeps_an_hour: Bool = false,
-  reads_at: Bool = false,
+  field: Field = :time,
+  is_multiline: Bool = false,
   drops_undated: Bool = false,
   allows_no_readers: Bool = false,
   is_dry_run: Bool = false,
@@ -58,17 +87,17 @@ fn Trim.keep_hours(self) -> Int {
   if @keeps_an_hour { 1 } else { 720 }
 }
 
-pub fn Trim.arguments(self) -> Text {
-  var all = "trim chat --keep {@keep_hours()}h"
-  if @reads_at { all.add(" --time-field at") }
+pub fn Trim.arguments(self, style: Style) -> Text {
+  var all = "trim chat --keep {@keep_hours()}h{style.options}{@field.options}"
+  if @is_multiline { all.add(" --multiline") }
   if @drops_undated { all.add(" --drop-undated") }
   if @allows_no_readers { all.add(" --allow-no-readers") }
   if @is_dry_run { all.add(" --dry-run") }
   all
 }
 
-// A place at or beside the end of one of the records, counted from the last.
-pub data Place { records_back: u8, nudge: Nudge = 0 }
+// A place at or beside the end of one of the lines, counted from the last.
+pub data Place { lines_back: u8, nudge: Nudge = 0 }
 pub type Nudge = Int where -1 <= it <= 1
 
 // What a command has to do. Each line that it prints has to begin with one of `lines`, in order.
@@ -77,20 +106,22 @@ pub data Expected { exit_code: Int = 0, lines: List<Text> = [] }
 const refused = Expected { exit_code: 1 }
 
 data Written { entry: Entry, end: Size }
+data Record { time: Time?, end: Size }
 
 pub type Model {
+  pub readonly style: Style,
   written: List<Written> = [],
-  unwritten: Text = "",  // the rest of the last record
+  unwritten: Text = "",  // the rest of the last line
   positions: Map<Text, Size> = Map(),
   pub readonly contents: Text = "",  // as it was written, with no hole
   pub readonly start: Size = 0,
 }
 
-pub fn Model.new() -> Model { Model {} }
+pub fn Model.new(style: Style = :rfc3339) -> Model { Model { style } }
 
-// Returns the bytes to append. If the record is left unfinished, the next call finishes it.
+// Returns the bytes to append. If the line is left unfinished, the next call finishes it.
 pub fn Model.append(edit self, entry: Entry, padding: Size, is_finished: Bool = true) -> Text {
-  var added = @unwritten + entry.line(padding)
+  var added = @unwritten + entry.line(@style, padding)
   @written.push(Written { entry, end: @contents.size + added.size })
   @unwritten = if is_finished { "" } else { "\n" }
   added.truncate(added.size - @unwritten.size)
@@ -99,8 +130,8 @@ pub fn Model.append(edit self, entry: Entry, padding: Size, is_finished: Bool = 
 }
 
 pub fn Model.offset_of(self, place: Place) -> Size {
-  ends: List<Int> = [0] + @written.map(record => Int(record.end))
-  max(ends[ends.size - 1 - place.records_back % ends.size] + place.nudge, 0)
+  ends: List<Int> = [0] + @written.map(line => Int(line.end))
+  max(ends[ends.size - 1 - place.lines_back % ends.size] + place.nudge, 0)
 }
 
 pub fn Model.position_of(self, reader: Str) -> Size? { @positions.get(reader) }
@@ -122,13 +153,32 @@ pub fn Model.unregister(edit self, reader: Str) -> Expected {
 // The log's folder in .logtrim is removed. That doesn't change which records survive.
 pub fn Model.forget_readers(edit self) { @positions.clear() }
 
-pub fn Model.trim(edit self, trim: Trim) -> Expected {
+fn Model.surviving_records(self, trim: Trim, style: Style) -> List<Record> {
+  // An RFC 3339 time is a datetime too.
+  is_readable = style == @style or (style is :berlin and @style is :rfc3339)
+  var records = List<Record>()
+  for line in @written.filter(line => @start < line.end <= @contents.size) {
+    time = if is_readable { line.entry.time(trim.field) } else { none }
+    if not trim.is_multiline or (time is not none and line.entry is not :indented(_)) {
+      records.push(Record { time, end: line.end })
+    } else if line.entry is :has_zero(_) or records.is_empty() {
+      records.push(Record { time: none, end: line.end })
+    } else {
+      records[records.size - 1].end = line.end
+    }
+  }
+
+  records
+}
+
+// `style` is the one that the trim is told, which may not be the log's.
+pub fn Model.trim(edit self, trim: Trim, style: Style) -> Expected {
   if @positions.is_empty() and not trim.allows_no_readers { return refused }
-  surviving = @written.filter(record => @start < record.end <= @contents.size)
+  surviving = @surviving_records(trim, style)
 
   var expired_end = @start
   for record in surviving {
-    match record.entry.time(trim) {
+    match record.time {
       some(time) => if time.hours_ago > trim.keep_hours() {
         expired_end = record.end
       } else {
@@ -138,15 +188,22 @@ pub fn Model.trim(edit self, trim: Trim) -> Expected {
     }
   }
 
+  // The last record is judged like any other, but stays.
+  may_grow = trim.is_multiline and surviving.last()?.end == expired_end
+  if may_grow {
+    expired_end = surviving.get(surviving.size - 2)?.end else @start
+  }
+
   var start = @start
   for record in surviving {
     is_read = @positions.all((_, position) => record.end <= position)
     if is_read and record.end <= expired_end { start = record.end }
   }
 
-  has_no_times = surviving.all(record => record.entry.time(trim) is none)
+  has_no_times = surviving.all(record => record.time is none)
   next = surviving.first_where(record => record.end > expired_end)
-  (stop, is_stuck) = match next.map(record => record.entry.time(trim)) {
+  (stop, is_stuck) = match next.map(record => record.time) {
+    _ if may_grow => ("before the last record, which may still grow", false)
     none => ("after the last whole record", false)
     some(none) =>
       ("before a record whose time can't be read", has_no_times or not trim.drops_undated)
