@@ -764,8 +764,8 @@ test "whatever fails, the published start leads to intact records" with scenario
 }
 
 // It stands in for main, whose steps are far larger than a simulated log.
-fn trim_chat_in_steps(step_bytes: StepBytes) -> u8 {
-  policy = Policy { cutoff: Clock.now() - 720h, layout: Layout {} }
+fn trim_chat_in_steps(step_bytes: StepBytes, is_multiline: Bool) -> u8 {
+  policy = Policy { cutoff: Clock.now() - 720h, layout: Layout { is_multiline } }
   settings = trimming.Settings { policy, allows_no_readers: false, step_bytes }
   with Holes = FakeHoles {}, Process = FakeProcess {} {
     _ = trimming.trim(io.Folder.open_to_edit("logs"), "chat", settings) catch _ { return 1 }
@@ -780,12 +780,21 @@ const uneven_chat =
 
 // A simulation can't pause inside FakeHoles. With steps this small, a read that it can pause at
 // comes between any two punches, and none of them ends where a record does.
-fn with_stepped_trims(scene: fn()) {
+fn with_stepped_trims(scene: fn(Str)) {
+  is_multiline = each(false, true)
+
+  // Either way, the records end at the same offsets.
+  contents = if is_multiline {
+    uneven_chat.replace(" o", "\no").replace(" chat", "\n\tat ")
+  } else {
+    copy uneven_chat
+  }
+
   scenarios.run(
-    () => trim_chat_in_steps(7),
+    () => trim_chat_in_steps(7, is_multiline),
     autostart: false,
-    files: [("logs/chat", uneven_chat), (ann_file, "230\n"), (start_file, "0\n")],
-    scene,
+    files: [("logs/chat", contents), (ann_file, "230\n"), (start_file, "0\n")],
+    () => scene(contents),
   )
 }
 
@@ -794,22 +803,22 @@ fn published_start() -> Size {
 }
 
 test "a kill between any two steps of a punch leaves whole records" with scenarios {
-  with_stepped_trims(() => {
+  with_stepped_trims(contents => {
     var hole_ends = Set<Int>()
     for operation in 1..=250 {
-      write_file("logs/chat", uneven_chat)
+      write_file("logs/chat", contents)
       write_file(start_file, "0\n")
       remove_file(fingerprint_file)
       (_, killed) = sim.pause_at_file_operation(operation, 5s, () => run_command(""), _ => kill())
       if operation == 250 { expect killed is none }  // So no operation was left out.
 
       hole_end = read_file("logs/chat")?.bytes.find_where(byte => byte != 0) else panic("it's gone")
-      expect read_file("logs/chat") == erased(uneven_chat, hole_end)
+      expect read_file("logs/chat") == erased(contents, hole_end)
       expect hole_end <= published_start()
       hole_ends.add(hole_end)
 
       expect run_command("").exit_code == 0
-      expect published_start() == 200 and read_file("logs/chat") == erased(uneven_chat, 200)
+      expect published_start() == 200 and read_file("logs/chat") == erased(contents, 200)
     }
 
     expect hole_ends.keys() == [0, 30, 60, 170, 200]
@@ -818,15 +827,15 @@ test "a kill between any two steps of a punch leaves whole records" with scenari
 
 test "whatever fails between the steps, the next trim finishes the hole" with scenarios {
   set_time_limit(120s)
-  with_stepped_trims(() => {
+  with_stepped_trims(contents => {
     simulate(() => for _ in 0..2 { _ = run_command("") })
     power_loss()
     start = published_start()
     expect start is 0 | 200
-    expect read_file("logs/chat")?.slice(start, uneven_chat.size) == uneven_chat[start..]
+    expect read_file("logs/chat")?.slice(start, contents.size) == contents[start..]
 
     expect run_command("").exit_code == 0
-    expect published_start() == 200 and read_file("logs/chat") == erased(uneven_chat, 200)
+    expect published_start() == 200 and read_file("logs/chat") == erased(contents, 200)
   })
 }
 
@@ -913,6 +922,39 @@ test "a writer and two readers can act at any point of a trim" with scenarios {
     }
 
     expect_trimmed(chat + new_record, start)
+  })
+}
+
+test "a record's lines stay together, though more arrive and a reader moves at any point of a trim"
+    with scenarios {
+  run_as_written()
+
+  // The last line could still turn out to begin a record, or to belong to the second.
+  front = traces[..145] + "2020-01-01T00:00:02Z"
+  (rest, is_new_record) = each((" INFO paid\n\tat pay\n", true), ("ulu\n\tat pay\n", false))
+  as_root_with_log(front, () => {
+    _ = logtrim("register chat ann")
+    _ = logtrim("save chat ann {front.size}")
+    (position, operation) = (each(125, front.size + rest.size), each(1..=200))
+    (trim, appended) = sim.pause_at_file_operation(
+      operation,
+      5s,
+      () => run_command("logs trim chat --keep 30d --multiline"),
+      _ => {
+        append_unsynced(rest)
+        logtrim("save chat ann {position}")
+      },
+    )
+
+    if operation == 200 { expect appended is none }  // So no operation was left out.
+    if appended is none { return }
+    expect (trim.exit_code, trim.stderr) == (0, "")
+    start = if is_new_record and position > 145 { 145 } else { 79 }
+    expect published_start() == 79 or published_start() == start
+    expect_trimmed(front + rest, published_start())
+
+    _ = logtrim("trim chat --keep 30d --multiline")
+    expect_trimmed(front + rest, start)
   })
 }
 

@@ -95,12 +95,17 @@ def test_only_the_file_that_was_read_is_punched():
                 os.remove("logs")
 
 
-def test_a_kill_between_steps_leaves_whole_records():
+def traces(numbers):
+    """Returns expired records, each of which has 1001 bytes in 98 lines."""
+    record = b"2020-01-01T00:00:00Z %09d\n" + b"\tat frame\n" * 96 + b"NoCardErr\n"
+    return b"".join(record % number for number in numbers)
+
+
+def kill_between_steps(contents, command):
     """The log takes four steps of 16 MiB, and neither a step nor a block ends with a record."""
     record_size, start = 1001, 1001 * 55_000
-    contents = records(range(56_000), padding=record_size - 50)
     hole_ends = set()
-    for trim in paused_trims(contents, start + 500):
+    for trim in paused_trims(contents, start + 500, command):
         trim.kill()
         trim.wait()
         rest = LOG.read_bytes().lstrip(b"\0")
@@ -109,13 +114,18 @@ def test_a_kill_between_steps_leaves_whole_records():
         assert START.read_text() in ["0\n", f"{start}\n"] and hole_end <= int(START.read_text())
         hole_ends.add(hole_end)
 
-        subprocess.run(TRIM, check=True, capture_output=True)
+        subprocess.run(command, check=True, capture_output=True)
         assert START.read_text() == f"{start}\n"
         assert LOG.read_bytes() == bytes(start) + contents[start:]
         with open(LOG, "rb") as log:
             assert os.lseek(log.fileno(), 0, os.SEEK_DATA) > start - LOG.stat().st_blksize
 
     assert len(hole_ends - {0, start}) == 3, hole_ends
+
+
+def test_a_kill_between_steps_leaves_whole_records():
+    kill_between_steps(records(range(56_000), padding=951), TRIM)
+    kill_between_steps(traces(range(56_000)), [*TRIM, "--multiline"])
 
 
 def test_a_trim_can_run_while_a_dry_run_is_stopped():
