@@ -15,7 +15,10 @@ pub const usual_step_bytes: StepBytes = 16 * 1024 * 1024
 pub fn erase(file: io.File, id: FileId, start: Size, layout: Layout, step_bytes: StepBytes) -> Int {
   claim before Holes.punch(punched, end) { punched == id and end <= start }
   claim before Holes.punch(_, end) {
-    end == start or last last_record_start returned some(found) and found == end
+    end == start
+      or last last_record_start(_, _, _, _, read_as, _) returned some(found)
+        and found == end
+        and identical(read_as, layout)
   }
 
   claim if succeeds and start > 0 { Holes.punch(end: start) returned _ }

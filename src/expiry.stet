@@ -1,6 +1,6 @@
 // Finds where a log's expired records end.
 import io
-import ./records { Cursor, is_boundary, is_line, read_range }
+import ./records { Cursor, begins_none, is_boundary, is_line, is_record_start, read_range }
 import ./stamps { Layout, Stamp, stamp_of }
 
 // A record has expired if its time is before `cutoff`. With `drops_undated`, one that has no
@@ -25,18 +25,28 @@ spec fn may_go(stamp: Stamp, policy: Policy) -> Bool {
 pub spec fn all_may_go(contents: List<u8>, start: Int, end: Int, policy: Policy) -> Bool {
   every from: Size, to: Size {
     if from < end and is_boundary(contents, start, from) and is_line(contents, from, to) {
-      may_go(stamp_of(contents[from..to - 1], policy.layout), policy)
+      stamp = stamp_of(contents[from..to - 1], policy.layout)
+      (stamp is :continued and from > start) or may_go(stamp, policy)
     }
+  }
+}
+
+// Whether the line that begins at `from` has a time, and has expired.
+spec fn has_expired(contents: List<u8>, from: Size, policy: Policy) -> Bool {
+  any to: Size {
+    is_line(contents, from, to)
+      and stamp_of(contents[from..to - 1], policy.layout) is :dated(time)
+      and time < policy.cutoff
   }
 }
 
 // Whether the last record in `start..end` has a time, and has expired.
 spec fn ends_with_expired(contents: List<u8>, start: Int, end: Int, policy: Policy) -> Bool {
   any from: Size {
-    is_boundary(contents, start, from)
-      and is_line(contents, from, end)
-      and stamp_of(contents[from..end - 1], policy.layout) is :dated(time)
-      and time < policy.cutoff
+    from < end
+      and is_boundary(contents, start, from)
+      and has_expired(contents, from, policy)
+      and begins_none(contents, from, end - 1, policy.layout)
   }
 }
 
@@ -46,33 +56,47 @@ pub fn find_expired(file: io.File, start: Size, size: Size, policy: Policy) -> E
   claim if succeeds { start <= result.end <= size }
   claim every contents: List<u8> {
     if succeeds and io.holds(file.name, contents) {
-      is_boundary(contents, start, result.end) and all_may_go(contents, start, result.end, policy)
+      is_record_start(contents, start, result.end, policy.layout)
+        and all_may_go(contents, start, result.end, policy)
     }
   }
 
-  // A record with no readable time only goes if an expired one follows it.
+  // A record with no readable time only goes if an expired one follows it, which goes too unless it
+  // may still grow.
   claim every contents: List<u8> {
     if succeeds and io.holds(file.name, contents) and result.end > start {
-      ends_with_expired(contents, start, result.end, policy)
+      if result.stop is :growing {
+        has_expired(contents, result.end, policy)
+      } else {
+        ends_with_expired(contents, start, result.end, policy)
+      }
     }
   }
+
+  claim if succeeds and result.stop is :growing { policy.layout.is_multiline }
 
   var cursor = Cursor.new(file, start, size, policy.layout)
   var end = start, follows_undated = false, is_growing = false
   while cursor.next() is some(line) {
     invariant start <= end <= cursor.at <= size
+    invariant if is_growing { policy.layout.is_multiline and end < cursor.at }
     invariant every contents: List<u8> {
       if io.holds(file.name, contents) {
         cursor.agrees_with(contents)
-          and is_boundary(contents, start, end)
+          and is_record_start(contents, start, end, policy.layout)
           and is_boundary(contents, start, cursor.at)
           and all_may_go(contents, start, cursor.at, policy)
       }
     }
 
     invariant every contents: List<u8> {
-      if io.holds(file.name, contents) and end > start {
-        ends_with_expired(contents, start, end, policy)
+      if io.holds(file.name, contents) {
+        if is_growing {
+          has_expired(contents, end, policy)
+            and begins_none(contents, end, cursor.at - 1, policy.layout)
+        } else {
+          end == start or ends_with_expired(contents, start, end, policy)
+        }
       }
     }
 

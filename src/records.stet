@@ -30,6 +30,29 @@ pub spec fn is_line(contents: [u8], from: Int, end: Int) -> Bool {
   0 <= from < end and follows_newline(contents, end) and lacks(contents, '\n', from, end - 1)
 }
 
+// Whether a record begins at `at`, wherever the log's start is. If records have several lines, that
+// takes a whole line, so nothing that's appended later can belong to the record before it.
+pub spec fn begins_record(contents: [u8], at: Int, layout: Layout) -> Bool {
+  follows_newline(contents, at)
+    and if layout.is_multiline {
+      any end: Size {
+        is_line(contents, at, end) and stamp_of(contents[at..end - 1], layout) is not :continued
+      }
+    }
+}
+
+// Whether a record begins at `at`, given that one begins at `start`.
+pub spec fn is_record_start(contents: [u8], start: Int, at: Int, layout: Layout) -> Bool {
+  at == start or (at > start and begins_record(contents, at, layout))
+}
+
+// Whether no record begins above `from`, up to and including `to`.
+pub spec fn begins_none(contents: [u8], from: Int, to: Int, layout: Layout) -> Bool {
+  every at: Size {
+    if from < at <= to { not begins_record(contents, at, layout) }
+  }
+}
+
 // Reads the whole lines between two offsets, in order.
 pub type Cursor {
   pub readonly file: read io.File,
@@ -77,6 +100,12 @@ pub fn Cursor.next(edit self) -> Line? {
       @agrees_with(contents)
         and is_line(contents, old @at, line.end)
         and line.stamp == stamp_of(contents[old @at..line.end - 1], @layout)
+    }
+  }
+
+  claim every contents: List<u8> {
+    if succeeds and result is none and io.holds(@file.name, contents) {
+      lacks(contents, '\n', old @at, @limit)
     }
   }
 
@@ -167,11 +196,26 @@ pub fn last_record_start(
   layout: Layout,
   chunk_bytes: ChunkBytes = usual_chunk_bytes,
 ) -> Size? {
+  claim never uses files except [files.read]
+  claim if succeeds and result is some(found) { from < found <= to }
+  claim every contents: List<u8> {
+    if succeeds and io.holds(file.name, contents) {
+      (if result is some(found) { begins_record(contents, found, layout) })
+        and if contents.size <= limit { begins_none(contents, result else from, to, layout) }
+    }
+  }
+
   if not layout.is_multiline { return last_line_end(file, from, to, chunk_bytes) }
   if limit < to { fail file.error(:changed) }  // The log has shrunk since `to` was found.
 
   var end = to
   while end > from {
+    invariant every contents: List<u8> {
+      if io.holds(file.name, contents) and contents.size <= limit {
+        begins_none(contents, end, to, layout)
+      }
+    }
+
     at = max(end - chunk_bytes, from)
     if last_first_line(file, at, end, limit, layout, chunk_bytes) is some(found) { return found }
     end = at
@@ -189,11 +233,29 @@ fn last_first_line(
   layout: Layout,
   chunk_bytes: ChunkBytes,
 ) -> Size? {
-  require to <= limit
+  require to <= limit and layout.is_multiline
+  claim if succeeds and result is some(found) { from < found <= to }
+  claim every contents: List<u8> {
+    if succeeds and io.holds(file.name, contents) {
+      (if result is some(found) { begins_record(contents, found, layout) })
+        and if contents.size <= limit { begins_none(contents, result else from, to, layout) }
+    }
+  }
 
   newline = try find_byte(file, '\n', from, to, chunk_bytes)
   var cursor = Cursor.new(file, newline + 1, limit, layout, chunk_bytes), found: Size? = none
   while cursor.at <= to and cursor.next() is some(line) {
+    invariant from < cursor.at
+      and if found is some(start) { from < start <= to and start < cursor.at }
+    invariant every contents: List<u8> {
+      if io.holds(file.name, contents) {
+        cursor.agrees_with(contents)
+          and follows_newline(contents, cursor.at)
+          and (if found is some(start) { begins_record(contents, start, layout) })
+          and begins_none(contents, found else from, cursor.at - 1, layout)
+      }
+    }
+
     if line.stamp is not :continued { found = line.start }
   }
 

@@ -27,6 +27,10 @@ const byte_order_mark = "\u{feff}"
 // and otherwise that begins it.
 pub fn stamp_of(line: [u8], layout: Layout) -> Stamp {
   claim if line.has(0) { result is :zeroed }
+  claim if result is :continued { layout.is_multiline }
+  claim if layout.is_multiline and not line.has(0) {
+    (result is :dated(_) and line is not [' ' | '\t', ..]) or result is :continued
+  }
 
   if line.has(0) { return :zeroed }
   if layout.is_multiline and line is [' ' | '\t', ..] { return :continued }

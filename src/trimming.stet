@@ -6,7 +6,7 @@ import ./expiry { Expired, Policy, find_expired, has_only_leftovers }
 import ./holes { FileId, Holes }
 import ./links { is_only_name }
 import ./progress { finished_end, slow_readers }
-import ./records { is_boundary, lacks, last_record_start }
+import ./records { begins_none, is_record_start, last_record_start }
 import ./registry { Name, Reader, ReadersLock, Registry, check_start }
 
 // How long a trim waits for one log's readers' lock, in all.
@@ -74,13 +74,17 @@ pub fn trim(logs: io.Folder, name: Name, settings: Settings) -> Outcome {
       and last find_expired(scanned, from, _, policy) returned expired
       and scanned.name == logs.name_of(name)
       and from == old_start
-      and policy == settings.policy
+      and identical(policy, settings.policy)
       and start <= expired.end
-      and last make_plan(planned, floor, _, _, _) returned plan
+      and last make_plan(planned, floor, _, _, chosen_by) returned plan
       and planned.name == scanned.name
       and floor == old_start
+      and identical(chosen_by, settings)
       and start == plan.start
   }
+
+  // The hole's steps go by the same records.
+  claim before erase(_, _, _, layout, _) { identical(layout, settings.policy.layout) }
 
   // The start stays where it is unless this account may erase below it.
   claim before Registry.publish(_, _, _, _) { Holes.may_punch returned true }
@@ -263,8 +267,13 @@ fn make_plan(
   // The new start is where a record begins, and no finished record is left after it.
   claim every contents: List<u8> {
     if succeeds and io.holds(file.name, contents) {
-      is_boundary(contents, old_start, result.start)
-        and lacks(contents, '\n', result.start, finished_end(expired.end, readers))
+      is_record_start(contents, old_start, result.start, settings.policy.layout)
+        and begins_none(
+          contents,
+          result.start,
+          finished_end(expired.end, readers),
+          settings.policy.layout,
+        )
     }
   }
 
