@@ -16,6 +16,13 @@ pub const datetime_bytes = 19
 
 // All of `text` has to be the time. `local` is the zone of a datetime that has none of its own.
 pub fn parse(text: [u8], format: Format, local: read Zone? = none) -> Moment? {
+  claim if format is not :rfc3339 | :datetime and result is some(moment) {
+    Moment.from_seconds(946_684_800) <= moment < Moment.from_seconds(7_258_118_400)
+  }
+
+  // No zone is ever assumed.
+  claim if format is :datetime and local is none and result is not none { ends_with_zone(text) }
+
   match format {
     :rfc3339 => time.parse(text)
     :epoch_s => parse_count(text, 1)
@@ -24,6 +31,16 @@ pub fn parse(text: [u8], format: Format, local: read Zone? = none) -> Moment? {
     :epoch_ns => parse_count(text, 1_000_000_000)
     :datetime => parse_datetime(text, local)
   }
+}
+
+spec fn ends_with_zone(text: [u8]) -> Bool {
+  text.last() == 'Z' or any at in datetime_bytes..text.size { text[at] is '+' | '-' }
+}
+
+// Whatever a count's own unit is, no other reads it.
+pub proof fn one_unit_reads(text: [u8], first: Format, second: Format) {
+  require first is not :rfc3339 | :datetime and second is not :rfc3339 | :datetime
+  claim first == second or parse(text, first) is none or parse(text, second) is none
 }
 
 type PerSecond = Int where 1 <= it <= 1_000_000_000
