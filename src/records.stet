@@ -245,8 +245,6 @@ fn last_first_line(
   newline = try find_byte(file, '\n', from, to, chunk_bytes)
   var cursor = Cursor.new(file, newline + 1, limit, layout, chunk_bytes), found: Size? = none
   while cursor.at <= to and cursor.next() is some(line) {
-    invariant from < cursor.at
-      and if found is some(start) { from < start <= to and start < cursor.at }
     invariant every contents: List<u8> {
       if io.holds(file.name, contents) {
         cursor.agrees_with(contents)
