@@ -1,5 +1,6 @@
 // Reads the time that a record carries.
 import json
+import time
 import zone { Zone }
 import ./times { Format, datetime_bytes }
 
@@ -19,6 +20,9 @@ pub type Stamp =
   | zeroed
   // It belongs to the record before it. If there's none, it begins one that has no time.
   | continued
+
+// JSON that's nested deeper than this is left unparsed, unless the path leads there.
+const usual_depth = json.Options {}.max_depth
 
 const blank = ascii_set(" \t\r")
 const byte_order_mark = "\u{feff}"
@@ -46,29 +50,40 @@ pub fn stamp_of(line: [u8], layout: Layout) -> Stamp {
 }
 
 fn leading_time(line: [u8], layout: Layout) -> Moment? {
-  text = if layout.time_format is not :rfc3339 and line.starts_with("[") {
+  // This format is never in brackets, and is quicker to read directly.
+  if layout.time_format is :rfc3339 { return time.parse(line[..next_blank(line, 0)]) }
+
+  text = if line.starts_with("[") {
     line[1..try line.find(']')]
+  } else if layout.time_format is :datetime and line.size >= datetime_bytes {
+    line[..next_blank(line, datetime_bytes)]  // It may have a space inside it.
   } else {
-    // A datetime may have a space inside it.
-    from = if layout.time_format is :datetime { min(datetime_bytes, line.size) } else { 0 }
-    line[..from + (line[from..].find_in(blank) else line.size - from)]
+    line[..next_blank(line, 0)]
   }
 
   times.parse(text, layout.time_format, layout.time_zone)
 }
 
-fn json_time(line: [u8], layout: Layout) -> Moment? {
-  // Nearly every record is strict JSON, where looking up one name is quicker than comparing all.
-  document = json.parse_with(line, json_options(layout, allow_duplicates: false)) catch _ {
-    return latest_json_time(line, layout)
-  }
+// Returns the line's size if there's none.
+fn next_blank(line: [u8], from: Size) -> Size {
+  require from <= line.size
 
-  var node = document.root()
-  for name in layout.time_path { node = try node.get(name) }
-  time_in(node, layout)
+  if line[from..].find_in(blank) is some(index) { from + index } else { line.size }
 }
 
-fn time_in(node: json.Node, layout: Layout) -> Moment? {
+fn json_time(line: [u8], layout: Layout) -> Moment? {
+  if layout.time_path.size > usual_depth { return latest_json_time(line, layout) }
+
+  // Nearly every record is strict JSON, where looking up one name is quicker than comparing all.
+  document = json.parse(line) catch _ { return latest_json_time(line, layout) }
+  if layout.time_path is [name] { return time_in(document.at(name), layout) }
+  latest_time_at(document.root(), layout.time_path, layout)
+}
+
+inline fn time_in(node: json.Node, layout: Layout) -> Moment? {
+  // This only saves time.
+  if layout.time_format is :rfc3339 { return time.parse(try node.as_text()) }
+
   match node.value() {
     :text(text) | :number(text) => times.parse(text, layout.time_format, layout.time_zone)
     else => none
@@ -78,7 +93,8 @@ fn time_in(node: json.Node, layout: Layout) -> Moment? {
 // Neither a repeated name nor a chat message that was cut in the middle of a character spoils its
 // record's time. If a name on the path is repeated, the latest time keeps the record longest.
 fn latest_json_time(line: [u8], layout: Layout) -> Moment? {
-  options = json_options(layout, allow_duplicates: true)
+  max_depth = max(usual_depth, layout.time_path.size)
+  options = json.Options { max_depth, allow_duplicates: true, keep_deeper_raw: true }
   document = json.parse_with(line.utf8_lossy(), options) catch _ { return none }
   latest_time_at(document.root(), layout.time_path, layout)
 }
@@ -91,10 +107,4 @@ fn latest_time_at(node: json.Node, path: [Text], layout: Layout) -> Moment? {
   })
 
   found.max()
-}
-
-// What's nested deeper than usual is left unparsed, unless the path leads there.
-fn json_options(layout: Layout, allow_duplicates: Bool) -> json.Options {
-  max_depth = max(json.Options {}.max_depth, layout.time_path.size)
-  json.Options { max_depth, allow_duplicates, keep_deeper_raw: true }
 }
