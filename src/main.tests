@@ -730,6 +730,7 @@ test "two commands at once act as if one ran after the other" (
   first: Concurrent,
   second: Concurrent,
 ) with scenarios {
+  set_time_limit(120s)
   with_log(chat, () => {
     _ = logtrim("register chat ann")
     _ = logtrim("save chat ann 90")

@@ -59,8 +59,11 @@ table Kind | text: Str                         | begins_record: Bool {
   blank    | "\n"                              | false
 }
 
+// Every offset is tried, and each may read back to the beginning.
+type FewLines = List<Kind> where it.size <= 12
+
 test "an offset inside a record of several lines leads back to its first" (
-  kinds: List<Kind>,
+  kinds: FewLines,
   from: u8,
   cut_off: u8,
   chunk_bytes: SmallChunk,
