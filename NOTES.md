@@ -8,8 +8,8 @@ None.
 2. No record is left half erased: the surviving part of a log always begins where a record begins.
    A power cut during a punch can tear records below that, and the next trim erases them.
 3. Nothing that a registered reader hasn't read is removed. So a log that has been replaced is
-   refused, as far as its fingerprint can tell (README.md). And `save` syncs the log first, so that
-   a power cut can't leave a position past its end.
+   refused, as far as its fingerprint can tell (README.md). And `save` and `register --from-end`
+   sync the log first, so that a power cut can't leave a position past its end.
 4. An unexpired record stops the trim, in every format, even when older timestamps follow it, and
    whatever names it repeats.
 5. The first surviving offset is published, and safe from a power cut, before anything below it is
@@ -22,6 +22,8 @@ None.
 10. With `--multiline`, a record's lines all go or all stay, wherever the readers are, and even while
     lines are being appended.
 11. A number in the wrong unit, or a time with no known zone, is never read as a time.
+12. A reader that's added with `--from-end` begins just after a newline or at the first surviving
+    offset, even while the log is being appended to.
 
 ## Other rules
 - A record that's exactly `--keep` old hasn't expired, and one from the future stops the trim.
@@ -42,6 +44,9 @@ None.
 - With `--multiline` and `--drop-undated`, an expired last record stays, but lets the undated ones
   before it go.
 - A reader in the middle of a record keeps all of that record.
+- `--from-end` goes by where the log ended before the command waited for the sync or the readers'
+  lock, so what's appended meanwhile is ahead of the reader. If a trim passes that place meanwhile,
+  the reader begins at the new first surviving offset.
 - If a reader's file is damaged, or is below the start or past the log's end, that log isn't trimmed.
   A file in the registry that's over 4 KiB counts as damaged.
 - A log that's a symbolic link or has a second hard link is refused. If it becomes so during a trim,
