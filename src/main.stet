@@ -59,10 +59,11 @@ data Options { folder: cli.File, command: Command }
 
 type Command =
   | trim(logs: Names, TrimOptions)  // erase the records that have expired and been read
-  | register(log: Name, reader: Name)  // add a reader if it's new, and print its position
+  // add a reader if it's new, and print its position
+  | register(log: Name, reader: Name, RegisterOptions)
   | save(log: Name, reader: Name, offset: Size)  // save how far a reader has read
-  | unregister(log: Name, reader: Name)  // stop keeping records for a reader
-  | start(log: Name)  // print the first surviving offset
+  | unregister(log: Name, reader: Name)          // stop keeping records for a reader
+  | start(log: Name)                             // print the first surviving offset
 
 type Names = List<Name> where it.size > 0
 
@@ -86,6 +87,10 @@ data TrimOptions {
   where time_field is none or time_path is none, "--time-path can't be used with --time-field",
     time_zone is none or time_format is :datetime, "--time-zone needs --time-format datetime"
 
+data RegisterOptions {
+  from_end: Bool,  // add it just after the last newline, and not at the first surviving offset
+}
+
 Options is cli.Cli { folder as "FOLDER", command as "COMMAND" }
 
 TrimOptions is cli.Cli {
@@ -94,6 +99,8 @@ TrimOptions is cli.Cli {
   time_field as "--time-field NAME",
   time_path as "--time-path PATH"
 }
+
+RegisterOptions is cli.Cli
 
 fn layout_of(options: TrimOptions) -> Layout {
   claim result.time_format == options.time_format and result.is_multiline == options.multiline
@@ -168,9 +175,9 @@ fn run(folder: Path, command: Command) -> u8 {
   logs = io.Folder.open_to_edit(folder)
   match command {
     :trim(names, options) => return trim_logs(logs, names, options)
-    :register(log, reader) => {
+    :register(log, reader, options) => {
       file = logs.open(log)  // A reader of a mistyped log would protect nothing.
-      print_offset(Registry.new(logs, log).register(file, reader))
+      print_offset(Registry.new(logs, log).register(file, reader, options.from_end))
     }
     :save(log, reader, offset) => {
       file = logs.open(log)

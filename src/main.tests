@@ -22,6 +22,7 @@ const start_file = "logs/.logtrim/chat/start"
 const fingerprint_file = "logs/.logtrim/chat/fingerprint"
 const spare_file = "logs/.logtrim/chat/spare"
 const ann_file = "logs/.logtrim/chat/readers/ann"
+const live_file = "logs/.logtrim/chat/readers/live"
 
 // The simulated disk has no holes, so this writes zeros, and counts a zero as taking no space. It
 // checks the file's identity as holes.c does, which test/interrupted.py tries.
@@ -126,6 +127,82 @@ test "a reader registers, saves its place and leaves" with scenarios {
   })
 }
 
+test "a reader joins at the end, before a line that's half written, and holds nothing back"
+    with scenarios {
+  lines = "2020-01-01T00:00:00Z one\n2020-01-02T00:00:00Z two\n2099-01-01T00:00:00Z new\n"
+  with_log(lines + "2099-01-01T00:0", () => {
+    expect logtrim("register chat live --from-end") == "75\n"
+    expect logtrim("trim chat --keep 30d").lines()[1..] == [
+      "  first surviving offset is 50 (was 0)",
+      "  expired records end at 50, before a record from 2099-01-01T00:00:00Z",
+    ]
+
+    expect logtrim("register chat audit") == "50\n"
+  })
+}
+
+test "the end is after the last newline, whatever the lines hold, or else at the start"
+    with scenarios {
+  (contents, position) = each(
+    ("2020-01-01T00:00:00Z one\nno time here\r\n\n", 40),
+    ("", 0),
+    ("\n", 1),
+    ("half written\r", 0),
+    ("\u{0}".repeat(25), 25),
+    ("\u{0}".repeat(25) + "2099-01-01T00:0", 25),
+    (old_record + "\u{0}\n\u{0}", 32),
+    (old_record + "x".repeat(usual_chunk_bytes), 30),
+  )
+
+  with_log(contents, () => {
+    expect logtrim("register chat live --from-end") == "{position}\n"
+    expect read_file(live_file) == "{position}\n"
+  })
+}
+
+test "a newline that an interrupted trim left below the start isn't the end" with scenarios {
+  with_log(old_record + "half written", () => {
+    start = each(30, 31)
+    write_file(start_file, "{start}\n")
+    expect logtrim("register chat live --from-end") == "{start}\n"
+  })
+}
+
+test "a reader that joined at the end is like any other, and isn't moved by joining again"
+    with scenarios {
+  with_log(old_record + old_record[..10], () => {
+    expect logtrim("register chat live --from-end") == "30\n"
+    append_unsynced(old_record[10..] + old_record)
+    expect logtrim("register chat live{each("", " --from-end")}") == "30\n"
+    expect logtrim("trim chat --keep 30d").lines()[3..]
+      == ["  held back by live at 30: 60 bytes expired but unread"]
+
+    expect_trimmed(old_record.repeat(3), 30)
+    expect logtrim("save chat live 60") == "" and read_file(live_file) == "60\n"
+    expect logtrim("unregister chat live") == ""
+    expect logtrim("register chat live --from-end") == "90\n"
+  })
+}
+
+test "one that joins among a record's later lines keeps all of that record" with scenarios {
+  with_log(traces[..125], () => {
+    expect logtrim("register chat live --from-end") == "125\n"
+    append_unsynced(traces[125..])
+    _ = logtrim("trim chat --keep 30d --multiline")
+    expect_trimmed(traces, 79)
+  })
+}
+
+test "only register has --from-end" with scenarios {
+  with_log(chat, () => {
+    register_at_30()
+    command = each("save chat ann 75", "unregister chat ann", "start chat", "trim chat --keep 30d")
+    outcome = run_command("logs {command} --from-end")
+    expect (outcome.exit_code, outcome.stdout) == (2, "") and outcome.stderr.contains("from-end")
+    expect read_file(ann_file) == "30\n" and read_file("logs/chat") == chat
+  })
+}
+
 test "a reader stays inside the surviving part of the log" with scenarios {
   with_log(chat, () => {
     write_file(start_file, "60\n")
@@ -159,7 +236,7 @@ test "nor is anyone sent to a start that's past the log's end" with scenarios {
   with_log(old_order.repeat(2), () => {
     write_file(start_file, "101\n")
     expect_refusal(
-      each("start chat", "register chat ann"),
+      each("start chat", "register chat ann", "register chat ann --from-end"),
       "the log ends at 100, which is below its first surviving offset, 101",
     )
 
@@ -192,6 +269,7 @@ test "a mistyped name is refused" with scenarios {
     expect_refusal("save chat anne 0", "reader anne isn't registered")
     expect_refusal("unregister chat anne", "reader anne isn't registered")
     expect_refusal("register chta ann", `"logs/chta": no such file or folder`)
+    expect_refusal("register caht live --from-end", `"logs/caht": no such file or folder`)
     expect_refusal("start chta", `"logs/chta": no such file or folder`)
     expect run_command("logs register {each("chat .ann", "chat a/b", "../chat ann")}").exit_code
       == 2
@@ -1545,6 +1623,8 @@ test "a reader can leave a log that has been replaced, but can't join it or save
       expect_refusal(command, replaced)
     }
 
+    expect_refusal("register chat live --from-end", replaced)
+    expect read_file(live_file) is none
     expect read_file(ann_file) == "0\n"
     expect logtrim("unregister chat ann") == ""
   })

@@ -15,6 +15,7 @@ import ./fingerprints { Fingerprint }
 import ./holes { Holes }
 import ./links { is_only_name }
 import ./owners
+import ./records { last_line_end }
 
 // An offset needs 18 bytes at most, and a fingerprint under 200.
 const max_file_bytes = 4096
@@ -285,18 +286,23 @@ pub fn Registry.sync_positions(self, readers: [Reader]) {
   @logs.sync(@readers_path())
 }
 
-// Returns the reader's position. A new reader begins at the first surviving offset.
-pub fn Registry.register(self, log: io.File, reader: Name) -> Size {
+// Returns the reader's position. A new reader begins at the first surviving offset, or with
+// `is_from_end`, just after the last newline if one survives.
+pub fn Registry.register(self, log: io.File, reader: Name, is_from_end: Bool) -> Size {
   claim if succeeds {
     @has_read(@reader_path(reader), result) or @has_saved(@reader_path(reader), result)
   }
 
-  // A reader that's known isn't moved, and a new one misses nothing that survives.
+  // A reader that's known isn't moved, and a new one misses nothing that survives unless it asks
+  // to.
   claim before Registry.write_position(_, joined, _) {
     @was_missing(@reader_path(joined.name))
       and last Registry.start returned start
-      and joined.position == start
+      and (is_from_end or joined.position == start)
   }
+
+  // The position mustn't outlast the records below it. This can be slow, so it's before the lock.
+  log_end: Size? = if is_from_end { synced_size(log) } else { none }
 
   @make_folders()
   lock = @lock_readers()
@@ -313,8 +319,17 @@ pub fn Registry.register(self, log: io.File, reader: Name) -> Size {
     return position
   }
 
-  @write_position(Reader { name: reader, position: start }, lock)
-  start
+  position = if log_end is some(end) { last_line_end(log, start, end) else start } else { start }
+  @write_position(Reader { name: reader, position }, lock)
+  position
+}
+
+// Returns a size that a power cut can't take the log below. It's measured before the sync, which
+// may not cover what's appended meanwhile.
+fn synced_size(log: io.File) -> Size {
+  size = log.size()
+  log.sync()
+  size
 }
 
 pub fn Registry.save_position(self, log: io.File, reader: Reader) {
