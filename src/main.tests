@@ -799,6 +799,7 @@ test "a log that fails doesn't hold up the next one" with scenarios {
 table Concurrent | arguments: Str {
   register_ann   | "logs register chat ann"
   register_bob   | "logs register chat bob"
+  bob_from_end   | "logs register chat bob --from-end"
   save           | "logs save chat ann 30"
   trim           | "logs trim chat --keep 30d"
   unregister     | "logs unregister chat ann"
@@ -819,7 +820,9 @@ test "two commands at once act as if one ran after the other" (
 test "whatever fails, a reader's file is the old one or the new one" with scenarios {
   with_log(chat, () => {
     _ = logtrim("register chat ann")
-    check_all_or_nothing(each("logs save chat ann 30", "logs register chat bob"))
+    check_all_or_nothing(
+      each("logs save chat ann 30", "logs register chat bob", "logs register chat bob --from-end")
+    )
   })
 }
 
@@ -971,6 +974,57 @@ test "a power cut after a save doesn't let a trim erase what's appended next" wi
     append_unsynced(unread)
     _ = logtrim("trim chat --keep 30d")
     expect read_file("logs/chat")?.last_bytes(unread.size) == unread
+  })
+}
+
+test "a reader joins after a newline that a power cut can't take, whenever a writer appends"
+    with scenarios {
+  run_as_written()
+
+  // The log is longer than its fingerprint's sample, so `register` has no need to renew that.
+  contents = numbered(0, 103)
+  with_log(contents[..5000], () => {
+    _ = logtrim("register chat ann")
+    append_unsynced(contents[5000..5070])
+    operation = each(1..=130)
+    (printed, appended) = sim.pause_at_file_operation(
+      operation,
+      5s,
+      () => logtrim("register chat live --from-end"),
+      _ => append_unsynced(contents[5070..5120]),
+    )
+
+    if operation == 130 { expect appended is none }  // So no operation was left out.
+    position = if printed == "5100\n" and appended is not none { 5100 } else { 5050 }
+    main_host().edit_disk(disk => disk.restart(each(0..10)))
+    expect printed == "{position}\n" and read_file(live_file) == printed
+    expect read_file("logs/chat")?.first_bytes(position) == contents[..position]
+  })
+}
+
+test "it joins at the new start if a trim passes the end that it found" with scenarios {
+  run_as_written()
+  with_log(old_record, () => {
+    _ = logtrim("register chat ann")
+    operation = each(1..=130)
+    (printed, trim) = sim.pause_at_file_operation(
+      operation,
+      5s,
+      () => logtrim("register chat live --from-end"),
+      _ => {
+        append_unsynced(old_record + new_record[..10])
+        _ = logtrim("save chat ann 70")
+        logtrim("trim chat --keep 30d")
+      },
+    )
+
+    if operation == 130 { expect trim is none }  // So no operation was left out.
+    if trim is none { return }
+
+    // The trim stops at the reader if that had the lock first.
+    position = if printed == "30\n" { 30 } else { 60 }
+    expect printed == "{position}\n" and read_file(live_file) == printed
+    expect_trimmed(old_record.repeat(2) + new_record[..10], position)
   })
 }
 
@@ -1304,7 +1358,12 @@ test "a reader's command waits for the lock for as long as it takes" with scenar
     register_at_30()
     held = hold_lock(readers_folder)
     command = start_command(
-      each("logs register chat bob", "logs save chat ann 60", "logs unregister chat ann")
+      each(
+        "logs register chat bob",
+        "logs register chat bob --from-end",
+        "logs save chat ann 60",
+        "logs unregister chat ann",
+      )
     )
 
     expect command.wait_for_exit(5m) is none
@@ -1828,6 +1887,7 @@ type Who = ann | bob
 type Step =
   | append(Entry, padding: u8, is_finished: Bool)
   | register(Who)
+  | register_from_end(Who)
   | save(Who, Place)
   | save_by_itself(Who, Place)
   | unregister(Who)
@@ -1850,6 +1910,8 @@ fn take_step(edit model: Model, step: Step) {
     :append(entry, padding, is_finished) =>
       append_unsynced(model.append(entry, padding, is_finished))
     :register(who) => expect_as_modeled("register chat {who.name}", model.register(who.name))
+    :register_from_end(who) =>
+      expect_as_modeled("register chat {who.name} --from-end", model.register_from_end(who.name))
     :save(who, place) => {
       offset = model.offset_of(place)
       expect_as_modeled("save chat {who.name} {offset}", model.save(who.name, offset))

@@ -140,6 +140,11 @@ pub fn Model.register(edit self, reader: Str) -> Expected {
   Expected { lines: ["{@positions.get_or_insert(reader, @start)}\n"] }
 }
 
+pub fn Model.register_from_end(edit self, reader: Str) -> Expected {
+  last = @written.last_where(line => @start < line.end <= @contents.size)
+  Expected { lines: ["{@positions.get_or_insert(reader, last?.end else @start)}\n"] }
+}
+
 pub fn Model.save(edit self, reader: Str, offset: Size) -> Expected {
   if not @positions.has(reader) or offset < @start or offset > @contents.size { return refused }
   @positions[reader] = offset
