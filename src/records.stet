@@ -156,6 +156,14 @@ fn find_byte(file: io.File, byte: u8, from: Size, to: Size, chunk_bytes: ChunkBy
   none
 }
 
+// Whether a read has found a newline just below `offset`. Unlike a claim about all that the file
+// holds, this doesn't need the file to stay the same size.
+pub spec fn has_read_newline(file: io.File, offset: Int) -> Bool {
+  any io.File.read_exact(source, at, _) returned some(chunk) {
+    source.name == file.name and follows_newline(chunk, offset - at)
+  }
+}
+
 // Returns the offset just past the last newline in `from..to`, or none if there isn't one.
 pub fn last_line_end(
   file: io.File,
@@ -165,6 +173,7 @@ pub fn last_line_end(
 ) -> Size? {
   claim never uses files except [files.read]
   claim if succeeds and result is some(found) { from < found <= to }
+  claim if succeeds and result is some(found) { has_read_newline(file, found) }
   claim every contents: List<u8> {
     if succeeds and io.holds(file.name, contents) {
       lacks(contents, '\n', result else from, to)

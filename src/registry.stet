@@ -15,7 +15,7 @@ import ./fingerprints { Fingerprint }
 import ./holes { Holes }
 import ./links { is_only_name }
 import ./owners
-import ./records { last_line_end }
+import ./records { has_read_newline, lacks, last_line_end }
 
 // An offset needs 18 bytes at most, and a fingerprint under 200.
 const max_file_bytes = 4096
@@ -293,12 +293,30 @@ pub fn Registry.register(self, log: io.File, reader: Name, is_from_end: Bool) ->
     @has_read(@reader_path(reader), result) or @has_saved(@reader_path(reader), result)
   }
 
-  // A reader that's known isn't moved, and a new one misses nothing that survives unless it asks
-  // to.
+  // A known reader isn't moved, and a new one skips nothing that survives unless it asks to.
   claim before Registry.write_position(_, joined, _) {
     @was_missing(@reader_path(joined.name))
       and last Registry.start returned start
       and (is_from_end or joined.position == start)
+  }
+
+  // Even if the log is growing, a new reader gets no part of a line without the rest, and a power
+  // cut can't leave it past the end.
+  claim before Registry.write_position(_, joined, _) {
+    (last Registry.start returned start and joined.position == start)
+      or (has_read_newline(log, joined.position)
+        and last synced_size(synced) returned size
+        and synced.name == log.name
+        and joined.position <= size)
+  }
+
+  // One that joins at the end has no whole line ahead of it, if nothing was appended meanwhile.
+  claim before Registry.write_position(_, joined, _) {
+    every contents: List<u8> {
+      if is_from_end and io.holds(log.name, contents) {
+        lacks(contents, '\n', joined.position, contents.size)
+      }
+    }
   }
 
   // The position mustn't outlast the records below it. This can be slow, so it's before the lock.
@@ -327,6 +345,16 @@ pub fn Registry.register(self, log: io.File, reader: Name, is_from_end: Bool) ->
 // Returns a size that a power cut can't take the log below. It's measured before the sync, which
 // may not cover what's appended meanwhile.
 fn synced_size(log: io.File) -> Size {
+  claim if succeeds {
+    last io.File.size(measured) returned size and measured.name == log.name and size == result
+  }
+
+  claim if succeeds {
+    after io.File.size returned _ {
+      any io.File.sync(synced) returned _ { synced.name == log.name }
+    }
+  }
+
   size = log.size()
   log.sync()
   size
