@@ -62,3 +62,70 @@ records that were unread or unexpired, and exited with 0.
    `2020-01-01T00:00:00Z torn2099-01-01T00:00:00Z new` is erased whole.
 6. **Only `trim` refuses a log that has a second hard link.** `register`, `save` and `start` accept it,
    though NOTES.md just says that it's refused. Nothing is lost.
+
+## 2027-01-09, of 2f0e8c9
+
+A second review of the same code, looking where the first didn't. Two more small bugs, neither of
+which loses a record.
+
+**Tried,** on the built program, as root, on ext4 and tmpfs:
+- About 1,700 runs with one fault put into a real system call by `strace`: an I/O error, no space, no
+  quota, a failed lock or a kill, at each file call of every command. None harmed a record or hid a
+  failed sync, and running the command again always put things right.
+- 381 runs with a trim, a `save` or a `register --from-end` stopped at a file call, while the log was
+  rotated, its folder in .logtrim was removed, or both. Only limit 4 below came of it.
+- Readers that rename their own files during trims, also between two reads of a listing of 600.
+  None was overlooked.
+- 36,000 generated JSON records and 10,000 `epoch-` times against Python, with no difference. They
+  had halves of emoji, escaped and repeated names, huge numbers and deep nesting.
+- Speed, on objects of a million names, a record of 300 million lines, 4 GB of stored zeros and 1 GB
+  with no newline. None took over 6 seconds.
+- A full or closed output, a report appended to its own log, names that aren't UTF-8, few descriptors,
+  logs that are append-only, preallocated or 16 TB long, and README.md's first example on a release.
+
+Not tried: other accounts, and so the way that files are saved by anyone but root. Nor a disk that's
+really full, a power cut, XFS or Btrfs.
+
+### Bugs
+
+**1. A command that can't write its output exits with 101.**
+- Input: `logtrim d trim l --keep 30d --allow-no-readers > /dev/full`, as when a report is sent to the
+  full disk that the trim is meant to relieve. `register` and `start` do the same.
+- Right answer: exit 1, which README.md gives for anything that failed. It has no 101.
+- What it did: it trimmed every log, said `The program couldn't write its standard output.`, and
+  exited with 101.
+
+**2. Bytes that aren't UTF-8 can hide the time of a JSON record that's well under 1 GiB.** It takes
+hundreds of megabytes of them in one line, so it's unlikely to be met.
+- Input: one line, of `{"time":"2020-01-01T00:00:00Z","t":"`, 400,000,000 bytes of 0xFF, and `"}`.
+  Then `trim l --keep 30d --allow-no-readers`.
+- Right answer: it's erased, as it is with 300,000,000. NOTES.md puts the limit at 1 GiB, and says
+  that such bytes don't matter.
+- What it did: it erased nothing, said `the record at 0 has no readable time`, and exited with 1.
+
+### Limits for the owner to decide on
+
+These are besides the first review's. In 1 and 2, part of what a writer would call one record is erased.
+
+1. **With `--multiline`, a message's own text can split its record, and stop trims for years.** With
+   `--time-format epoch-s`, take the lines `1577836800 ann: call me on` and `2125551234 after six`. The
+   phone number is read as a time in 2037. The trim erases the first line, keeps the second and all
+   that follows, and exits with 0. So a customer who can type a newline could keep a log from being
+   trimmed. A zero byte in a later line splits a record too, though that trim exits with 1.
+2. **One trim without `--multiline` beheads a record.** Of `2020-01-01T00:00:00Z ERROR payment` and
+   `  at charge`, it erases the first line, and then exits with 1. A trim with `--multiline` is then stuck
+   there too, until it's given `--drop-undated`. A log's options aren't remembered.
+3. **A backup whose .logtrim is older than its log sends readers into the hole.** Trim to 10000, copy
+   .logtrim, trim to 30000, and copy the log, as a backup that overlaps a trim might. On the copy,
+   `start` and `register` print 10000 and exit with 0, though 20,000 zeros follow. A trim stops there,
+   saying only that the record at 10000 has no readable time.
+4. **Removing `.logtrim/LOG` gets around the locks of a command that's running.** README.md advises
+   it for a replaced log, and doesn't say to stop the others first. I had to pause the command to see
+   either of these. A `save` of 40000 that began on the old log landed in the new one's registry, and
+   the next trim erased 40,000 unread bytes. And on a log that hadn't been replaced, a reader was
+   registered at 0, and the running trim then erased 25,000 bytes. All of them exited with 0.
+5. **A copy that's first trimmed on a full disk can then be refused as replaced.** Copy FOLDER by
+   `cp -a`, and trim all of its log while new files can't be written. The trim succeeds, but `save` and
+   `trim` are refused from then on, until the fingerprint is removed. Nothing is lost.
+6. **If `--keep` is given twice, the last one counts.** `--keep 30d --keep 1d` erased a record that
+   was two days old, with no warning.
