@@ -549,6 +549,43 @@ test "and if none is, it stops the trim" with scenarios {
   )
 }
 
+test "a zone after a space counts, where it makes a record newer" with scenarios {
+  expect_expiry(
+    [
+      "2020-01-01 05:20:43 -0800 old",
+      "2020-01-01 05:20:44 -9900 points",
+      "2099-01-01 05:20:43 -0800 hello",
+      "2020-01-01 05:20:45 late",
+    ],
+    "--time-format datetime --time-zone UTC",
+    63,
+    "before a record from 2099-01-01T13:20:43Z",
+  )
+}
+
+test "but not where it would make one older, or is a name" with scenarios {
+  expect_expiry(
+    ["2020-01-01 05:20:43 PST old", "2099-01-01 05:20:43,5 +09:00 until the sale ends"],
+    "--time-format datetime --time-zone Europe/Berlin",
+    28,
+    "before a record from 2099-01-01T04:20:43.5Z",
+  )
+}
+
+test "PM is twelve hours later, except at noon" with scenarios {
+  expect_expiry(
+    [
+      "2020-01-01 12:00:00 PM ERROR payment",
+      "  at charge",
+      "2099-01-31 11:59:59 PM\r",
+      "  at refund",
+    ],
+    "--time-format datetime --time-zone Europe/Berlin --multiline",
+    49,
+    "before a record from 2099-01-31T22:59:59Z",
+  )
+}
+
 test "a datetime that's past the year 9999 in UTC hasn't expired" with scenarios {
   expect_expiry(
     ["9999-12-31 23:59:59{each("", "-08:00")}", "2020-01-01 00:00:00"],
