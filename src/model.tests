@@ -1,12 +1,26 @@
 // A slow, plain model of one log and its readers, from README.md. It shares no code with the
 // program.
 
-// A test's clock starts on 2027-03-01.
+// A test's clock starts on 2027-03-01, at 09:00 UTC.
 pub table Time | text: Str              | in_berlin: Str        | seconds: Int  | hours_ago: Int {
   years_ago    | "2020-01-01T00:00:00Z" | "2020-01-01 01:00:00" | 1_577_836_800 | 62_000
   months_ago   | "2027-01-01T00:00:00Z" | "2027-01-01 01:00:00" | 1_798_761_600 | 1400
+  nearly_month | "2027-01-30T12:00:00Z" | "2027-01-30 13:00:00" | 1_801_310_400 | 717
   yesterday    | "2027-02-28T00:00:00Z" | "2027-02-28 01:00:00" | 1_803_772_800 | 33
   future       | "2099-01-01T00:00:00Z" | "2099-01-01 01:00:00" | 4_070_908_800 | -600_000
+}
+
+table in_california(time: Time) -> Str {
+  :years_ago    => "2019-12-31 16:00:00 -0800"
+  :months_ago   => "2026-12-31 16:00:00 -08:00"
+  :nearly_month => "2027-01-30 04:00:00 -0800"
+  :yesterday    => "2027-02-27 16:00:00 -08"
+  :future       => "2098-12-31 16:00:00 -0800"
+}
+
+// Every time is at 01:00 or 13:00 in Berlin.
+fn in_12_hours(time: Time) -> Text {
+  time.in_berlin.replace(" 01:00:00", " 01:00:00 AM").replace(" 13:00:00", " 01:00:00 PM")
 }
 
 // How a log writes its times, and the options that read them.
@@ -35,6 +49,8 @@ pub table Field | options: Str {
 // Each is one line.
 pub type Entry =
   | text(Time)
+  | zone_follows(Time)
+  | pm_follows(Time)
   | indented(Time)
   | object(time: Time?, at: Time?)
   | nested(Time)
@@ -46,6 +62,10 @@ fn Entry.line(self, style: Style, padding: Size) -> Text {
   filler = "x".repeat(padding)
   match self {
     :text(time) => "{style.spell(time)} {filler}\n"
+    :zone_follows(time) if style is :berlin => "{in_california(time)} {filler}\n"
+    :zone_follows(time) => "{style.spell(time)} -0800 {filler}\n"
+    :pm_follows(time) if style is :berlin => "{in_12_hours(time)} {filler}\n"
+    :pm_follows(time) => "{style.spell(time)} PM {filler}\n"
     :indented(time) => "\t{style.spell(time)} {filler}\n"
     :object(time, at) =>
       "\{{style.member("time", time)}{style.member("at", at)}\"text\":\"{filler}\"}\n"
@@ -62,7 +82,8 @@ fn Style.member(self, name: Str, time: Time?) -> Text {
 
 fn Entry.time(self, field: Field) -> Time? {
   match (self, field) {
-    (:text(time) | :indented(time), _) | (:nested(time), :nested) => time
+    (:text(time) | :zone_follows(time) | :pm_follows(time) | :indented(time), _) => time
+    (:nested(time), :nested) => time
     (:object(time, _), :time) | (:object(_, time), :at) => time
     (:repeats_time(first, second), :time) => later(first, second)
     else => none

@@ -1,3 +1,5 @@
+import tzdata
+
 const new_year = Moment.from_seconds(1_798_761_600)  // 2027-01-01T00:00:00Z
 
 test "a line's time is its first word" {
@@ -229,6 +231,113 @@ test "a datetime is found in the same places, though it has a space inside it" {
   )
 
   expect stamp_of(other, layout) == :undated
+}
+
+fn in_zone(name: Str) -> Layout {
+  time_zone = tzdata.load(name) else panic("there's no such zone")
+  Layout { time_format: :datetime, time_zone }
+}
+
+fn moment_of(line: Str, layout: Layout) -> Moment {
+  :dated(moment) = stamp_of(line, layout) else panic("{line} wasn't read")
+  moment
+}
+
+// How a line may go on after its time and the word that follows it.
+const endings: List<Text> = ["", "\r", " hello", "\t-1200 PM"]
+
+type OffsetMinutes = Int where -24 * 60 < it < 24 * 60
+
+test "a line that gives its zone after a space is never older than it really is" (
+  seconds: u32,
+  millis: u8,
+  ahead: OffsetMinutes,
+) {
+  written = Moment.from_seconds(seconds + 86_400) + 1ms * Int(millis)
+  clock = Zone.new_utc().format("%F %T", written + 1m * ahead) + ",{millis.zero_pad(3)}"
+  hours = (if ahead < 0 { "-" } else { "+" }) + (ahead.abs() / 60).zero_pad(2)
+  minutes = (ahead.abs() % 60).zero_pad(2)
+  var words: List<Text> = ["{hours}:{minutes}", "{hours}{minutes}"]
+  if minutes == "00" { words.push(hours) }
+  if ahead == 0 { words.push("Z") }
+
+  // The word might have begun the message, so the line may also be as new as the clock alone says.
+  layout = in_zone(each("UTC", "Asia/Tokyo", "America/Los_Angeles"))
+  expect moment_of("{clock} {each(words)}{each(endings)}", layout)
+    == max(written, moment_of(clock, layout))
+}
+
+test "nor is one from a 12-hour clock, even on a day when the clocks change" (seconds: u32) {
+  layout = in_zone(each("Europe/Berlin", "America/New_York", "Australia/Lord_Howe"))
+  local = layout.time_zone else panic("it has one")
+  change = local.next_change(Moment.from_seconds(seconds)) else panic("its clocks keep changing")
+  for hours in -24..=24 {
+    written = change + 1h * hours
+    for pattern in ["%F %I:%M:%S %p", "%FT%I:%M:%S %P"] {
+      line = local.format(pattern, written) + endings[hours.abs() % endings.size]
+      expect moment_of(line, layout) >= written
+
+      // AM is ignored, so just the hour after midnight is read as later than on a 24-hour clock.
+      if local.to_local(written).time.hour > 0 {
+        expect moment_of(line, layout) == moment_of(local.format("%F %T", written), layout)
+      }
+    }
+  }
+}
+
+test "no other word after a datetime changes it" {
+  rest = each(
+    " PST",
+    " Pm",
+    " P.M.",
+    " PM:",
+    " PM,hello",
+    " z",
+    " -1",
+    " -100",
+    " -2400",
+    " -0860",
+    " -08:0",
+    " -08:00:00",
+    " -0800,",
+    " 0800",
+    " AM -0800",
+    " INFO PM",
+    "  PM",
+    "  -0800",
+    "\tPM",
+    "\t-0800",
+    "\r-0800",
+    " \t-0800",
+    " ",
+  )
+
+  expect stamp_of("2027-01-01 09:00:00{rest}", in_zone("Asia/Tokyo")) == :dated(new_year)
+}
+
+test "nor does any word change a time that has a zone or brackets, or is in JSON" {
+  (word, layout) = (each("-0800", "PM"), in_zone("Asia/Tokyo"))
+  time = each("2027-01-01 01:00:00+01", "[2027-01-01 09:00:00]")
+  expect stamp_of("{time} {word}", layout) == :dated(new_year)
+  expect stamp_of("\{\"time\":\"2027-01-01 09:00:00 {word}\"}", layout) == :undated
+  expect stamp_of("2027-01-01 09:00:00 {word}", Layout { time_format: :datetime }) == :undated
+}
+
+test "PM only adds to the hours 01 to 11" {
+  hour = each(0..24)
+  expect moment_of("2027-01-01 {hour.zero_pad(2)}:00:00 PM", in_zone("UTC"))
+    == new_year + 1h * if 1 <= hour <= 11 { hour + 12 } else { hour }
+}
+
+test "whether a second may be 60 doesn't depend on the next word" {
+  (line, expected): (Str, Stamp) = each(
+    ("2027-01-01 08:59:60 +1000", :dated(new_year)),
+    ("2027-01-01 08:59:60 Z", :dated(new_year + 9h)),
+    ("2027-01-01 08:59:60 PM", :dated(new_year + 12h)),
+    ("2026-12-31 23:59:60 Z", :undated),
+  )
+
+  expect stamp_of(line, in_zone("Asia/Tokyo")) == expected
 }
 
 test "a line with a zero byte has no time" {
