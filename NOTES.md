@@ -11,7 +11,8 @@ None.
    refused, as far as its fingerprint can tell (README.md). And `save` and `register --from-end`
    sync the log first, so that a power cut can't leave a position past its end.
 4. An unexpired record stops the trim, in every format, even when older timestamps follow it, and
-   whatever names it repeats.
+   whatever names it repeats. So it does if a zone or `PM` follows its time, and no word that follows
+   a time makes it earlier or unreadable.
 5. The first surviving offset is published, and safe from a power cut, before anything below it is
    erased. It never moves back.
 6. A dry run creates nothing and changes nothing, anywhere, and never makes a trim fail.
@@ -30,7 +31,8 @@ None.
 - A time that's a bare number is only read with an `epoch-` format, since a wrong guess at its unit
   would expire everything. Its fraction follows a dot, never a comma.
 - A `datetime`'s own zone is `Z`, or a sign and `HH:MM`, `HHMM` or `HH`, up to 23:59. `T` and `Z` are
-  capitals. Its second may be 60 only at the end of a UTC day, as in RFC 3339.
+  capitals. Its second may be 60 only at the end of a UTC day, as in RFC 3339. That's judged
+  without a zone or `PM` that follows a space, which can then still make it later.
 - A fraction may have any number of digits, and those finer than a microsecond are dropped.
 - Square brackets aren't read around an `rfc3339` time, or inside a JSON string.
 - A zone's name is case-sensitive. Its rules are built into the program, and aren't the machine's.

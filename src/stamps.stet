@@ -53,15 +53,22 @@ fn leading_time(line: [u8], layout: Layout) -> Moment? {
   // This format is never in brackets, and is quicker to read directly.
   if layout.time_format is :rfc3339 { return time.parse(line[..next_blank(line, 0)]) }
 
-  text = if line.starts_with("[") {
-    line[1..try line.find(']')]
-  } else if layout.time_format is :datetime and line.size >= datetime_bytes {
-    line[..next_blank(line, datetime_bytes)]  // It may have a space inside it.
-  } else {
-    line[..next_blank(line, 0)]
+  if line.starts_with("[") {
+    return times.parse(line[1..try line.find(']')], layout.time_format, layout.time_zone)
   }
 
-  times.parse(text, layout.time_format, layout.time_zone)
+  if layout.time_format is :datetime and line.size >= datetime_bytes {
+    end = next_blank(line, datetime_bytes)  // It may have a space inside it.
+    return times.parse(line[..end], :datetime, layout.time_zone, next_word(line[end..]))
+  }
+
+  times.parse(line[..next_blank(line, 0)], layout.time_format, layout.time_zone)
+}
+
+// Returns the word that follows exactly one space, and otherwise an empty one. To save time, so is
+// one that can't be a zone or PM.
+fn next_word(rest: [u8]) -> [u8] {
+  if rest is [' ', '+' | '-' | 'Z' | 'P' | 'p', ..] { rest[1..next_blank(rest, 1)] } else { "" }
 }
 
 // Returns the line's size if there's none.

@@ -14,8 +14,14 @@ pub Format is Shown, FromText {
 // The size of "2020-01-31 23:59:59".
 pub const datetime_bytes = 19
 
-// All of `text` has to be the time. `local` is the zone of a datetime that has none of its own.
-pub fn parse(text: [u8], format: Format, local: read Zone? = none) -> Moment? {
+// All of `text` has to be the time. `local` is the zone of a datetime that has none of its own,
+// and `next_word` is what follows it in a line of text, which may say more about it.
+pub fn parse(
+  text: [u8],
+  format: Format,
+  local: read Zone? = none,
+  next_word: [u8] = "",
+) -> Moment? {
   claim if format is not :rfc3339 | :datetime and result is some(moment) {
     Moment.from_seconds(946_684_800) <= moment < Moment.from_seconds(7_258_118_400)
   }
@@ -29,7 +35,7 @@ pub fn parse(text: [u8], format: Format, local: read Zone? = none) -> Moment? {
     :epoch_ms => parse_count(text, 1000)
     :epoch_us => parse_count(text, 1_000_000)
     :epoch_ns => parse_count(text, 1_000_000_000)
-    :datetime => parse_datetime(text, local)
+    :datetime => parse_datetime(text, local, next_word)
   }
 }
 
@@ -41,6 +47,15 @@ spec fn ends_with_zone(text: [u8]) -> Bool {
 pub proof fn one_unit_reads(text: [u8], first: Format, second: Format) {
   require first is not :rfc3339 | :datetime and second is not :rfc3339 | :datetime
   claim first == second or parse(text, first) is none or parse(text, second) is none
+}
+
+// No word makes a time earlier, or changes whether it can be read.
+pub proof fn next_word_only_delays(text: [u8], format: Format, local: read Zone?, word: [u8]) {
+  claim match (parse(text, format, local), parse(text, format, local, word)) {
+    (some(alone), some(followed)) => alone <= followed
+    (none, none) => true
+    else => false
+  }
 }
 
 type PerSecond = Int where 1 <= it <= 1_000_000_000
@@ -61,7 +76,7 @@ fn parse_count(text: [u8], per_second: PerSecond) -> Moment? {
 
 const decimal_digit = ascii_set("0123456789")
 
-fn parse_datetime(text: [u8], local: read Zone?) -> Moment? {
+fn parse_datetime(text: [u8], local: read Zone?, next_word: [u8]) -> Moment? {
   if text.size < datetime_bytes or text[10] is not ' ' | 'T' { return none }
   is_leap_second = text[16..datetime_bytes] == ":60"
   clock = try time.TimeOfDay.parse(text[11..if is_leap_second { 16 } else { datetime_bytes }])
@@ -79,12 +94,27 @@ fn parse_datetime(text: [u8], local: read Zone?) -> Moment? {
     wall.date.at(wall.time) - try parse_offset(text[at..])
   }
 
-  if is_leap_second {
-    moment += 1m
-    if moment != moment.round_down(24h) { return none }
+  leap = if is_leap_second { 1m } else { 0s }
+  if is_leap_second and moment + leap != (moment + leap).round_down(24h) { return none }
+
+  // The word may just begin the message, so the reading that keeps the record longest counts.
+  if not next_word.is_empty()
+      and at == text.size
+      and moment_with_word(wall, next_word, try local) is some(other) {
+    moment = max(moment, other)
   }
 
-  moment + 1us * millionths
+  moment + leap + 1us * millionths
+}
+
+// Returns the moment if `word` is part of the time, as a zone or PM. It's none for any other word.
+fn moment_with_word(wall: LocalTime, word: [u8], local: Zone) -> Moment? {
+  if (word == "PM" or word == "pm") and 1 <= wall.time.hour <= 11 {
+    return latest_moment(LocalTime { ..wall, time: wall.time.plus(12h) }, local)
+  }
+
+  ahead = try parse_offset(word)
+  wall.date.at(wall.time) - ahead
 }
 
 // If the clocks show a time twice or skip it, the later moment keeps its record longest.
