@@ -677,6 +677,26 @@ test "options that make no sense exit with 2, and change nothing" with scenarios
   })
 }
 
+test "so does an option that's given twice, even with the same value" with scenarios {
+  (name, options) = each(
+    ("--keep", "--keep 1d"),
+    ("--keep", "--keep=1d"),
+    ("--keep", "--keep 30d"),
+    ("--time-format", "--time-format epoch-s --time-format=rfc3339"),
+    ("--time-zone", "--time-format datetime --time-zone UTC --time-zone UTC"),
+    ("--time-field", "--time-field at --dry-run --time-field time"),
+    ("--time-path", "--time-path=meta.sent --time-path=meta.sent"),
+  )
+
+  with_log(chat, () => {
+    outcome = run_command("logs trim chat --keep 30d --allow-no-readers {options}")
+    expect (outcome.exit_code, outcome.stdout) == (2, "")
+    expect outcome.stderr.contains("{name} was given twice")
+    expect read_file(start_file) is none
+    expect_trimmed(chat, 0)
+  })
+}
+
 test "nothing is erased unless every reader's position makes sense" with scenarios {
   with_log(erased(chat, 30), () => {
     write_file(start_file, "30\n")
