@@ -196,6 +196,6 @@ fn run(folder: Path, command: Command) -> u8 {
 }
 
 fn main() -> u8 {
-  options = cli.read<Options>("logtrim") catch e { return cli.report(e) }
+  options = cli.read<Options>("logtrim", reject_repeats: true) catch e { return cli.report(e) }
   run(options.folder.path(), options.command) catch e { io.report(1, "logtrim: {e}") }
 }
