@@ -416,6 +416,34 @@ test "a record that repeats names expires by the latest of its own times" with s
   })
 }
 
+test "an unexpired record stops the trim, though it holds NaN" with scenarios {
+  expect_expiry(
+    [
+      `{"time":"2020-01-01T00:00:00Z","text":"my order"}`,
+      `{"score":NaN,"time":"2099-01-01T00:00:00Z"}`,
+      `{"time":"2020-01-02T00:00:00Z"}`,
+    ],
+    "--drop-undated",
+    50,
+    "before a record from 2099-01-01T00:00:00Z",
+  )
+}
+
+test "NaN and Infinity are never a time, mean nothing in a name, and have one spelling"
+    with scenarios {
+  expect_expiry(
+    [
+      `{"NaN": {"Infinity": 1577836800}, "range": [-Infinity, {"top": Infinity}], "text": "say \"NaN\""}`,
+      `{"NaN":{"Infinity":1577836801,"Infinity":Infinity}}`,
+      `{"NaN":{"Infinity":1577836802},"score":nan}`,
+    ],
+    "--time-format epoch-s --time-path NaN.Infinity",
+    150,
+    before_unreadable,
+    error: "the record at 150 has no readable time",
+  )
+}
+
 test "a mistyped time field is a failure, even with --drop-undated" with scenarios {
   contents = old_order.repeat(3)
   with_log(contents, () => {
