@@ -55,6 +55,7 @@ pub type Entry =
   | object(time: Time?, at: Time?)
   | nested(Time)
   | repeats_time(first: Time?, second: Time?)
+  | holds_nan(Time)
   | no_time
   | has_zero(Time)
 
@@ -71,6 +72,7 @@ fn Entry.line(self, style: Style, padding: Size) -> Text {
       "\{{style.member("time", time)}{style.member("at", at)}\"text\":\"{filler}\"}\n"
     :nested(time) => "\{\"meta\":\{{style.member("time", time)}\"text\":\"{filler}\"}}\n"
     :repeats_time(first, second) => "\{{style.member("time", first)}\"time\":0,{style.member("time", second)}\"time\":\"{filler}\"}\n"
+    :holds_nan(time) => "\{\"at\":NaN,{style.member("time", time)}\"{filler}\":[-Infinity]}\n"
     :no_time => "{filler}\n"
     :has_zero(time) => "{style.spell(time)} {filler}\u{0}\n"
   }
@@ -83,7 +85,7 @@ fn Style.member(self, name: Str, time: Time?) -> Text {
 fn Entry.time(self, field: Field) -> Time? {
   match (self, field) {
     (:text(time) | :zone_follows(time) | :pm_follows(time) | :indented(time), _) => time
-    (:nested(time), :nested) => time
+    (:nested(time), :nested) | (:holds_nan(time), :time) => time
     (:object(time, _), :time) | (:object(_, time), :at) => time
     (:repeats_time(first, second), :time) => later(first, second)
     else => none

@@ -70,11 +70,28 @@ fn Key.spelling(self) -> List<u8> {
 type HoursAhead = Int where 0 <= it <= 9
 type Day = Int where 1 <= it <= 3
 
+table NonFinite     | text: Str {
+  nan               | "NaN"
+  infinity          | "Infinity"
+  negative_infinity | "-Infinity"
+}
+
+// A piece of a string, as it's spelled there.
+table Quoted | text: Str {
+  nan        | "NaN"
+  infinity   | ":-Infinity,"
+  quote      | `\"`
+  backslash  | `\\`
+}
+
 type Value =
   | moment(Day, HoursAhead)
   | word
   | number
   | null
+  | non_finite(NonFinite)
+  | quoted(List<Quoted>)
+  | list(List<Value>)
   | object(List<Member>)
   | deep(List<Member>)
 
@@ -86,6 +103,9 @@ fn Value.spelling(self) -> List<u8> {
     :word => copy `"soon \ud83d"`.bytes
     :number => copy "1798761600e999".bytes
     :null => copy "null".bytes
+    :non_finite(number) => copy number.text.bytes
+    :quoted(pieces) => concat([`"`, pieces.map(piece => piece.text).join(""), `"`])
+    :list(items) => concat(["[ ", items.map(item => item.spelling()).join(" , "), "\t]"])
     :object(members) => object_of(members)
     :deep(members) => concat(["[".repeat(200), object_of(members), "]".repeat(200)])
   }
@@ -154,6 +174,56 @@ test "a path leads through objects, however many, and never through an array" {
     == :undated
   expect stamp_of("\{{other}\"a\":[\"2027-01-01T00:00:00Z\"]}", Layout { time_path: ["a", "0"] })
     == :undated
+}
+
+test "NaN and the infinities may stand wherever null may, at any depth, and nowhere else" {
+  (before, after, is_valid) = each(
+    (`"a":`, "", true),
+    (`"a" : `, "\t\r", true),
+    (`"time":`, "", true),
+    (`"a":[1,`, ",2]", true),
+    (`"a\\":"\"","b":`, "", true),
+    (`"a":` + `[{"b":`.repeat(10_000), "}]".repeat(10_000), true),
+    ("", ":1", false),
+    (`"a":1,`, "", false),
+    (`"a":1`, "", false),
+    (`"a":1e`, "", false),
+    (`"a":1 `, "", false),
+    (`"a":+`, "", false),
+    (`"a":- `, "", false),
+    (`"a":""`, "", false),
+    (`"a":`, "0", false),
+    (`"a":`, ".0", false),
+    (`"a":`, "NaN", false),
+    (`"a":`, ",", false),
+    (`"a":[`, ",]", false),
+    (`"a":`, "/* so */", false),
+    (`"a":`, "}", false),
+    (`"a":`, `,"b":"\`, false),
+    (`"a":` + "[".repeat(200) + "1", "]".repeat(200), false),
+  )
+
+  value = each("null", "NaN", "Infinity", "-Infinity")
+  expect stamp_of("\{\"time\":\"2027-01-01T00:00:00Z\",{before}{value}{after}}", Layout {})
+    == if is_valid { :dated(new_year) } else { :undated }
+}
+
+test "no other spelling of them is valid" {
+  value = each("nan", "NAN", "-NaN", "Na", "inf", "Inf", "infinity", "Infinit", "--Infinity")
+  expect stamp_of("\{\"time\":\"2027-01-01T00:00:00Z\",\"a\":NaN,\"b\":{value}}", Layout {})
+    == :undated
+}
+
+test "they're never a time, in any format" {
+  layout = Layout { time_format: each(Format.all), time_zone: Zone.new_utc() }
+  expect stamp_of("\{\"time\":{each(NonFinite.all).text}}", layout) == :undated
+}
+
+test "a name keeps its meaning beside them" (pieces: List<Quoted>) {
+  spelled = `"` + pieces.map(piece => piece.text).join("") + `"`
+  layout = Layout { time_path: [json.unquote(spelled) else panic("it's a string")] }
+  expect stamp_of("\{\"a\":NaN,{spelled}:\"2027-01-01T00:00:00Z\",\"b\":-Infinity}", layout)
+    == :dated(new_year)
 }
 
 test "a time is never guessed" {
