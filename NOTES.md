@@ -11,8 +11,8 @@ None.
    refused, as far as its fingerprint can tell (README.md). And `save` and `register --from-end`
    sync the log first, so that a power cut can't leave a position past its end.
 4. An unexpired record stops the trim, in every format, even when older timestamps follow it, and
-   whatever names it repeats. So it does if a zone or `PM` follows its time, and no word that follows
-   a time makes it earlier or unreadable.
+   whatever names it repeats. So it does if it holds `NaN`, or if a zone or `PM` follows its time.
+   No word that follows a time makes it earlier or unreadable.
 5. The first surviving offset is published, and safe from a power cut, before anything below it is
    erased. It never moves back.
 6. A dry run creates nothing and changes nothing, anywhere, and never makes a trim fail.

@@ -2,6 +2,7 @@
 import json
 import time
 import zone { Zone }
+import ./non_finite { replace_non_finite }
 import ./times { Format, datetime_bytes }
 
 // How a log's records are written.
@@ -97,12 +98,15 @@ inline fn time_in(node: json.Node, layout: Layout) -> Moment? {
   }
 }
 
-// Neither a repeated name nor a chat message that was cut in the middle of a character spoils its
-// record's time. If a name on the path is repeated, the latest time keeps the record longest.
+// A record's time isn't spoiled by a repeated name, a NaN, or a chat message that was cut in the
+// middle of a character. If a name on the path is repeated, the latest time keeps it longest.
 fn latest_json_time(line: [u8], layout: Layout) -> Moment? {
   max_depth = max(usual_depth, layout.time_path.size)
   options = json.Options { max_depth, allow_duplicates: true, keep_deeper_raw: true }
-  document = json.parse_with(line.utf8_lossy(), options) catch _ { return none }
+  document = json.parse_with(line.utf8_lossy(), options) catch _ {
+    return latest_json_time(try replace_non_finite(line), layout)
+  }
+
   latest_time_at(document.root(), layout.time_path, layout)
 }
 
