@@ -29,10 +29,12 @@ def make_log(contents, position):
         subprocess.run([*TRIM[:2], *command.split()], check=True, capture_output=True)
 
 
-def paused_trims(contents, position, command=TRIM):
+def paused_trims(contents, position, command=TRIM, is_trimmed=False):
     """Yields a trim of a fresh log for each call, stopped just before it."""
     for call in itertools.count(1):
         make_log(contents, position)
+        if is_trimmed:
+            subprocess.run(TRIM, check=True, capture_output=True)
         settings = {**os.environ, "LD_PRELOAD": PAUSE, "PAUSE_AT": str(call)}
         pipes = {"stdout": subprocess.PIPE, "stderr": subprocess.PIPE}
         with subprocess.Popen(command, env=settings, text=True, **pipes) as trim:
@@ -147,6 +149,21 @@ def test_a_dry_run_tells_a_running_trim_from_a_killed_one():
         subprocess.run(DRY_RUN, check=True, capture_output=True)
 
     assert published > 0
+
+
+def freed_despite_writer(trim):
+    with open(LOG, "ab") as log:
+        log.write(records([0]))
+    trim.send_signal(signal.SIGCONT)
+    report, error = trim.communicate(timeout=30)
+    assert (trim.returncode, error) == (0, ""), error
+    return int(report.split()[2])
+
+
+def test_a_trim_of_an_erased_log_frees_nothing_whenever_a_writer_appends():
+    for trim in paused_trims(records(range(68)), 3400, is_trimmed=True):
+        freed = freed_despite_writer(trim)
+        assert freed == 0, freed
 
 
 compiler = os.environ.get("CC", "cc")
