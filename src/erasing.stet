@@ -23,6 +23,9 @@ pub fn erase(file: io.File, id: FileId, start: Size, layout: Layout, step_bytes:
 
   claim if succeeds and start > 0 { Holes.punch(end: start) returned _ }
 
+  // Whatever the writers do meanwhile, a trim never says that it freed less than nothing.
+  claim if succeeds { result >= 0 }
+
   if start == 0 { return 0 }
   stored_before = Holes.stored_bytes(id, start)
 

@@ -1,5 +1,6 @@
 #!/usr/bin/env python3
 """Checks, on a real disk, that a trim's report gives the space that the disk got back."""
+import itertools
 import os
 import shutil
 import subprocess
@@ -40,6 +41,17 @@ def test_a_log_is_wholly_erased_twice():
     for count in [1000, 10]:
         append(record(50) * count)
         expect_true_report()
+
+
+def test_wherever_the_start_and_the_end_fall_in_a_block():
+    empty_log()
+    block = os.statvfs("logs").f_frsize
+    sizes = [30, block - 30, block - 1, block, block + 1, 3 * block + 30]
+    for first, second, unfinished in itertools.product(sizes, sizes, [b"", b"2", b"2" * block]):
+        empty_log()
+        for contents in [record(first), b"", record(second) + unfinished]:
+            append(contents)
+            expect_true_report()
 
 
 for name, test in list(globals().items()):

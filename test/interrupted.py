@@ -166,6 +166,14 @@ def test_a_trim_of_an_erased_log_frees_nothing_whenever_a_writer_appends():
         assert freed == 0, freed
 
 
+def test_a_last_block_that_a_writer_keeps_or_takes_again_is_not_counted():
+    block = os.statvfs(".").f_frsize
+    for count in [1, 1000, block // 2]:
+        for trim in paused_trims(records(range(count)), 50 * count):
+            freed = freed_despite_writer(trim)
+            assert freed == 50 * count // block * block, (count, freed)
+
+
 compiler = os.environ.get("CC", "cc")
 source = Path(__file__).with_name("pause.c")
 subprocess.run([compiler, "-shared", "-fPIC", "-o", PAUSE, source], check=True)
