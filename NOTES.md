@@ -69,8 +69,9 @@ None.
 - Once a trim has erased records, it only wants the readers' lock if the spare file is missing. If it
   can't have it in what's left of its 30 seconds, it still reports and succeeds.
 - If the punch fails, as on a file system that has no holes, the published start stands.
-- Space is freed in whole blocks, and the rest of the stretch is zeroed. The report counts what the
-  file has stopped storing, which a snapshot may still hold.
+- Space is freed in whole blocks, and the rest of the stretch is zeroed. The report counts the blocks
+  that the file has stopped storing, which a snapshot may still hold. They include a last one that was
+  partly filled, if the file system frees it, as ext4 does, and no writer takes it again at once.
 - A killed command of root's may leave a `.logtrim-draft-…` file or folder. It's in nobody's way, and
   goes when root next writes what it was a draft of.
 - Root's command fails if it can't give what it creates to the owner, as without CAP_CHOWN.

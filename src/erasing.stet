@@ -39,8 +39,11 @@ pub fn erase(file: io.File, id: FileId, start: Size, layout: Layout, step_bytes:
   }
 
   Holes.punch(id, start)
+  stored_after = Holes.stored_bytes(id, start)  // A writer could take a block during the sync.
   file.sync()
-  stored_before - Holes.stored_bytes(id, start)
+
+  // If the log was all erased already, a writer that appended meanwhile has filled its last block.
+  max(stored_before - stored_after, 0)
 }
 
 // Returns how many zeros the log begins with. A copy may store them, and then they're all read.

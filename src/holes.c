@@ -3,6 +3,7 @@
 #include <fcntl.h>
 #include <string.h>
 #include <sys/stat.h>
+#include <sys/statvfs.h>
 #include <unistd.h>
 #include "stet.h"
 
@@ -51,14 +52,19 @@ static int64_t seek_below(int fd, int64_t from, int whence, int64_t end) {
   return found < end ? found : end;
 }
 
+// A block counts in full, even if `end` or the file's own end is inside it.
 static int64_t count_stored(int fd, int64_t end) {
+  struct statvfs disk;
+  if (fstatvfs(fd, &disk) != 0) return -1;
+  int64_t block = disk.f_frsize > 0 ? disk.f_frsize : 1;  // A FUSE file system needn't give one.
+
   int64_t total = 0;
   for (int64_t at = 0; at < end;) {
     int64_t data = seek_below(fd, at, SEEK_DATA, end);
     if (data < 0) return -1;
     at = seek_below(fd, data, SEEK_HOLE, end);
     if (at < 0) return -1;
-    total += at - data;
+    total += (at - data + block - 1) / block * block;
   }
   return total;
 }

@@ -18,14 +18,14 @@ pub port Holes {
   first_stored(file: FileId, end: Size) -> Size fails glue.LibraryError
     guarded claim if succeeds { result <= end }
 
-  // Returns how many of the bytes below `end` take up space on the disk.
+  // Returns the space that the bytes below `end` take up on the disk, in whole blocks.
   stored_bytes(file: FileId, end: Size) -> Size fails glue.LibraryError
 
   // Returns false if this account isn't allowed to write the file.
   may_punch(file: FileId) -> Bool fails glue.LibraryError
 
-  // Turns the bytes below `end` into zeros, and frees the blocks that they fill. The file's size
-  // and its other bytes stay as they are.
+  // Turns the bytes below `end` into zeros, and frees the blocks that they fill. If the file ends
+  // there, it may free the last block too. The file's size and its other bytes stay as they are.
   punch(file: FileId, end: Size) fails glue.LibraryError
     require end > 0
 

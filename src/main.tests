@@ -24,8 +24,9 @@ const spare_file = "logs/.logtrim/chat/spare"
 const ann_file = "logs/.logtrim/chat/readers/ann"
 const live_file = "logs/.logtrim/chat/readers/live"
 
-// The simulated disk has no holes, so this writes zeros, and counts a zero as taking no space. It
-// checks the file's identity as holes.c does, which test/interrupted.py tries.
+// The simulated disk has no holes, so this writes zeros, and counts a zero as taking no space. Its
+// blocks have one byte, and test/freed.py tries real ones. It checks the file's identity as holes.c
+// does, which test/interrupted.py tries.
 type FakeHoles { can_punch: Bool = true, may_write: Bool = true }
 
 fn with_file<T: Owned>(id: FileId, f: fn(io.File) -> T fails io.Error) -> T {
