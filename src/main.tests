@@ -1473,6 +1473,36 @@ test "a trim that begins during a dry run succeeds" with scenarios {
   })
 }
 
+const dry_run_chat = "logs trim chat --keep 30d --dry-run"
+
+// Runs the commands at each point of a dry run, which has to say what it would have before them,
+// after them or between two of them.
+fn expect_true_despite(commands: [Str]) {
+  before = run_command(dry_run_chat)
+  operation = each(1..=70)
+  (during, later) = sim.pause_at_file_operation(
+    operation,
+    5s,
+    () => run_command(dry_run_chat),
+    _ => commands.map(command => {
+      _ = logtrim(command)
+      run_command(dry_run_chat)
+    }),
+  )
+
+  if operation == 70 { expect later is none }  // So no operation was left out.
+  expect during == before or (later is some(answers) and answers.has(during))
+}
+
+test "a dry run gives a report with or without a reader that's unregistered meanwhile"
+    with scenarios {
+  with_log(chat, () => {
+    register_at_30()
+    _ = logtrim("register chat bob")
+    expect_true_despite(["unregister chat bob"])
+  })
+}
+
 // How far the log had got before a dry run and a trim overlap.
 type History = unregistered | registered | trimmed | half_erased
 
