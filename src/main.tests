@@ -1503,6 +1503,52 @@ test "a dry run gives a report with or without a reader that's unregistered mean
   })
 }
 
+test "it stays true whatever any reader does, at any point" with scenarios {
+  run_as_written()
+  with_log(chat, () => {
+    register_at_30()
+    if each(false, true) { _ = logtrim("register chat bob") }
+    command = each(
+      "register chat eve",
+      "register chat eve --from-end",
+      "save chat ann 0",
+      "save chat ann 180",
+      "unregister chat ann",
+    )
+
+    expect_true_despite([command])
+  })
+}
+
+test "and isn't refused for having no readers if one takes over from another" with scenarios {
+  with_log(chat, () => {
+    register_at_30()
+    expect_true_despite(["register chat bob", "unregister chat ann"])
+  })
+}
+
+type Spoiled = damaged | denied | folder | dangling_link
+
+test "but a position that's damaged or unreadable still fails it" with scenarios {
+  as_root_with_log(chat, () => {
+    log_in_as(service)
+    for reader in ["ann", "bob"] { _ = logtrim("register chat {reader}") }
+    path = "{readers_folder}/ann"
+    match each(Spoiled.all) {
+      :damaged => write_file(ann_file, "soon\n")
+      :denied => in_logs(logs => file_details.set_metadata(logs, path, mode: 0))
+      :folder => in_logs(logs => {
+        logs.remove(path)
+        logs.make_folders(path)
+      })
+      :dangling_link => plant(:symbolic, "logs/.logtrim/chat/readers/ann", "nowhere")
+    }
+
+    outcome = run_command(dry_run_chat)
+    expect (outcome.exit_code, outcome.stdout) == (1, "") and outcome.stderr.contains(ann_file)
+  })
+}
+
 // How far the log had got before a dry run and a trim overlap.
 type History = unregistered | registered | trimmed | half_erased
 
