@@ -249,7 +249,7 @@ fn Registry.fingerprint(self) -> Fingerprint? {
 }
 
 // Returns every reader, by name. It fails if it can't tell where one of them is.
-pub fn Registry.readers(self) -> List<Reader> {
+pub fn Registry.readers(self, _lock: ReadersLock) -> List<Reader> {
   claim never uses files except [files.read]
   claim if succeeds {
     any io.Folder.list_names(folder, path) returned listed {
@@ -277,6 +277,22 @@ pub fn Registry.readers(self) -> List<Reader> {
   }
 
   readers
+}
+
+// Does the same for a dry run. With no lock, a reader may be unregistered after it's been listed,
+// and is then left out.
+pub fn Registry.readers_without_lock(self) -> List<Reader> {
+  loop {
+    names = @logs.list_names(@readers_path()).filter(name => not name.starts_with("."))
+    var readers = List<Reader>()
+    for name in names {
+      position = @read_offset(@reader_path(name)) else continue
+      readers.push(Reader { name, position })
+    }
+
+    // If they've all left, others may have taken over, so the log needn't be without readers.
+    if names.is_empty() or not readers.is_empty() { return readers }
+  }
 }
 
 // A reader that writes its own file may not have synced it, and a power cut would then take the

@@ -150,7 +150,7 @@ pub fn trim(logs: io.Folder, name: Name, settings: Settings) -> Outcome {
   // The scan may take minutes, so the readers are only locked out after it.
   lock = wait_for_readers(registry, edit wait_left)
   registry.recognize_log(file, old_start, lock)
-  readers = registry.readers()
+  readers = registry.readers(lock)
   plan = make_plan(file, old_start, expired, readers, settings)
   registry.sync_positions(readers)
   registry.renew_fingerprint(file, plan.start, lock)
@@ -228,7 +228,7 @@ fn predict(
 ) -> Outcome {
   expired = scan(file, id, old_start, settings.policy)
   registry.check_log(file, old_start)
-  readers = if registry.exists() { registry.readers() } else { [] }
+  readers = if registry.exists() { registry.readers_without_lock() } else { [] }
   plan = make_plan(file, old_start, expired, readers, settings)
 
   block_size = file_details.metadata_of(file).block_size
