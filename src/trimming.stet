@@ -112,6 +112,8 @@ pub fn trim(logs: io.Folder, name: Name, settings: Settings) -> Outcome {
     any identify(_, _, log) returned id { log.name == logs.name_of(name) and id == punched }
   }
 
+  claim if succeeds { result.freed_bytes >= 0 }
+
   // Outside the registry, a hole is the only change that it makes.
   claim never uses files except [
     files.read,
