@@ -39,8 +39,9 @@ None.
 - A path of more than 10,000 names finds no time, since JSON isn't parsed any deeper.
 - A last line with no newline is still being written, and stays.
 - A line has no readable time if it's blank or has a zero byte, or is JSON that's invalid or is
-  1 GiB or more. Bytes that aren't UTF-8 don't matter. A byte-order mark and blanks at the start of a
-  line are skipped.
+  1 GiB or more. A byte that isn't UTF-8 may count as three toward that, and otherwise doesn't matter.
+  Only `--drop-undated` gets past such a line. A byte-order mark and blanks at the start of a line are
+  skipped.
 - With `--multiline`, only a line's very first byte says whether it begins with a space or a tab, so
   one that begins with a byte-order mark doesn't.
 - With `--multiline` and `--drop-undated`, an expired last record stays, but lets the undated ones
@@ -51,8 +52,9 @@ None.
   the reader begins at the new first surviving offset.
 - If a reader's file is damaged, or is below the start or past the log's end, that log isn't trimmed.
   A file in the registry that's over 4 KiB counts as damaged.
-- A log that's a symbolic link or has a second hard link is refused. If it becomes so during a trim,
-  nothing more is punched. Names can't begin with a dot.
+- A log that's a symbolic link is refused. One that has a second hard link is refused only by `trim`,
+  until that link is removed. If it becomes either during a trim, nothing more is punched. Names can't
+  begin with a dot.
 - The start and the readers go with a log's name. To rename a log, rename its folder in .logtrim too.
 - A log that has no published start begins at its first byte that isn't zero, or else at its end.
 - `unregister` works on a log that has been replaced. A damaged fingerprint stops all but that and
@@ -66,12 +68,14 @@ None.
 - One log's failure doesn't stop the others. A second trim of a log fails at once, and doesn't wait.
 - A dry run knows that a trim is running by a shared `fcntl` lock that the trim has on `.logtrim/LOG`,
   so it takes another program's for a trim too. It doesn't notice a plain `flock` there.
+- A dry run may be refused for having no readers, as a trim would be, if the last one leaves meanwhile.
 - Once a trim has erased records, it only wants the readers' lock if the spare file is missing. If it
   can't have it in what's left of its 30 seconds, it still reports and succeeds.
 - If the punch fails, as on a file system that has no holes, the published start stands.
 - Space is freed in whole blocks, and the rest of the stretch is zeroed. The report counts the blocks
   that the file has stopped storing, which a snapshot may still hold. They include a last one that was
   partly filled, if the file system frees it, as ext4 does, and no writer takes it again at once.
+  Blocks of the file system's own bookkeeping aren't counted.
 - A killed command of root's may leave a `.logtrim-draft-…` file or folder. It's in nobody's way, and
   goes when root next writes what it was a draft of.
 - Root's command fails if it can't give what it creates to the owner, as without CAP_CHOWN.
