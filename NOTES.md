@@ -11,8 +11,8 @@ None.
    refused, as far as its fingerprint can tell (README.md). And `save` and `register --from-end`
    sync the log first, so that a power cut can't leave a position past its end.
 4. An unexpired record stops the trim, in every format, even when older timestamps follow it, and
-   whatever names it repeats. So it does if it holds `NaN`, or if a zone or `PM` follows its time.
-   No word that follows a time makes it earlier or unreadable.
+   whatever names it repeats. So it does if it holds `NaN`, or if `PM` or a zone such as `-0800`
+   follows its time. No word that follows a time makes it earlier or unreadable.
 5. The first surviving offset is published, and safe from a power cut, before anything below it is
    erased. It never moves back.
 6. A dry run creates nothing and changes nothing, anywhere, and never makes a trim fail.
@@ -40,8 +40,8 @@ None.
 - A last line with no newline is still being written, and stays.
 - A line has no readable time if it's blank or has a zero byte, or is JSON that's invalid or is
   1 GiB or more. A byte that isn't UTF-8 may count as three toward that, and otherwise doesn't matter.
-  Only `--drop-undated` gets past such a line. A byte-order mark and blanks at the start of a line are
-  skipped.
+  It takes `--drop-undated` to erase such a record. A byte-order mark and blanks at the start of a
+  line are skipped.
 - With `--multiline`, only a line's very first byte says whether it begins with a space or a tab, so
   one that begins with a byte-order mark doesn't.
 - With `--multiline` and `--drop-undated`, an expired last record stays, but lets the undated ones
