@@ -803,17 +803,19 @@ test "a log can be trimmed on a full disk, again and again" with scenarios {
     main_host().edit_disk(disk => disk.supports_swaps = each(true, false))
     write_file(start_file, "000\n")  // The simulated disk counts bytes, so this stands for a block.
     for position in [30, 120] {
-      main_host().edit_disk(disk => disk.free_bytes = 1000)
+      set_free_bytes(1000)
       _ = logtrim("register chat ann")
       _ = logtrim("save chat ann {position}")
-      main_host().edit_disk(disk => disk.free_bytes = 0)
+      fill_disk()
       _ = logtrim("trim chat --keep 30d")
       expect_trimmed(chat, position)
     }
   })
 }
 
-fn fill_disk() { main_host().edit_disk(disk => disk.free_bytes = 0) }
+fn set_free_bytes(bytes: Size) { main_host().edit_disk(disk => disk.free_bytes = bytes) }
+
+fn fill_disk() { set_free_bytes(0) }
 
 // Leaves the start at 30. The simulated disk counts bytes where a real one counts blocks, so later
 // starts need to have as many digits.
@@ -824,7 +826,7 @@ fn trim_to_30_and_fill_disk() {
 }
 
 fn expect_trim_on_full_disk() {
-  main_host().edit_disk(disk => disk.free_bytes = 1000)
+  set_free_bytes(1000)
   add_reader("ann", 90)
   fill_disk()
   _ = logtrim("trim chat --keep 30d")
@@ -853,7 +855,7 @@ test "however a trim ends on a full disk, the next one works there" with scenari
   set_time_limit(120s)
   with_log(chat, () => {
     trim_to_30_and_fill_disk()
-    main_host().edit_disk(disk => disk.free_bytes = 1000)
+    set_free_bytes(1000)
     _ = logtrim("save chat ann {each(30, 60)}")
     fill_disk()
 
@@ -914,8 +916,7 @@ test "whatever fails, a reader's file is the old one or the new one" with scenar
 
 test "whatever fails, the published start leads to intact records" with scenarios {
   with_log(chat, () => {
-    _ = logtrim("register chat ann")
-    _ = logtrim("save chat ann 30")
+    register_at_30()
     _ = logtrim("trim chat --keep 30d")
     _ = logtrim("save chat ann 100")
 
@@ -1013,6 +1014,9 @@ fn append_unsynced(record: Str) {
   })
 }
 
+// Runs the test once for each of ten choices of which unsynced writes are lost.
+fn cut_power_each_way() { main_host().edit_disk(disk => disk.restart(each(0..10))) }
+
 fn save_unsynced(path: Path, contents: Str) {
   main_host().run_function(() => io.save(path, contents, durable: false) catch e { panic("{e}") })
 }
@@ -1024,7 +1028,7 @@ test "a power cut after a trim leaves the log and the readers at or past the sta
     save_unsynced("logs/.logtrim/chat/readers/ann", "60\n")
 
     _ = logtrim("trim chat --keep 30d")
-    main_host().edit_disk(disk => disk.restart(each(0..10)))
+    cut_power_each_way()
     expect read_file(ann_file) == "60\n"
     expect_trimmed(old_record.repeat(2), 60)
   })
@@ -1038,7 +1042,7 @@ test "so does a power cut during a trim" with scenarios {
     save_unsynced("logs/.logtrim/chat/readers/ann", "60\n")
 
     _ = simulate(only: [:power_loss], () => run_command("logs trim chat --keep 30d"))
-    main_host().edit_disk(disk => disk.restart(each(0..10)))
+    cut_power_each_way()
     if read_file(start_file) == "0\n" {
       expect read_file("logs/chat")?.first_bytes(30) == old_record
     } else {
@@ -1054,7 +1058,7 @@ test "a power cut after a save doesn't let a trim erase what's appended next" wi
     _ = logtrim("register chat ann")
     append_unsynced(numbered(100, 1))
     _ = logtrim("save chat ann 5050")
-    main_host().edit_disk(disk => disk.restart(each(0..10)))
+    cut_power_each_way()
 
     unread = numbered(101, 1)
     append_unsynced(unread)
@@ -1082,7 +1086,7 @@ test "a reader joins after a newline that a power cut can't take, whenever a wri
 
     if operation == 130 { expect appended is none }  // So no operation was left out.
     position = if printed == "5100\n" and appended is not none { 5100 } else { 5050 }
-    main_host().edit_disk(disk => disk.restart(each(0..10)))
+    cut_power_each_way()
     expect printed == "{position}\n" and read_file(live_file) == printed
     expect read_file("logs/chat")?.first_bytes(position) == contents[..position]
   })
@@ -1299,7 +1303,7 @@ test "what existed before root's commands keeps its owner and mode" with scenari
 
     _ = logtrim("register chat ann")
     _ = logtrim("save chat ann 30")
-    if each(false, true) { main_host().edit_disk(disk => disk.free_bytes = 0) }
+    if each(false, true) { fill_disk() }
     _ = logtrim("trim chat --keep 30d")
     for name in names { expect access_of(".logtrim{name}") == access }
   })
@@ -1651,7 +1655,7 @@ test "on a full disk, a spare file that's a hard link isn't written" with scenar
     write_file("outside", "precious\n")
     register_at_30()
     plant(:hard, "logs/.logtrim/chat/spare", "/here/outside")
-    main_host().edit_disk(disk => disk.free_bytes = 0)
+    fill_disk()
 
     outcome = run_command("logs trim chat --keep 30d")
     expect read_file("outside") == "precious\n"
@@ -1708,7 +1712,7 @@ test "no link, at any name, has any command of root's harm what's outside" with 
   with_owned_log(() => expect_outside_unharmed(() => {
     register_at_30()
     plant_somewhere(each(Link.all), each(0..8))
-    if each(false, true) { main_host().edit_disk(disk => disk.free_bytes = 0) }
+    if each(false, true) { fill_disk() }
     _ = run_command(each(Concurrent.all).arguments)
   }))
 }
@@ -1746,7 +1750,7 @@ test "nor does a link that arrives partway through any other command" with scena
     append_unsynced(old_record)  // So the fingerprint is written too.
     expect in_logs(logs => logs.walk(enter: _ => true)).size == 8  // So no name is left out.
     (command, link, choice) = (each(Attacked.all), each(Link.all), each(0..8))
-    if command.is_disk_full { main_host().edit_disk(disk => disk.free_bytes = 0) }
+    if command.is_disk_full { fill_disk() }
 
     operation = each(1..=command.operation_limit)
     (_, planted) = sim.pause_at_file_operation(
@@ -1765,7 +1769,7 @@ test "nor does a hard link that's taken away once root has opened it" with scena
   with_owned_log(() => expect_outside_unharmed(() => {
     register_at_30()
     plant(:hard, "logs/.logtrim/chat/spare", "/here/outside/offset")
-    main_host().edit_disk(disk => disk.free_bytes = 0)
+    fill_disk()
 
     operation = each(1..=250)
     (_, removed) = sim.pause_at_file_operation(
@@ -1870,7 +1874,7 @@ test "a log isn't taken for another because a power cut shortened it" with scena
     _ = logtrim("register chat ann")
     append_unsynced(old_record)
     _ = logtrim(each("register chat bob", "save chat ann 30"))
-    main_host().edit_disk(disk => disk.restart(each(0..10)))
+    cut_power_each_way()
     append_unsynced(new_record)
     _ = logtrim("trim chat --keep 30d")
   })
@@ -1909,12 +1913,12 @@ test "on a full disk, the old fingerprint goes on telling the log from another" 
     append_unsynced(numbered(2, 2))
     add_reader("ann", 150)
     before = read_file(fingerprint_file)
-    main_host().edit_disk(disk => disk.free_bytes = 0)
+    fill_disk()
     _ = logtrim("trim chat --keep 30d")
     expect_trimmed(contents, 150)
     expect read_file(fingerprint_file) == before
 
-    main_host().edit_disk(disk => disk.free_bytes = 10_000)
+    set_free_bytes(10_000)
     _ = logtrim("trim chat --keep 30d --dry-run")
     others = numbered(4, 4)
     replace_log(each(Replacement.all), others)
