@@ -115,6 +115,30 @@ fn expect_trimmed(contents: Str, start: Size) {
   expect read_file("logs/chat") == erased(contents, start)
 }
 
+// Runs the test once for each file operation of `paused`, with `meanwhile` run just before that
+// operation. In the runs where `paused` ends first, the second result is none. The test fails
+// unless it makes fewer operations than `limit`, so none is left out.
+fn at_each_file_operation<A, B>(
+  limit: Int,
+  paused: concurrent fn() -> A,
+  meanwhile: concurrent fn() -> B,
+) -> (A, B?) {
+  at_file_operation(each(1..=limit), limit, paused, meanwhile)
+}
+
+// One run of `at_each_file_operation`, for a test that chooses the operation itself.
+fn at_file_operation<A, B>(
+  operation: Int,
+  limit: Int,
+  paused: concurrent fn() -> A,
+  meanwhile: concurrent fn() -> B,
+) -> (A, B?) {
+  // The pause ends after 5s if `meanwhile` waits for a lock. A file call would time out at 30s.
+  results = sim.pause_at_file_operation(operation, 5s, paused, _ => meanwhile())
+  if operation == limit { expect results.1 is none }
+  results
+}
+
 test "a reader registers, saves its place and leaves" with scenarios {
   with_log(chat, () => {
     expect logtrim("start chat") == "0\n"
@@ -837,15 +861,9 @@ test "a full disk can still be trimmed once a writer has taken what the last tri
     with scenarios {
   with_log(chat, () => {
     trim_to_30_and_fill_disk()
-    operation = each(1..=250)
-    (trim, filled) = sim.pause_at_file_operation(
-      operation,
-      5s,
-      () => run_command("logs trim chat --keep 30d"),
-      _ => fill_disk(),
-    )
+    (trim, _) =
+      at_each_file_operation(250, () => run_command("logs trim chat --keep 30d"), () => fill_disk())
 
-    if operation == 250 { expect filled is none }  // So no operation was left out.
     expect trim.exit_code == 0
     expect_trim_on_full_disk()
   })
@@ -973,13 +991,13 @@ fn published_start() -> Size {
 
 test "a kill between any two steps of a punch leaves whole records" with scenarios {
   with_stepped_trims(contents => {
+    limit = 250
     var hole_ends = Set<Int>()
-    for operation in 1..=250 {
+    for operation in 1..=limit {
       write_file("logs/chat", contents)
       write_file(start_file, "0\n")
       remove_file(fingerprint_file)
-      (_, killed) = sim.pause_at_file_operation(operation, 5s, () => run_command(""), _ => kill())
-      if operation == 250 { expect killed is none }  // So no operation was left out.
+      _ = at_file_operation(operation, limit, () => run_command(""), () => kill())
 
       hole_end = read_file("logs/chat")?.bytes.find_where(byte => byte != 0) else panic("it's gone")
       expect read_file("logs/chat") == erased(contents, hole_end)
@@ -1076,15 +1094,12 @@ test "a reader joins after a newline that a power cut can't take, whenever a wri
   with_log(contents[..5000], () => {
     _ = logtrim("register chat ann")
     append_unsynced(contents[5000..5070])
-    operation = each(1..=130)
-    (printed, appended) = sim.pause_at_file_operation(
-      operation,
-      5s,
+    (printed, appended) = at_each_file_operation(
+      130,
       () => logtrim("register chat live --from-end"),
-      _ => append_unsynced(contents[5070..5120]),
+      () => append_unsynced(contents[5070..5120]),
     )
 
-    if operation == 130 { expect appended is none }  // So no operation was left out.
     position = if printed == "5100\n" and appended is not none { 5100 } else { 5050 }
     cut_power_each_way()
     expect printed == "{position}\n" and read_file(live_file) == printed
@@ -1096,19 +1111,16 @@ test "it joins at the new start if a trim passes the end that it found" with sce
   run_as_written()
   with_log(old_record, () => {
     _ = logtrim("register chat ann")
-    operation = each(1..=130)
-    (printed, trim) = sim.pause_at_file_operation(
-      operation,
-      5s,
+    (printed, trim) = at_each_file_operation(
+      130,
       () => logtrim("register chat live --from-end"),
-      _ => {
+      () => {
         append_unsynced(old_record + new_record[..10])
         _ = logtrim("save chat ann 70")
         logtrim("trim chat --keep 30d")
       },
     )
 
-    if operation == 130 { expect trim is none }  // So no operation was left out.
     if trim is none { return }
 
     // The trim stops at the reader if that had the lock first.
@@ -1122,19 +1134,16 @@ test "a writer and two readers can act at any point of a trim" with scenarios {
   with_log(chat, () => {
     _ = logtrim("register chat ann")
     _ = logtrim("save chat ann 90")
-    operation = each(1..=150)
-    (trim, others) = sim.pause_at_file_operation(
-      operation,
-      5s,  // The others wait this long if the trim has the lock. A file call times out at 30s.
+    (trim, others) = at_each_file_operation(
+      150,
       () => run_command("logs trim chat --keep 30d"),
-      _ => {
+      () => {
         append_unsynced(new_record)
         rewind = run_command("logs save chat ann 60")
         (rewind.exit_code == 0, run_command("logs register chat bob").stdout)
       },
     )
 
-    if operation == 150 { expect others is none }  // So no operation was left out.
     (was_rewound, bob_position) = others else return
     expect trim.exit_code == 0
     start = match (was_rewound, bob_position) {
@@ -1158,18 +1167,16 @@ test "a record's lines stay together, though more arrive and a reader moves at a
   as_root_with_log(front, () => {
     _ = logtrim("register chat ann")
     _ = logtrim("save chat ann {front.size}")
-    (position, operation) = (each(125, front.size + rest.size), each(1..=200))
-    (trim, appended) = sim.pause_at_file_operation(
-      operation,
-      5s,
+    position = each(125, front.size + rest.size)
+    (trim, appended) = at_each_file_operation(
+      200,
       () => run_command("logs trim chat --keep 30d --multiline"),
-      _ => {
+      () => {
         append_unsynced(rest)
         logtrim("save chat ann {position}")
       },
     )
 
-    if operation == 200 { expect appended is none }  // So no operation was left out.
     if appended is none { return }
     expect (trim.exit_code, trim.stderr) == (0, "")
     start = if is_new_record and position > 145 { 145 } else { 79 }
@@ -1268,15 +1275,12 @@ test "so it does once root has repeated a command that was cut short" with scena
 
 test "two of root's commands can create the registry at once" with scenarios {
   with_owned_log(() => {
-    operation = each(1..=300)
-    (first, second) = sim.pause_at_file_operation(
-      operation,
-      5s,
+    (first, second) = at_each_file_operation(
+      300,
       () => run_command("logs register chat ann"),
-      _ => run_command("logs register chat bob"),
+      () => run_command("logs register chat bob"),
     )
 
-    if operation == 300 { expect second is none }  // So no operation was left out.
     expect first == CommandResult { stdout: "0\n" }
     if second is some(outcome) { expect outcome == first }
     expect_given_to_owners()
@@ -1356,16 +1360,14 @@ test "whenever the readers are locked, a trim changes nothing or reports, and th
   as_root_with_log(chat, () => {
     write_file("logs/other", chat)
     register_at_30()
-    operation = each(1..=190)
-    (trim, held) = sim.pause_at_file_operation(
-      operation,
-      5s,
+    (trim, held) = at_each_file_operation(
+      400,
       () => {
         running = start_command(trim_both)
         _ = running.wait_for_exit(31s)
         running
       },
-      _ => {
+      () => {
         remove_file(spare_file)  // So the trim has a use for the lock at its end.
         hold_lock(readers_folder)
       },
@@ -1375,7 +1377,6 @@ test "whenever the readers are locked, a trim changes nothing or reports, and th
       expect (trim.exit_code(), trim.stderr()) == (0, "")
       expect_trimmed(chat, 30)
     } else {
-      expect operation < 190  // So no operation that matters was left out.
       expect (trim.exit_code(), trim.stderr()) == (1, readers_locked)
       expect_trimmed(chat, 0)
     }
@@ -1483,18 +1484,15 @@ const dry_run_chat = "logs trim chat --keep 30d --dry-run"
 // after them or between two of them.
 fn expect_true_despite(commands: [Str]) {
   before = run_command(dry_run_chat)
-  operation = each(1..=70)
-  (during, later) = sim.pause_at_file_operation(
-    operation,
-    5s,
+  (during, later) = at_each_file_operation(
+    70,
     () => run_command(dry_run_chat),
-    _ => commands.map(command => {
+    () => commands.map(command => {
       _ = logtrim(command)
       run_command(dry_run_chat)
     }),
   )
 
-  if operation == 70 { expect later is none }  // So no operation was left out.
   expect during == before or (later is some(answers) and answers.has(during))
 }
 
@@ -1598,31 +1596,13 @@ fn expect_widest_trim() {
 
 test "a trim can run at any point of a dry run, which stays true" with scenarios {
   with_history(dry_run => expect_true_despite_trim(dry_run, () => {
-    operation = each(1..=70)
-    (outcome, trimmed) = sim.pause_at_file_operation(
-      operation,
-      5s,
-      () => run_command(dry_run),
-      _ => expect_widest_trim(),
-    )
-
-    if operation == 70 { expect trimmed is none }  // So no operation was left out.
-    outcome
+    at_each_file_operation(70, () => run_command(dry_run), () => expect_widest_trim()).0
   }))
 }
 
 test "and a dry run at any point of a trim" with scenarios {
   with_history(dry_run => expect_true_despite_trim(dry_run, () => {
-    operation = each(1..=250)
-    (_, outcome) = sim.pause_at_file_operation(
-      operation,
-      5s,
-      () => expect_widest_trim(),
-      _ => run_command(dry_run),
-    )
-
-    if operation == 250 { expect outcome is none }  // So no operation was left out.
-    outcome
+    at_each_file_operation(250, () => expect_widest_trim(), () => run_command(dry_run)).1
   }))
 }
 
@@ -1719,15 +1699,12 @@ test "no link, at any name, has any command of root's harm what's outside" with 
 
 test "nor does a link that arrives while root creates the registry" with scenarios {
   with_owned_log(() => expect_outside_unharmed(() => {
-    (link, choice, operation) = (each(Link.all), each(0..5), each(1..=250))
-    (_, planted) = sim.pause_at_file_operation(
-      operation,
-      5s,
+    (link, choice) = (each(Link.all), each(0..5))
+    _ = at_each_file_operation(
+      250,
       () => run_command("logs register chat ann"),
-      _ => plant_somewhere(link, choice),
+      () => plant_somewhere(link, choice),
     )
-
-    if operation == 250 { expect planted is none }  // So no operation was left out.
   }))
 }
 
@@ -1752,16 +1729,11 @@ test "nor does a link that arrives partway through any other command" with scena
     (command, link, choice) = (each(Attacked.all), each(Link.all), each(0..8))
     if command.is_disk_full { fill_disk() }
 
-    operation = each(1..=command.operation_limit)
-    (_, planted) = sim.pause_at_file_operation(
-      operation,
-      5s,
+    _ = at_each_file_operation(
+      command.operation_limit,
       () => run_command(command.arguments),
-      _ => plant_somewhere(link, choice),
+      () => plant_somewhere(link, choice),
     )
-
-    // So no operation was left out.
-    if operation == command.operation_limit { expect planted is none }
   }))
 }
 
@@ -1771,15 +1743,11 @@ test "nor does a hard link that's taken away once root has opened it" with scena
     plant(:hard, "logs/.logtrim/chat/spare", "/here/outside/offset")
     fill_disk()
 
-    operation = each(1..=250)
-    (_, removed) = sim.pause_at_file_operation(
-      operation,
-      5s,
+    _ = at_each_file_operation(
+      250,
       () => run_command("logs trim chat --keep 30d"),
-      _ => in_logs(logs => logs.remove(".logtrim/chat/spare")),
+      () => in_logs(logs => logs.remove(".logtrim/chat/spare")),
     )
-
-    if operation == 250 { expect removed is none }
   }))
 }
 
