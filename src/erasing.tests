@@ -29,7 +29,7 @@ test "a hole grows by whole records, even where one is longer than a step" {
   expect punched_ends("ab\nc\nd\nefghijklmno\np\nkeep\n", 21, step_bytes: 4) == [3, 7, 19, 21]
 }
 
-test "and where one has several lines" {
+test "a hole grows by whole records where each has several lines" {
   record = "2020-01-01T00:00:00Z\n\tat\nerror\n"  // It has 31 bytes.
   ends = punched_ends(record.repeat(4), 93, step_bytes: each(1..=30), is_multiline: true)
   expect ends == [31, 62, 93]
@@ -39,7 +39,7 @@ test "nothing is punched if there's nothing to erase" {
   expect punched_ends("ab\n", 0, step_bytes: 4).is_empty()
 }
 
-test "a hole that's stored as zeros is found too, however many reads that takes" {
+test "the end of a hole that's stored as zeros is found, however many reads that takes" {
   zeros = each(0, 1, usual_chunk_bytes - 1, usual_chunk_bytes, 2 * usual_chunk_bytes + 1)
   Fs.files["log"] = concat([List.filled(zeros, u8(0)), each("", "a\n\u{0}b\n")])
   expect erased_end(io.open("log")) == zeros

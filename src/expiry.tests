@@ -26,7 +26,7 @@ test "a record with no time stops the trim" {
     == Expired { end: old_line.size, stop: :undated }
 }
 
-test "on request, a record with no time goes once the next dated one has expired" {
+test "with --drop-undated, a record with no time goes once the next dated one has expired" {
   front = old_line + "hello\n\u{0}\n"
   expect expired_in(front + old_line + new_line, drops_undated: true)
     == Expired { end: front.size + old_line.size, stop: :unexpired(cutoff) }
@@ -62,7 +62,7 @@ test "a record of several lines expires by its first, and ends where another beg
     == Expired { end: trace.size, stop: :undated }
 }
 
-test "the last record stays until a whole line begins another" {
+test "with --multiline, the last record stays until a whole line begins another" {
   unfinished = each("", "\tat", "\u{0}", old_line.trim())
   expect expired_traces(trace + unfinished) == Expired { end: 0, stop: :growing }
   expect expired_traces(trace + trace + unfinished) == Expired { end: trace.size, stop: :growing }
@@ -101,7 +101,7 @@ test "a record that has to stay isn't a leftover" {
   expect not is_leftover("\u{0}" + old_line + each(new_line, "hello\n") + old_line)
 }
 
-test "nor is one of several lines" {
+test "a record of several lines that has to stay isn't a leftover" {
   expect not is_leftover("\u{0}" + trace + new_line + "\tat\n", multiline)
   expect not is_leftover("\tat\n" + trace, multiline)
   expect is_leftover("\tat\n" + trace, Policy { ..multiline, drops_undated: true })

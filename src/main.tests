@@ -166,7 +166,7 @@ test "a reader joins at the end, before a line that's half written, and holds no
   })
 }
 
-test "the end is after the last newline, whatever the lines hold, or else at the start"
+test "--from-end joins after the last newline, whatever the lines hold, or else at the start"
     with scenarios {
   (contents, position) = each(
     ("2020-01-01T00:00:00Z one\nno time here\r\n\n", 40),
@@ -185,7 +185,7 @@ test "the end is after the last newline, whatever the lines hold, or else at the
   })
 }
 
-test "a newline that an interrupted trim left below the start isn't the end" with scenarios {
+test "--from-end ignores a newline that an interrupted trim left below the start" with scenarios {
   with_log(old_record + "half written", () => {
     start = each(30, 31)
     write_file(start_file, "{start}\n")
@@ -209,7 +209,7 @@ test "a reader that joined at the end is like any other, and isn't moved by join
   })
 }
 
-test "one that joins among a record's later lines keeps all of that record" with scenarios {
+test "a reader that joins among a record's later lines keeps all of that record" with scenarios {
   with_log(traces[..125], () => {
     expect logtrim("register chat live --from-end") == "125\n"
     append_unsynced(traces[125..])
@@ -257,7 +257,7 @@ test "a reader isn't sent to a position of its own that's outside the surviving 
   })
 }
 
-test "nor is anyone sent to a start that's past the log's end" with scenarios {
+test "start and register refuse a start that's past the log's end" with scenarios {
   with_log(old_order.repeat(2), () => {
     write_file(start_file, "101\n")
     expect_refusal(
@@ -287,7 +287,7 @@ test "register refuses just the offsets that a trim does, and for the same reaso
   })
 }
 
-test "a mistyped name is refused" with scenarios {
+test "a mistyped name of a log or a reader is refused" with scenarios {
   with_log(chat, () => {
     expect_refusal("save chat ann 0", "reader ann isn't registered")
     _ = logtrim("register chat ann")
@@ -482,7 +482,8 @@ test "a mistyped time field is a failure, even with --drop-undated" with scenari
   })
 }
 
-test "that's judged by the log as the trim found it" with scenarios {
+test "with --drop-undated, unreadable times only fail a trim that finds no readable one"
+    with scenarios {
   with_log(old_order + `{"time":12,"time":"soon"}` + "\n", () => {
     trim = "trim chat --keep 30d --allow-no-readers --drop-undated"
     expect logtrim(trim).ends_with("end at 50, before a record whose time can't be read\n")
@@ -499,7 +500,7 @@ test "a path finds a nested time, and a field is one name, dots and all" with sc
   })
 }
 
-test "a mistyped path is named in the failure" with scenarios {
+test "a mistyped --time-path is named in the failure" with scenarios {
   with_log(old_order, () => {
     options = "--allow-no-readers --drop-undated --time-path meta.snet"
     expect run_command("logs trim chat --keep 30d {options}").stderr
@@ -587,7 +588,7 @@ test "a datetime with no zone of its own is in the one that's given" with scenar
   )
 }
 
-test "and if none is, it stops the trim" with scenarios {
+test "a datetime with no zone of its own stops the trim if no zone is given" with scenarios {
   expect_expiry(
     [
       "2020-01-01 00:00:00Z hello",
@@ -616,7 +617,8 @@ test "a zone after a space counts, where it makes a record newer" with scenarios
   )
 }
 
-test "but not where it would make one older, or is a name" with scenarios {
+test "a zone after a space is ignored if it would make a record older, or is a name"
+    with scenarios {
   expect_expiry(
     ["2020-01-01 05:20:43 PST old", "2099-01-01 05:20:43,5 +09:00 until the sale ends"],
     "--time-format datetime --time-zone Europe/Berlin",
@@ -669,7 +671,7 @@ test "a reader inside a record of several lines holds it back" with scenarios {
   })
 }
 
-test "wherever it is" with scenarios {
+test "a reader at any offset keeps all the lines of the record that it's in" with scenarios {
   run_as_written()
   with_log(traces, () => {
     position = each(0..=traces.size)
@@ -679,7 +681,7 @@ test "wherever it is" with scenarios {
   })
 }
 
-test "the last record stays, and that's no failure" with scenarios {
+test "with --multiline, the last record stays, and that's no failure" with scenarios {
   contents = [
     "\tat an older trace\nValueError\n",
     "2020-01-01 00:00:00 ERROR refund\n\tat refund\n",
@@ -730,7 +732,7 @@ test "options that make no sense exit with 2, and change nothing" with scenarios
   })
 }
 
-test "so does an option that's given twice, even with the same value" with scenarios {
+test "an option that's given twice exits with 2, even with the same value" with scenarios {
   (name, options) = each(
     ("--keep", "--keep 1d"),
     ("--keep", "--keep=1d"),
@@ -1012,7 +1014,7 @@ test "a kill between any two steps of a punch leaves whole records" with scenari
   })
 }
 
-test "whatever fails between the steps, the next trim finishes the hole" with scenarios {
+test "whatever fails between the steps of a punch, the next trim finishes the hole" with scenarios {
   set_time_limit(120s)
   with_stepped_trims(contents => {
     simulate(() => for _ in 0..2 { _ = run_command("") })
@@ -1052,7 +1054,8 @@ test "a power cut after a trim leaves the log and the readers at or past the sta
   })
 }
 
-test "so does a power cut during a trim" with scenarios {
+test "a power cut during a trim leaves the log and the readers at or past the start"
+    with scenarios {
   set_time_limit(120s)
   with_log(old_record, () => {
     _ = logtrim("register chat ann")
@@ -1107,7 +1110,7 @@ test "a reader joins after a newline that a power cut can't take, whenever a wri
   })
 }
 
-test "it joins at the new start if a trim passes the end that it found" with scenarios {
+test "--from-end joins at the new start if a trim passes the end that it found" with scenarios {
   run_as_written()
   with_log(old_record, () => {
     _ = logtrim("register chat ann")
@@ -1263,7 +1266,8 @@ test "whoever runs which commands, the registry belongs to the owners" (
   })
 }
 
-test "so it does once root has repeated a command that was cut short" with scenarios {
+test "the registry belongs to the owners once root has repeated a command that was cut short"
+    with scenarios {
   with_owned_log(() => {
     command = each("register chat ann", "trim chat --keep 30d --allow-no-readers")
     _ = simulate(() => run_command("logs {command}"))
@@ -1505,7 +1509,7 @@ test "a dry run gives a report with or without a reader that's unregistered mean
   })
 }
 
-test "it stays true whatever any reader does, at any point" with scenarios {
+test "a dry run stays true whatever any reader does, at any point" with scenarios {
   run_as_written()
   with_log(chat, () => {
     register_at_30()
@@ -1522,7 +1526,7 @@ test "it stays true whatever any reader does, at any point" with scenarios {
   })
 }
 
-test "and isn't refused for having no readers if one takes over from another" with scenarios {
+test "a dry run isn't refused for having no readers if one takes over from another" with scenarios {
   with_log(chat, () => {
     register_at_30()
     expect_true_despite(["register chat bob", "unregister chat ann"])
@@ -1531,7 +1535,7 @@ test "and isn't refused for having no readers if one takes over from another" wi
 
 type Spoiled = damaged | denied | folder | dangling_link
 
-test "but a position that's damaged or unreadable still fails it" with scenarios {
+test "a dry run fails if a position is damaged or unreadable" with scenarios {
   as_root_with_log(chat, () => {
     log_in_as(service)
     for reader in ["ann", "bob"] { _ = logtrim("register chat {reader}") }
@@ -1600,13 +1604,13 @@ test "a trim can run at any point of a dry run, which stays true" with scenarios
   }))
 }
 
-test "and a dry run at any point of a trim" with scenarios {
+test "a dry run can run at any point of a trim, and stays true" with scenarios {
   with_history(dry_run => expect_true_despite_trim(dry_run, () => {
     at_each_file_operation(250, () => expect_widest_trim(), () => run_command(dry_run)).1
   }))
 }
 
-test "and both can be partway through at once" with scenarios {
+test "a dry run stays true if it and a trim are both partway through at once" with scenarios {
   with_history(dry_run => expect_true_despite_trim(dry_run, () => {
     sim.set_max_delay(1s)
     simulate(only: [], () => tasks.all(() => run_command(dry_run), () => expect_widest_trim()).0)
@@ -1697,7 +1701,7 @@ test "no link, at any name, has any command of root's harm what's outside" with 
   }))
 }
 
-test "nor does a link that arrives while root creates the registry" with scenarios {
+test "a link that arrives while root creates the registry harms nothing outside" with scenarios {
   with_owned_log(() => expect_outside_unharmed(() => {
     (link, choice) = (each(Link.all), each(0..5))
     _ = at_each_file_operation(
@@ -1719,7 +1723,8 @@ table Attacked      | arguments: Str              | is_disk_full: Bool | operati
   unregister        | "logs unregister chat ann"  | false              | 20
 }
 
-test "nor does a link that arrives partway through any other command" with scenarios {
+test "a link that arrives partway through any command of root's harms nothing outside"
+    with scenarios {
   set_time_limit(120s)
   run_as_written()
   with_owned_log(() => expect_outside_unharmed(() => {
@@ -1737,7 +1742,7 @@ test "nor does a link that arrives partway through any other command" with scena
   }))
 }
 
-test "nor does a hard link that's taken away once root has opened it" with scenarios {
+test "a hard link that's taken away once root has opened it harms nothing outside" with scenarios {
   with_owned_log(() => expect_outside_unharmed(() => {
     register_at_30()
     plant(:hard, "logs/.logtrim/chat/spare", "/here/outside/offset")
@@ -1795,7 +1800,8 @@ test "a log that has been replaced isn't erased by the old one's start or reader
   })
 }
 
-test "nor is one that's replaced before its first trim, whoever wrote the position" with scenarios {
+test "a log that's replaced before its first trim isn't erased, whoever wrote the position"
+    with scenarios {
   (registered_with, is_saved_by_reader) = each((1000, false), (1000, true), (0, false))
   with_log(numbered(0, registered_with), () => {
     _ = logtrim("register chat ann")
@@ -2081,7 +2087,7 @@ fn steps_of(rounds: [Round]) -> List<Step> {
   )
 }
 
-test "any commands, with any options, match a model" (
+test "any commands, with any options, match the model" (
   style: Style,
   entries: List<(Entry, u8)>,
   rounds: Rounds,
@@ -2091,7 +2097,8 @@ test "any commands, with any options, match a model" (
   expect_like_model(model, steps_of(rounds))
 }
 
-test "so do trims of any three records, with a reader at the end of any of them" with scenarios {
+test "trims of any three records match the model, with a reader at the end of any of them"
+    with scenarios {
   run_as_written()
   entries: List<Entry> = [:text(:years_ago), :object(:future, :years_ago), :no_time]
   var model = Model.new()
@@ -2103,7 +2110,7 @@ test "so do trims of any three records, with a reader at the end of any of them"
   ]))
 }
 
-test "and of any four lines, with --multiline" with scenarios {
+test "trims of any four lines match the model, with --multiline" with scenarios {
   set_time_limit(120s)
   run_as_written()
   entries: List<Entry> = [:text(:years_ago), :text(:future), :indented(:future), :has_zero(:future)]
@@ -2119,7 +2126,7 @@ test "and of any four lines, with --multiline" with scenarios {
 }
 
 // The first chunk's edge falls anywhere in a record or at its end, and a later one is over a chunk.
-test "so do those on a log of several chunks" (shift: u8, long: Entry, rounds: Rounds)
+test "commands on a log of several chunks match the model" (shift: u8, long: Entry, rounds: Rounds)
     with scenarios {
   set_time_limit(120s)
   run_as_written()

@@ -154,7 +154,7 @@ fn hours_at(members: [Member], path: [Text]) -> List<Int> {
   hours
 }
 
-test "and it's the latest at the end of a path, whichever names on it are repeated" (
+test "an object's time is the latest at the end of a path, whichever names on it are repeated" (
   first: List<Member>,
   second: List<Member>,
   others: List<Member>,
@@ -208,18 +208,18 @@ test "NaN and the infinities may stand wherever null may, at any depth, and nowh
     == if is_valid { :dated(new_year) } else { :undated }
 }
 
-test "no other spelling of them is valid" {
+test "no other spelling of NaN or an infinity is valid" {
   value = each("nan", "NAN", "-NaN", "Na", "inf", "Inf", "infinity", "Infinit", "--Infinity")
   expect stamp_of("\{\"time\":\"2027-01-01T00:00:00Z\",\"a\":NaN,\"b\":{value}}", Layout {})
     == :undated
 }
 
-test "they're never a time, in any format" {
+test "NaN and the infinities are never a time, in any format" {
   layout = Layout { time_format: each(Format.all), time_zone: Zone.new_utc() }
   expect stamp_of("\{\"time\":{each(NonFinite.all).text}}", layout) == :undated
 }
 
-test "a name keeps its meaning beside them" (pieces: List<Quoted>) {
+test "a name keeps its meaning in a record that has NaN and an infinity" (pieces: List<Quoted>) {
   spelled = `"` + pieces.map(piece => piece.text).join("") + `"`
   layout = Layout { time_path: [json.unquote(spelled) else panic("it's a string")] }
   expect stamp_of("\{\"a\":NaN,{spelled}:\"2027-01-01T00:00:00Z\",\"b\":-Infinity}", layout)
@@ -259,7 +259,7 @@ test "a count is a field's whole value, or begins a line, in brackets or before 
     == :dated(new_year)
 }
 
-test "and it's read nowhere else" {
+test "a count isn't read if it's only part of a field's value or of a line's first word" {
   line = each(
     `{"time":1.7987616e9}`,
     `{"time":-1798761600}`,
@@ -280,7 +280,7 @@ test "and it's read nowhere else" {
   expect stamp_of(line, Layout { time_format: :epoch_s }) == :undated
 }
 
-test "a datetime is found in the same places, though it has a space inside it" {
+test "a datetime is a field's whole value or begins a line, though it has a space inside it" {
   layout = Layout { time_format: :datetime, time_zone: Zone.new_utc() }
   line = each(
     `{"time":"2027-01-01 00:00:00"}`,
@@ -337,7 +337,9 @@ test "a line that gives its zone after a space is never older than it really is"
     == max(written, moment_of(clock, layout))
 }
 
-test "nor is one from a 12-hour clock, even on a day when the clocks change" (seconds: u32) {
+test "a line from a 12-hour clock is never older than it really is, even as the clocks change" (
+  seconds: u32,
+) {
   layout = in_zone(each("Europe/Berlin", "America/New_York", "Australia/Lord_Howe"))
   local = layout.time_zone else panic("it has one")
   change = local.next_change(Moment.from_seconds(seconds)) else panic("its clocks keep changing")
@@ -355,7 +357,7 @@ test "nor is one from a 12-hour clock, even on a day when the clocks change" (se
   }
 }
 
-test "no other word after a datetime changes it" {
+test "no word after a datetime changes it, except a zone or PM after one space" {
   rest = each(
     " PST",
     " Pm",
@@ -385,7 +387,7 @@ test "no other word after a datetime changes it" {
   expect stamp_of("2027-01-01 09:00:00{rest}", in_zone("Asia/Tokyo")) == :dated(new_year)
 }
 
-test "nor does any word change a time that has a zone or brackets, or is in JSON" {
+test "no next word changes a time that has a zone or brackets, or is in JSON" {
   (word, layout) = (each("-0800", "PM"), in_zone("Asia/Tokyo"))
   time = each("2027-01-01 01:00:00+01", "[2027-01-01 09:00:00]")
   expect stamp_of("{time} {word}", layout) == :dated(new_year)
@@ -429,6 +431,6 @@ test "of several lines, one begins a record if it has a zero byte, or a time and
   expect stamp_of(line, Layout { is_multiline: true }) == expected
 }
 
-test "any bytes can be read" (line: List<u8>, time_format: Format) {
+test "no line causes a panic, whatever its bytes are" (line: List<u8>, time_format: Format) {
   _ = stamp_of(concat([each("", "\{", "["), line]), Layout { time_format })
 }

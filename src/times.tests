@@ -135,7 +135,7 @@ test "a datetime that's damaged isn't read, even with a zone to fall back on" {
   expect parse(text, :datetime, zone_named("UTC")) is none
 }
 
-test "any bytes can be read" (text: List<u8>, format: Format) {
+test "no time causes a panic, whatever its bytes are" (text: List<u8>, format: Format) {
   front = each("", "0000-01-01 00:00:00", "9999-12-31 23:59:60")
   _ = parse(concat([front, text]), format, zone_named(each("Asia/Tokyo", "America/Los_Angeles")))
 }
