@@ -1983,45 +1983,6 @@ test "however a trim is cut short, it knows its log from another afterward" with
   })
 }
 
-type Age = expired | unexpired | undated
-type Line { age: Age, padding: u8 }
-
-fn Line.text(self) -> Text {
-  time = match @age {
-    :expired => "2027-01-01T00:00:00Z"
-    :unexpired => "2027-02-28T00:00:00Z"
-    :undated => "yesterday"
-  }
-
-  if @padding % 2 == 0 { "{time} {"x".repeat(@padding)}\n" } else { "\{\"time\":\"{time}\"}\n" }
-}
-
-test "trims match a simple model" (front: List<u8>, rest: List<Line>, rounds: List<(u8, u8)>)
-    with scenarios {
-  lines = front.map(padding => Line { age: :expired, padding }) + rest
-  contents = lines.map(line => line.text()).join("")
-  with_log(contents, () => {
-    var positions = [0, 0]
-    for (ann_reads, bob_reads) in rounds.first_items(4) {
-      positions[0] = min(positions[0] + 4 * Int(ann_reads), contents.size)
-      positions[1] = min(positions[1] + 4 * Int(bob_reads), contents.size)
-      add_reader("ann", positions[0])
-      add_reader("bob", positions[1])
-
-      var start = 0
-      for line in lines {
-        end = start + line.text().size
-        if line.age is not :expired or positions.any(position => position < end) { break }
-        start = end
-      }
-
-      is_stuck = lines.first_where(line => line.age is not :expired)?.age is some(:undated)
-      expect run_command("logs trim chat --keep 30d").exit_code == if is_stuck { 1 } else { 0 }
-      expect_trimmed(contents, start)
-    }
-  })
-}
-
 type Who = ann | bob
 
 type Step =
@@ -2095,6 +2056,33 @@ test "any commands, with any options, match the model" (
   var model = Model.new(style)
   for (entry, padding) in entries { _ = model.append(entry, padding) }
   expect_like_model(model, steps_of(rounds))
+}
+
+// The steps above only put a reader beside a line's end, and only once it has run `register`.
+test "trims match the model for two readers that only write their own files, at any offsets" (
+  expired: List<(Bool, u8)>,
+  rest: List<(Entry, u8)>,
+  rounds: List<(u8, u8)>,
+) with scenarios {
+  var model = Model.new()
+  for (is_json, padding) in expired {
+    _ = model.append(if is_json { :object(:months_ago, none) } else { :text(:months_ago) }, padding)
+  }
+
+  for (entry, padding) in rest { _ = model.append(entry, padding) }
+  for who in Who.all { _ = model.register(who.name) }
+  with_log(copy model.contents, () => {
+    for (ann_reads, bob_reads) in rounds.first_items(4) {
+      for (name, reads) in [("ann", ann_reads), ("bob", bob_reads)] {
+        before = model.position_of(name) else panic("it's registered")
+        position = min(before + 4 * Int(reads), model.contents.size)
+        _ = model.save(name, position)
+        add_reader(name, position)
+      }
+
+      take_step(edit model, :trim(Trim {}))
+    }
+  })
 }
 
 test "trims of any three records match the model, with a reader at the end of any of them"
