@@ -4,30 +4,25 @@ import glue
 import sim
 import tasks
 import unix { FakeProcess, FileControl, Process }
-import ./erasing { StepBytes }
-import ./holes { FileId, Holes }
-import ./model { Entry, Expected, Model, Place, Style, Time, Trim }
-import ./records { usual_chunk_bytes }
 import server/scenarios {
   CommandResult, check_all_or_nothing, check_concurrent, kill, main_host, power_loss, read_file,
   remove_file, run_command, start_command, write_file,
 }
-
-// A test's clock starts in March 2027. Each of these records has 30 bytes.
-const old_record = "2020-01-01T00:00:00Z old chat\n"
-const new_record = "2027-03-01T00:00:00Z new chat\n"
-const chat = old_record.repeat(4) + new_record + old_record
-
-const start_file = "logs/.logtrim/chat/start"
-const fingerprint_file = "logs/.logtrim/chat/fingerprint"
-const spare_file = "logs/.logtrim/chat/spare"
-const ann_file = "logs/.logtrim/chat/readers/ann"
-const live_file = "logs/.logtrim/chat/readers/live"
+import ./erasing { StepBytes }
+import ./holes { FileId, Holes }
+import ./model { Entry, Expected, Model, Place, Style, Time, Trim }
+import ./records { usual_chunk_bytes }
+import ./scenes/helpers {
+  SampleCommand, add_reader, ann_file, append_unsynced, at_each_file_operation, at_file_operation,
+  chat, cut_power_each_way, erased, expect_refusal, expect_trimmed, fill_disk, fingerprint_file,
+  in_logs, live_file, logtrim, new_record, numbered, old_order, old_record, published_start,
+  readers_folder, register_at_30, set_free_bytes, spare_file, start_file, traces,
+}
 
 // The simulated disk has no holes, so this writes zeros, and counts a zero as taking no space. Its
 // blocks have one byte, and test/freed.py tries real ones. It checks the file's identity as holes.c
 // does, which test/interrupted.py tries.
-type FakeHoles { can_punch: Bool = true, may_write: Bool = true }
+pub data FakeHoles { can_punch: Bool = true, may_write: Bool = true }
 
 fn with_file<T: Owned>(id: FileId, f: fn(io.File) -> T fails io.Error) -> T {
   if sim.should_fail("holes") { fail glue.LibraryError { message: "Input/output error" } }
@@ -48,7 +43,7 @@ fn bytes_below(id: FileId, end: Size) -> List<u8> {
   with_file(id, file => file.read_exact(0, min(end, file.size())) else panic("the log shrank"))
 }
 
-FakeHoles is Holes {
+pub FakeHoles is Holes {
   fn first_stored(self, id: FileId, end: Size) -> Size {
     bytes_below(id, end).find_where(byte => byte != 0) else end
   }
@@ -80,63 +75,24 @@ fn main_with(holes: FakeHoles) -> u8 {
   with Holes = holes, Process = FakeProcess { own_user, own_group } { main() }
 }
 
-fn as_root_with_log(contents: Str, holes: FakeHoles = FakeHoles {}, scene: fn()) {
+// Each account is a user and a group.
+pub const root = (0, 0)
+pub const service = (65534, 65534)
+
+pub fn log_in_as(account: (Int, Int)) {
+  main_host().edit_disk(disk => (disk.user, disk.group) = account)
+}
+
+pub fn as_root_with_log(contents: Str, holes: FakeHoles = FakeHoles {}, scene: fn()) {
   scenarios.run(() => main_with(holes), autostart: false, files: [("logs/chat", contents)], scene)
 }
 
 // Root writes the registry's files in a way of its own, so a scene runs for both kinds of account.
-fn with_log(contents: Str, holes: FakeHoles = FakeHoles {}, scene: fn()) {
+pub fn with_log(contents: Str, holes: FakeHoles = FakeHoles {}, scene: fn()) {
   as_root_with_log(contents, holes, () => {
     log_in_as(each(root, service))
     scene()
   })
-}
-
-// Runs a command that has to succeed, and returns what it prints.
-fn logtrim(arguments: Str) -> Text {
-  outcome = run_command("logs {arguments}")
-  expect (outcome.exit_code, outcome.stderr) == (0, "")
-  outcome.stdout
-}
-
-fn expect_refusal(arguments: Str, message: Str) {
-  expect run_command("logs {arguments}")
-    == CommandResult { exit_code: 1, stderr: "logtrim: {message}\n" }
-}
-
-fn add_reader(name: Str, position: Int) {
-  write_file("logs/.logtrim/chat/readers/{name}", "{position}\n")
-}
-
-fn erased(contents: Str, start: Size) -> Text { "\u{0}".repeat(start) + contents[start..] }
-
-fn expect_trimmed(contents: Str, start: Size) {
-  expect logtrim("start chat") == "{start}\n"
-  expect read_file("logs/chat") == erased(contents, start)
-}
-
-// Runs the test once for each file operation of `paused`, with `meanwhile` run just before that
-// operation. In the runs where `paused` ends first, the second result is none. The test fails
-// unless it makes fewer operations than `limit`, so none is left out.
-fn at_each_file_operation<A, B>(
-  limit: Int,
-  paused: concurrent fn() -> A,
-  meanwhile: concurrent fn() -> B,
-) -> (A, B?) {
-  at_file_operation(each(1..=limit), limit, paused, meanwhile)
-}
-
-// One run of `at_each_file_operation`, for a test that chooses the operation itself.
-fn at_file_operation<A, B>(
-  operation: Int,
-  limit: Int,
-  paused: concurrent fn() -> A,
-  meanwhile: concurrent fn() -> B,
-) -> (A, B?) {
-  // The pause ends after 5s if `meanwhile` waits for a lock. A file call would time out at 30s.
-  results = sim.pause_at_file_operation(operation, 5s, paused, _ => meanwhile())
-  if operation == limit { expect results.1 is none }
-  results
 }
 
 test "a reader registers, saves its place and leaves" with scenarios {
@@ -407,9 +363,6 @@ test "an unexpired record stops the trim, though a space or a byte-order mark be
   })
 }
 
-// It has 50 bytes.
-const old_order = `{"time":"2020-01-01T00:00:00Z","text":"my order"}` + "\n"
-
 test "an unexpired record stops the trim, though it repeats a name" with scenarios {
   form = `{"time":"2999-01-01T00:00:00Z","form":{"item":"a","item":"b"}}` + "\n"
   contents = old_order + form + old_order
@@ -650,13 +603,6 @@ test "a datetime that's past the year 9999 in UTC hasn't expired" with scenarios
   )
 }
 
-// Its records begin at 0, 79 and 145.
-const traces = [
-  "2020-01-01T00:00:00Z ERROR refund\nTraceback:\n\n  2999-01-01T00:00:00Z is quoted\n",
-  "2020-01-01T00:00:01Z ERROR payment\n\tat charge\nValueError: no card\n",
-  "2999-06-01T00:00:00Z INFO bye\n",
-].join("")
-
 test "a reader inside a record of several lines holds it back" with scenarios {
   with_log(traces, () => {
     write_file(start_file, "0\n")
@@ -839,10 +785,6 @@ test "a log can be trimmed on a full disk, again and again" with scenarios {
   })
 }
 
-fn set_free_bytes(bytes: Size) { main_host().edit_disk(disk => disk.free_bytes = bytes) }
-
-fn fill_disk() { set_free_bytes(0) }
-
 // Leaves the start at 30. The simulated disk counts bytes where a real one counts blocks, so later
 // starts need to have as many digits.
 fn trim_to_30_and_fill_disk() {
@@ -904,18 +846,9 @@ test "a log that fails doesn't hold up the next one" with scenarios {
   })
 }
 
-table Concurrent | arguments: Str {
-  register_ann   | "logs register chat ann"
-  register_bob   | "logs register chat bob"
-  bob_from_end   | "logs register chat bob --from-end"
-  save           | "logs save chat ann 30"
-  trim           | "logs trim chat --keep 30d"
-  unregister     | "logs unregister chat ann"
-}
-
 test "two commands at once act as if one ran after the other" (
-  first: Concurrent,
-  second: Concurrent,
+  first: SampleCommand,
+  second: SampleCommand,
 ) with scenarios {
   set_time_limit(120s)
   with_log(chat, () => {
@@ -987,10 +920,6 @@ fn with_stepped_trims(scene: fn(Str)) {
   )
 }
 
-fn published_start() -> Size {
-  Size.of(read_file(start_file)?.trim().to_int() else -1) else panic("the start is damaged")
-}
-
 test "a kill between any two steps of a punch leaves whole records" with scenarios {
   with_stepped_trims(contents => {
     limit = 250
@@ -1027,15 +956,6 @@ test "whatever fails between the steps of a punch, the next trim finishes the ho
     expect published_start() == 200 and read_file("logs/chat") == erased(contents, 200)
   })
 }
-
-fn append_unsynced(record: Str) {
-  main_host().run_function(() => {
-    io.open_to_write("logs/chat", create: false).add(record) catch e { panic("{e}") }
-  })
-}
-
-// Runs the test once for each of ten choices of which unsynced writes are lost.
-fn cut_power_each_way() { main_host().edit_disk(disk => disk.restart(each(0..10))) }
 
 fn save_unsynced(path: Path, contents: Str) {
   main_host().run_function(() => io.save(path, contents, durable: false) catch e { panic("{e}") })
@@ -1191,15 +1111,7 @@ test "a record's lines stay together, though more arrive and a reader moves at a
   })
 }
 
-// Each account is a user and a group.
-const root = (0, 0)
-const service = (65534, 65534)
-
 data Access { owner: (Int, Int), mode: Int }
-
-fn in_logs<T: Owned>(f: fn(io.Folder) -> T fails io.Error) -> T {
-  main_host().run_function(() => f(io.Folder.open_to_edit("logs")) catch e { panic("{e}") })
-}
 
 fn set_access(path: Str, access: Access) {
   (user, group) = access.owner
@@ -1212,10 +1124,6 @@ fn set_access(path: Str, access: Access) {
 fn access_of(path: Str) -> Access {
   found = in_logs(logs => file_details.metadata_in(logs, path)) else panic("{path} is missing")
   Access { owner: (found.user, found.group), mode: found.mode }
-}
-
-fn log_in_as(account: (Int, Int)) {
-  main_host().edit_disk(disk => (disk.user, disk.group) = account)
 }
 
 test "root's refused trim and its register leave the owner able to go on" with scenarios {
@@ -1254,7 +1162,7 @@ fn with_owned_log(scene: fn()) {
 }
 
 test "whoever runs which commands, the registry belongs to the owners" (
-  turns: List<(Bool, Concurrent)>,
+  turns: List<(Bool, SampleCommand)>,
 ) with scenarios {
   with_owned_log(() => {
     _ = logtrim("register chat eve")
@@ -1338,7 +1246,6 @@ fn hold_lock(path: Str) -> io.Lock? {
   in_logs(logs => logs.subfolder(path).lock(0s) catch io.Error { reason: :busy, .. } { none })
 }
 
-const readers_folder = ".logtrim/chat/readers"
 const trim_both = "logs trim chat other --keep 30d --allow-no-readers"
 const readers_locked = "logtrim: chat: its readers are locked: gave up after waiting 30s\n"
 
@@ -1687,17 +1594,12 @@ fn plant_somewhere(link: Link, choice: Size) {
   })
 }
 
-fn register_at_30() {
-  _ = logtrim("register chat ann")
-  _ = logtrim("save chat ann 30")
-}
-
 test "no link, at any name, has any command of root's harm what's outside" with scenarios {
   with_owned_log(() => expect_outside_unharmed(() => {
     register_at_30()
     plant_somewhere(each(Link.all), each(0..8))
     if each(false, true) { fill_disk() }
-    _ = run_command(each(Concurrent.all).arguments)
+    _ = run_command(each(SampleCommand.all).arguments)
   }))
 }
 
@@ -1757,15 +1659,6 @@ test "a hard link that's taken away once root has opened it harms nothing outsid
 }
 
 const replaced = "the log seems to have been replaced: remove logs/.logtrim/chat and register the readers again, or if it's the same log, remove just {fingerprint_file}"
-
-// Returns expired records of 50 bytes, no two of them alike.
-fn numbered(first: Size, count: Size) -> Text {
-  List
-    .filled_by(count, at => {
-      `{"time":"2020-01-01T00:00:00Z","id":"` + (first + at).zero_pad(10) + "\"}\n"
-    })
-    .join("")
-}
 
 // One that's rewritten keeps its inode number, as one that's removed and created again may.
 type Replacement = moved_away | rewritten
@@ -2039,7 +1932,9 @@ fn expect_like_model(take model: Model, steps: [Step]) {
 
 // Few random steps would erase anything, so each round ends with a reader's save and a trim.
 type Round { steps: Steps, place: Place, trim: Trim }
+
 type Steps = List<Step> where it.size <= 4
+
 type Rounds = List<Round> where it.size <= 5
 
 fn steps_of(rounds: [Round]) -> List<Step> {
