@@ -68,8 +68,7 @@ pub fn published_start() -> Size {
   Size.of(read_file(start_file)?.trim().to_int() else -1) else panic("the start is damaged")
 }
 
-// Checks that the start is `start`, and that the log is zeros below it and `contents` from there
-// on.
+// Checks the start, and that the log is zeros below it and `contents` from there on.
 pub fn expect_trimmed(contents: Str, start: Size) {
   expect logtrim("start chat") == "{start}\n"
   expect read_file("logs/chat") == erased(contents, start)
