@@ -8,8 +8,9 @@ pub const old_record = "2020-01-01T00:00:00Z old chat\n"
 pub const new_record = "2027-03-01T00:00:00Z new chat\n"
 pub const chat = old_record.repeat(4) + new_record + old_record
 
-// It has 50 bytes.
+// These have 50 bytes and 51.
 pub const old_order = `{"time":"2020-01-01T00:00:00Z","text":"my order"}` + "\n"
+pub const new_order = `{"time":"2099-01-01T00:00:00Z","text":"thank you"}` + "\n"
 
 // Returns expired records of 50 bytes, no two of them alike.
 pub fn numbered(first: Size, count: Size) -> Text {

@@ -2,7 +2,8 @@
 import server/scenarios { CommandResult, read_file, run_command, write_file }
 import ../main { with_log }
 import ./helpers {
-  add_reader, ann_file, chat, erased, expect_refusal, logtrim, old_order, old_record, start_file,
+  add_reader, ann_file, chat, erased, expect_refusal, expect_trimmed, logtrim, new_order, old_order,
+  old_record, start_file,
 }
 
 test "a reader registers, saves its place and leaves" with scenarios {
@@ -15,6 +16,14 @@ test "a reader registers, saves its place and leaves" with scenarios {
     expect logtrim("register chat ann") == "60\n"
     expect logtrim("unregister chat ann") == ""
     expect read_file(ann_file) is none
+  })
+}
+
+test "the first reader of a log that begins with zeros starts where they end" with scenarios {
+  contents = "\u{0}".repeat(50) + old_order + new_order
+  with_log(contents, () => {
+    expect logtrim("register chat ann") == "50\n"
+    expect_trimmed(contents, 50)
   })
 }
 
