@@ -50,8 +50,9 @@ claim never uses files except [
   Registry.unregister,
 ]
 
-// Other accounts write the registry's files, so none of those is read without a small limit.
-claim before io.Folder.read(_, _, max_bytes) { max_bytes <= 65_536 }
+// Other accounts write the registry's files, so none of those is read beyond the 4 KiB that
+// NOTES.md allows. The number is written out, so that raising the registry's limit breaks this.
+claim before io.Folder.read(_, _, max_bytes) { max_bytes <= 4096 }
 
 // Frees the old beginnings of logs that are still being appended to, by punching holes in them.
 // Each LOG is the name of a file in FOLDER.

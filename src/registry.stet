@@ -1,5 +1,4 @@
-// Keeps a log's first surviving offset and its readers' positions. Other programs use these files
-// too, so each is just a decimal number and a newline:
+// Keeps a log's first surviving offset and its readers' positions, each in a file of its own:
 //
 //     .logtrim/LOG/start
 //     .logtrim/LOG/readers/READER
@@ -14,10 +13,13 @@ import ./erasing { erased_end }
 import ./fingerprints { Fingerprint }
 import ./holes { Holes }
 import ./links { is_only_name }
+import ./offsets { format_offset, largest_offset, parse_offset }
 import ./owners
 import ./records { has_read_newline, lacks, last_line_end }
 
-// An offset needs 18 bytes at most, and a fingerprint under 200.
+// Other accounts write these files, and could make one too large for memory. An offset needs 18
+// bytes at most and a fingerprint under 200, so this leaves room for blanks. main.stet has a claim
+// that no read goes beyond it.
 const max_file_bytes = 4096
 
 // A log's name or a reader's. Those that begin with a dot are left for temporary files.
@@ -117,10 +119,11 @@ fn Registry.log_metadata(self) -> Metadata {
   file_details.metadata_in(@logs, @log) else fail @logs.error(@log, :missing)
 }
 
-// Sets a block aside for `publish`. If there's no room for it now, a later run tries again.
+// Sets aside room for any start that `publish` may write. If there's none now, a later run tries
+// again.
 fn Registry.keep_spare(self, lock: ReadersLock) {
   if @has_spare() { return }
-  longest = format_offset(1 << 56)
+  longest = format_offset(largest_offset)
   @save(@spare_path(), longest, lock) catch io.Error { reason: :full, .. } {}
 }
 
@@ -472,9 +475,3 @@ fn Registry.save(self, path: Str, contents: [u8], _lock: ReadersLock) {
     owners.save(folder, name, contents, like: @log_metadata())
   })
 }
-
-fn format_offset(offset: Size) -> Text { "{offset}\n" }
-
-fn parse_offset(contents: [u8]) -> Size? { Size.of(try contents.trim().parse_digits(10)) }
-
-pub proof fn offset_reads_back(offset: Size) { claim parse_offset(format_offset(offset)) == offset }
