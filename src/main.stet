@@ -30,7 +30,7 @@ claim before Registry.write_position(registry, reader, _) {
 // Nothing else writes a reader's file, since each of these says which files it saves.
 claim never uses Registry.save except [
   Registry.write_position,
-  Registry.create,
+  Registry.create_missing_files,
   Registry.publish,
   Registry.renew_fingerprint,
 ]

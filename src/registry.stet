@@ -83,12 +83,12 @@ fn Registry.fingerprint_path(self) -> Text { "{@folder_path()}/fingerprint" }
 fn Registry.readers_path(self) -> Text { "{@folder_path()}/readers" }
 fn Registry.reader_path(self, reader: Str) -> Text { "{@readers_path()}/{reader}" }
 
-pub fn Registry.exists(self) -> Bool { @logs.exists(@readers_path()) }
+pub fn Registry.has_readers_folder(self) -> Bool { @logs.exists(@readers_path()) }
 
 pub fn Registry.has_spare(self) -> Bool { @logs.exists(@spare_path()) }
 
-// Makes whichever of the registry's files are missing. Root makes them for the log's owner.
-pub fn Registry.create(self, log: io.File, lock: ReadersLock) {
+// Writes the start and the spare file, unless they're there. Root makes them for the log's owner.
+pub fn Registry.create_missing_files(self, log: io.File, lock: ReadersLock) {
   // It never resets a start that's there, and a new one is where the log's hole ends.
   claim before Registry.save(_, path, contents, _) {
     path == @spare_path()
@@ -155,7 +155,7 @@ pub fn Registry.lock_trim(self) -> TrimLock {
 // Fails if a trim is running, or has moved the start since it was `start`. It's in no trim's way.
 pub fn Registry.check_undisturbed(self, log: io.File, start: Size) {
   folder = system.raw_name_bytes(@logs.name_of(@folder_path()))
-  if @exists() and Holes.is_marked(folder) { fail Problem.being_trimmed }
+  if @has_readers_folder() and Holes.is_marked(folder) { fail Problem.being_trimmed }
   if @start(log) != start { fail Problem.trimmed_meanwhile }
 }
 
@@ -217,7 +217,7 @@ spec fn Registry.has_published_by_spare(self, start: Size) -> Bool {
 }
 
 // Fails if `log` isn't the one that the offsets are in. With no fingerprint, any log passes.
-pub fn Registry.check_log(self, log: io.File, start: Size) {
+pub fn Registry.check_fingerprint(self, log: io.File, start: Size) {
   claim if succeeds {
     @was_missing(@fingerprint_path()) or Fingerprint.matches returned true
   }
@@ -227,14 +227,13 @@ pub fn Registry.check_log(self, log: io.File, start: Size) {
   }
 }
 
-// Checks the log, and takes its fingerprint unless there's a good one.
-pub fn Registry.recognize_log(self, log: io.File, start: Size, lock: ReadersLock) {
-  @check_log(log, start)
+// Saves a new fingerprint only if there's none or it's weak. The log has to have been checked.
+pub fn Registry.renew_fingerprint_if_weak(self, log: io.File, start: Size, lock: ReadersLock) {
   if @fingerprint()?.is_weak(log, start) else true { @renew_fingerprint(log, start, lock) }
 }
 
-// The log has to have been checked. The old fingerprint still fits it, so that stays if there's
-// nothing left to sample, or no room on the disk.
+// Saves a new fingerprint. The log has to have been checked, so the old one still fits it, and
+// stays if there's nothing left to sample, or no room on the disk.
 pub fn Registry.renew_fingerprint(self, log: io.File, start: Size, lock: ReadersLock) {
   claim before Registry.save(_, path, _, _) { path == @fingerprint_path() }
 
@@ -343,9 +342,9 @@ pub fn Registry.register(self, log: io.File, reader: Name, is_from_end: Bool) ->
 
   @make_folders()
   lock = @lock_readers()
-  @create(log, lock)
+  @create_missing_files(log, lock)
   start = @start(log)
-  @recognize_for_reader(log, start, lock)
+  @check_and_renew_fingerprint_if_allowed(log, start, lock)
   check_start(start, log.size())
   if @read_offset(@reader_path(reader)) is some(position) {
     // It may have written its own file just now, so the log is measured again.
@@ -388,7 +387,7 @@ pub fn Registry.save_position(self, log: io.File, reader: Reader) {
 
   lock = @lock_registered(reader.name)
   start = @start(log)
-  @recognize_for_reader(log, start, lock)
+  @check_and_renew_fingerprint_if_allowed(log, start, lock)
   reader.check_inside(start, log.size())
   @write_position(reader, lock)
 }
@@ -410,8 +409,16 @@ pub fn Registry.unregister(self, reader: Name) {
 }
 
 // A reader under a third account may have no access to the fingerprint. A trim never skips it.
-fn Registry.recognize_for_reader(self, log: io.File, start: Size, lock: ReadersLock) {
-  @recognize_log(log, start, lock) catch io.Error { reason: :denied, .. } {}
+fn Registry.check_and_renew_fingerprint_if_allowed(
+  self,
+  log: io.File,
+  start: Size,
+  lock: ReadersLock,
+) {
+  {
+    @check_fingerprint(log, start)
+    @renew_fingerprint_if_weak(log, start, lock)
+  } catch io.Error { reason: :denied, .. } {}
 }
 
 // Takes the readers' lock, and fails unless this is one of them.

@@ -103,7 +103,7 @@ pub fn trim(logs: io.Folder, name: Name, settings: Settings) -> Outcome {
   // The log has been compared with its fingerprint, and it's the file that's punched.
   claim before Registry.publish(_, _, _, _) {
     last Registry.start returned old_start
-      and any Registry.check_log(_, log, start) returned _ {
+      and any Registry.check_fingerprint(_, log, start) returned _ {
         log.name == logs.name_of(name) and start == old_start
       }
   }
@@ -123,10 +123,10 @@ pub fn trim(logs: io.Folder, name: Name, settings: Settings) -> Outcome {
     Holes.may_punch,
     Holes.punch,
     Registry.make_folders,
-    Registry.create,
+    Registry.create_missing_files,
     Registry.lock_trim,
     Registry.lock_readers,
-    Registry.recognize_log,
+    Registry.renew_fingerprint_if_weak,
     Registry.renew_fingerprint,
     Registry.sync_positions,
     Registry.publish,
@@ -141,7 +141,7 @@ pub fn trim(logs: io.Folder, name: Name, settings: Settings) -> Outcome {
   registry.make_folders()
   turn = registry.lock_trim()
   var wait_left = max_lock_wait
-  registry.create(file, wait_for_readers(registry, edit wait_left))
+  registry.create_missing_files(file, wait_for_readers(registry, edit wait_left))
 
   old_start = registry.start(file)
   expired = scan(file, id, old_start, settings.policy)
@@ -151,7 +151,8 @@ pub fn trim(logs: io.Folder, name: Name, settings: Settings) -> Outcome {
 
   // The scan may take minutes, so the readers are only locked out after it.
   lock = wait_for_readers(registry, edit wait_left)
-  registry.recognize_log(file, old_start, lock)
+  registry.check_fingerprint(file, old_start)
+  registry.renew_fingerprint_if_weak(file, old_start, lock)  // Even if the plan is then refused.
   readers = registry.readers(lock)
   plan = make_plan(file, old_start, expired, readers, settings)
   registry.sync_positions(readers)
@@ -167,7 +168,7 @@ pub fn trim(logs: io.Folder, name: Name, settings: Settings) -> Outcome {
   if not registry.has_spare() {
     registry.make_folders()
     last_lock = wait_for_readers(registry, edit wait_left) catch Refusal.readers_locked { none }
-    if last_lock is some(held) { registry.create(file, held) }
+    if last_lock is some(held) { registry.create_missing_files(file, held) }
   }
 
   Outcome { plan, freed_bytes }
@@ -229,8 +230,8 @@ fn predict(
   settings: Settings,
 ) -> Outcome {
   expired = scan(file, id, old_start, settings.policy)
-  registry.check_log(file, old_start)
-  readers = if registry.exists() { registry.readers_without_lock() } else { [] }
+  registry.check_fingerprint(file, old_start)
+  readers = if registry.has_readers_folder() { registry.readers_without_lock() } else { [] }
   plan = make_plan(file, old_start, expired, readers, settings)
 
   block_size = file_details.metadata_of(file).block_size
