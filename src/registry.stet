@@ -83,7 +83,7 @@ fn Registry.fingerprint_path(self) -> Text { "{@folder_path()}/fingerprint" }
 fn Registry.readers_path(self) -> Text { "{@folder_path()}/readers" }
 fn Registry.reader_path(self, reader: Str) -> Text { "{@readers_path()}/{reader}" }
 
-pub fn Registry.has_readers_folder(self) -> Bool { @logs.exists(@readers_path()) }
+fn Registry.has_readers_folder(self) -> Bool { @logs.exists(@readers_path()) }
 
 pub fn Registry.has_spare(self) -> Bool { @logs.exists(@spare_path()) }
 
@@ -265,36 +265,41 @@ pub fn Registry.readers(self, _lock: ReadersLock) -> List<Reader> {
     every reader in result { @has_read(@reader_path(reader.name), reader.position) }
   }
 
-  var readers = List<Reader>()
-  names = @logs.list_names(@readers_path())
-  for at, name in names {
-    invariant every done in names[..at] {
-      done.starts_with(".") or any reader in readers { reader.name == done }
-    }
-
-    if name.starts_with(".") { continue }
-    path = @reader_path(name)
-    position = @read_offset(path) else fail @logs.error(path, :missing)
-    readers.push(Reader { name, position })
-  }
-
-  readers
+  @read_positions(@reader_names(), skips_missing: false)
 }
 
-// Does the same for a dry run. With no lock, a reader may be unregistered after it's been listed,
+// Returns the readers for a dry run. With no lock, one may be unregistered after it's been listed,
 // and is then left out.
 pub fn Registry.readers_without_lock(self) -> List<Reader> {
+  if not @has_readers_folder() { return [] }
   loop {
-    names = @logs.list_names(@readers_path()).filter(name => not name.starts_with("."))
-    var readers = List<Reader>()
-    for name in names {
-      position = @read_offset(@reader_path(name)) else continue
-      readers.push(Reader { name, position })
-    }
+    names = @reader_names()
+    readers = @read_positions(names, skips_missing: true)
 
     // If they've all left, others may have taken over, so the log needn't be without readers.
     if names.is_empty() or not readers.is_empty() { return readers }
   }
+}
+
+fn Registry.reader_names(self) -> List<Text> {
+  @logs.list_names(@readers_path()).filter(name => not name.starts_with("."))
+}
+
+fn Registry.read_positions(self, names: [Text], skips_missing: Bool) -> List<Reader> {
+  var readers = List<Reader>()
+  for at, name in names {
+    invariant skips_missing or every done in names[..at] {
+      any reader in readers { reader.name == done }
+    }
+
+    path = @reader_path(name)
+    match @read_offset(path) {
+      some(position) => readers.push(Reader { name, position })
+      none => if not skips_missing { fail @logs.error(path, :missing) }
+    }
+  }
+
+  readers
 }
 
 // A reader that writes its own file may not have synced it, and a power cut would then take the

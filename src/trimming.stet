@@ -231,7 +231,7 @@ fn predict(
 ) -> Outcome {
   expired = scan(file, id, old_start, settings.policy)
   registry.check_fingerprint(file, old_start)
-  readers = if registry.has_readers_folder() { registry.readers_without_lock() } else { [] }
+  readers = registry.readers_without_lock()
   plan = make_plan(file, old_start, expired, readers, settings)
 
   block_size = file_details.metadata_of(file).block_size
