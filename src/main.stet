@@ -4,6 +4,7 @@ import system
 import tzdata
 import ./expiry { Expired, Policy }
 import ./holes { Holes }
+import ./reader_commands
 import ./registry { Name, Reader, Registry, check_start }
 import ./report
 import ./stamps { Layout }
@@ -47,7 +48,7 @@ claim never uses files except [
   Registry.make_folders,
   Registry.save,
   Registry.publish,
-  Registry.unregister,
+  reader_commands.unregister,
 ]
 
 // Other accounts write the registry's files, so none of those is read beyond the 4 KiB that
@@ -178,13 +179,15 @@ fn run(folder: Path, command: Command) -> u8 {
     :trim(names, options) => return trim_logs(logs, names, options)
     :register(log, reader, options) => {
       file = logs.open(log)  // A reader of a mistyped log would protect nothing.
-      print_offset(Registry.new(logs, log).register(file, reader, options.from_end))
+      print_offset(
+        reader_commands.register(Registry.new(logs, log), file, reader, options.from_end)
+      )
     }
     :save(log, reader, offset) => {
       file = logs.open(log)
-      Registry.new(logs, log).save_position(file, Reader { name: reader, position: offset })
+      reader_commands.save(Registry.new(logs, log), file, Reader { name: reader, position: offset })
     }
-    :unregister(log, reader) => Registry.new(logs, log).unregister(reader)
+    :unregister(log, reader) => reader_commands.unregister(Registry.new(logs, log), reader)
     :start(log) => {
       file = logs.open(log)
       start = Registry.new(logs, log).start(file)

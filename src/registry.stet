@@ -15,7 +15,6 @@ import ./holes { Holes }
 import ./links { is_only_name }
 import ./offsets { format_offset, largest_offset, parse_offset }
 import ./owners
-import ./records { has_read_newline, lacks, last_line_end }
 
 // Other accounts write these files, and could make one too large for memory. An offset needs 18
 // bytes at most and a fingerprint under 200, so this leaves room for blanks. main.stet has a claim
@@ -81,7 +80,7 @@ fn Registry.start_path(self) -> Text { "{@folder_path()}/start" }
 fn Registry.spare_path(self) -> Text { "{@folder_path()}/spare" }
 fn Registry.fingerprint_path(self) -> Text { "{@folder_path()}/fingerprint" }
 fn Registry.readers_path(self) -> Text { "{@folder_path()}/readers" }
-fn Registry.reader_path(self, reader: Str) -> Text { "{@readers_path()}/{reader}" }
+pub fn Registry.reader_path(self, reader: Str) -> Text { "{@readers_path()}/{reader}" }
 
 fn Registry.has_readers_folder(self) -> Bool { @logs.exists(@readers_path()) }
 
@@ -306,98 +305,17 @@ fn Registry.read_positions(self, names: [Text], skips_missing: Bool) -> List<Rea
 // reader back to records that are gone.
 pub fn Registry.sync_positions(self, readers: [Reader]) {
   for reader in readers { @logs.sync(@reader_path(reader.name)) }
-  @logs.sync(@readers_path())
+  @sync_readers_folder()
 }
 
-// Returns the reader's position. A new reader begins at the first surviving offset, or with
-// `is_from_end`, just after the last newline if one survives.
-pub fn Registry.register(self, log: io.File, reader: Name, is_from_end: Bool) -> Size {
-  claim if succeeds {
-    @has_read(@reader_path(reader), result) or @has_saved(@reader_path(reader), result)
-  }
+pub fn Registry.sync_readers_folder(self) { @logs.sync(@readers_path()) }
 
-  // A known reader isn't moved, and a new one skips nothing that survives unless it asks to.
-  claim before Registry.write_position(_, joined, _) {
-    @was_missing(@reader_path(joined.name))
-      and last Registry.start returned start
-      and (is_from_end or joined.position == start)
-  }
+pub fn Registry.has_reader(self, reader: Str) -> Bool { @logs.exists(@reader_path(reader)) }
 
-  // Even if the log is growing, a new reader gets no part of a line without the rest, and a power
-  // cut can't leave it past the end.
-  claim before Registry.write_position(_, joined, _) {
-    (last Registry.start returned start and joined.position == start)
-      or (has_read_newline(log, joined.position)
-        and last synced_size(synced) returned size
-        and synced.name == log.name
-        and joined.position <= size)
-  }
+// Returns none if the reader isn't registered.
+pub fn Registry.position_of(self, reader: Str) -> Size? { @read_offset(@reader_path(reader)) }
 
-  // One that joins at the end has no whole line ahead of it, if nothing was appended meanwhile.
-  claim before Registry.write_position(_, joined, _) {
-    every contents: List<u8> {
-      if is_from_end and io.holds(log.name, contents) {
-        lacks(contents, '\n', joined.position, contents.size)
-      }
-    }
-  }
-
-  // The position mustn't outlast the records below it. This can be slow, so it's before the lock.
-  log_end: Size? = if is_from_end { synced_size(log) } else { none }
-
-  @make_folders()
-  lock = @lock_readers()
-  @create_missing_files(log, lock)
-  start = @start(log)
-  @check_and_renew_fingerprint_if_allowed(log, start, lock)
-  check_start(start, log.size())
-  if @read_offset(@reader_path(reader)) is some(position) {
-    // It may have written its own file just now, so the log is measured again.
-    Reader { name: reader, position }.check_inside(start, log.size())
-
-    // The run that registered it may have been killed before it synced.
-    @logs.sync(@readers_path())
-    return position
-  }
-
-  position = if log_end is some(end) { last_line_end(log, start, end) else start } else { start }
-  @write_position(Reader { name: reader, position }, lock)
-  position
-}
-
-// Returns a size that a power cut can't take the log below. It's measured before the sync, which
-// may not cover what's appended meanwhile.
-fn synced_size(log: io.File) -> Size {
-  claim if succeeds {
-    last io.File.size(measured) returned size and measured.name == log.name and size == result
-  }
-
-  claim if succeeds {
-    after io.File.size returned _ {
-      any io.File.sync(synced) returned _ { synced.name == log.name }
-    }
-  }
-
-  size = log.size()
-  log.sync()
-  size
-}
-
-pub fn Registry.save_position(self, log: io.File, reader: Reader) {
-  claim before Registry.write_position(_, saved, _) { saved == reader }
-  claim if succeeds { @has_saved(@reader_path(reader.name), reader.position) }
-
-  // The position mustn't outlast the records below it. This can be slow, so it's before the lock.
-  log.sync()
-
-  lock = @lock_registered(reader.name)
-  start = @start(log)
-  @check_and_renew_fingerprint_if_allowed(log, start, lock)
-  reader.check_inside(start, log.size())
-  @write_position(reader, lock)
-}
-
-fn Registry.write_position(self, reader: Reader, lock: ReadersLock) {
+pub fn Registry.write_position(self, reader: Reader, lock: ReadersLock) {
   claim before Registry.save(_, path, contents, _) {
     path == @reader_path(reader.name) and contents == format_offset(reader.position).bytes
   }
@@ -405,39 +323,12 @@ fn Registry.write_position(self, reader: Reader, lock: ReadersLock) {
   @save_offset(@reader_path(reader.name), reader.position, lock)
 }
 
-pub fn Registry.unregister(self, reader: Name) {
-  claim before io.Folder.remove(_, path, _) { path == @reader_path(reader) }
-  claim never uses files except [files.read, Registry.lock_readers, io.Folder.remove]
-
-  _lock = @lock_registered(reader)
+pub fn Registry.remove_reader(self, reader: Str, _lock: ReadersLock) {
   @logs.remove(@reader_path(reader))
 }
 
-// A reader under a third account may have no access to the fingerprint. A trim never skips it.
-fn Registry.check_and_renew_fingerprint_if_allowed(
-  self,
-  log: io.File,
-  start: Size,
-  lock: ReadersLock,
-) {
-  {
-    @check_fingerprint(log, start)
-    @renew_fingerprint_if_weak(log, start, lock)
-  } catch io.Error { reason: :denied, .. } {}
-}
-
-// Takes the readers' lock, and fails unless this is one of them.
-fn Registry.lock_registered(self, reader: Str) -> ReadersLock {
-  lock = @lock_readers() catch io.Error { reason: :missing, .. } {
-    fail Problem.not_registered(reader)
-  }
-
-  if not @logs.exists(@reader_path(reader)) { fail Problem.not_registered(reader) }
-  lock
-}
-
 // Whether this file has been read, and held this offset.
-spec fn Registry.has_read(self, path: Str, offset: Int) -> Bool {
+pub spec fn Registry.has_read(self, path: Str, offset: Int) -> Bool {
   any io.Folder.read(folder, name, _) returned contents {
     folder.name == @logs.name
       and name == path
@@ -446,7 +337,7 @@ spec fn Registry.has_read(self, path: Str, offset: Int) -> Bool {
   }
 }
 
-spec fn Registry.has_saved(self, path: Str, offset: Size) -> Bool {
+pub spec fn Registry.has_saved(self, path: Str, offset: Size) -> Bool {
   any Registry.save(_, name, contents, _) returned _ {
     name == path and contents == format_offset(offset).bytes
   }
@@ -456,7 +347,7 @@ pub spec fn Registry.has_synced_log(self) -> Bool {
   any io.File.sync(synced) returned _ { synced.name == @logs.name_of(@log) }
 }
 
-spec fn Registry.was_missing(self, path: Str) -> Bool {
+pub spec fn Registry.was_missing(self, path: Str) -> Bool {
   any io.Folder.read(_, name, _) failed io.Error { reason: :missing, .. } { name == path }
 }
 
