@@ -4,6 +4,8 @@
 //     .logtrim/LOG/readers/READER
 //
 // Beside them, .logtrim/LOG/fingerprint says which log those offsets are in.
+part registry/locks, registry/fingerprint
+
 import file_details
 import io
 import json
@@ -67,10 +69,6 @@ pub fn Reader.check_inside(self, start: Size, size: Size) {
   if @position > size { fail Problem.past_end(@name, @position, size) }
 }
 
-// Only this module can make these, so a function that takes one runs with that lock held.
-pub type TrimLock { _held: io.Lock }
-pub type ReadersLock { _held: io.Lock }
-
 pub type Registry { logs: read io.Folder, log: Name }
 
 pub fn Registry.new(logs: io.Folder, log: Name) -> Registry { Registry { logs, log } }
@@ -126,46 +124,6 @@ fn Registry.keep_spare(self, lock: ReadersLock) {
   @save(@spare_path(), longest, lock) catch io.Error { reason: :full, .. } {}
 }
 
-// Whether this subfolder has been locked, in the way that keeps everyone else out.
-spec fn Registry.has_locked(self, path: Str) -> Bool {
-  any io.Folder.subfolder(parent, opened) returned folder {
-    parent.name == @logs.name
-      and opened == path
-      and any io.Folder.lock(locked, _, is_shared) returned _ {
-        locked.name == folder.name and not is_shared
-      }
-  }
-}
-
-// This is held for a whole trim. It doesn't hold up the readers or the log's writers.
-pub fn Registry.lock_trim(self) -> TrimLock {
-  claim if succeeds { @has_locked(@folder_path()) }
-
-  held = @logs.subfolder(@folder_path()).lock(0s) catch io.Error { reason: :busy, .. } {
-    fail Problem.being_trimmed
-  }
-
-  // An flock can only be tested by taking it, so dry runs look for this mark, which goes with it.
-  // A trim is as safe without it.
-  _ = Disk.lock(held.file, 0, 1, :shared)
-  TrimLock { _held: held }
-}
-
-// Fails if a trim is running, or has moved the start since it was `start`. It's in no trim's way.
-pub fn Registry.check_undisturbed(self, log: io.File, start: Size) {
-  folder = system.raw_name_bytes(@logs.name_of(@folder_path()))
-  if @has_readers_folder() and Holes.is_marked(folder) { fail Problem.being_trimmed }
-  if @start(log) != start { fail Problem.trimmed_meanwhile }
-}
-
-// While this is held, no reader joins or moves back, and nobody else moves the start. It fails
-// with `busy` if the lock is held elsewhere for all of `wait`.
-pub fn Registry.lock_readers(self, wait: Duration = forever) -> ReadersLock {
-  claim if succeeds { @has_locked(@readers_path()) }
-
-  ReadersLock { _held: @logs.subfolder(@readers_path()).lock(wait) }
-}
-
 // Returns the first surviving offset. A log may have a hole before one is published, as a restored
 // backup does.
 pub fn Registry.start(self, log: io.File) -> Size {
@@ -213,40 +171,6 @@ spec fn Registry.has_published_by_spare(self, start: Size) -> Bool {
       or any io.Folder.rename(_, from, to, is_durable, _) returned _ {
         from == @spare_path() and to == @start_path() and is_durable
       })
-}
-
-// Fails if `log` isn't the one that the offsets are in. With no fingerprint, any log passes.
-pub fn Registry.check_fingerprint(self, log: io.File, start: Size) {
-  claim if succeeds {
-    @was_missing(@fingerprint_path()) or Fingerprint.matches returned true
-  }
-
-  if @fingerprint() is some(known) and not known.matches(log, start) {
-    fail Problem.replaced(@logs.name_of(@folder_path()), @logs.name_of(@fingerprint_path()))
-  }
-}
-
-// Saves a new fingerprint only if there's none or it's weak. The log has to have been checked.
-pub fn Registry.renew_fingerprint_if_weak(self, log: io.File, start: Size, lock: ReadersLock) {
-  if @fingerprint()?.is_weak(log, start) else true { @renew_fingerprint(log, start, lock) }
-}
-
-// Saves a new fingerprint. The log has to have been checked, so the old one still fits it, and
-// stays if there's nothing left to sample, or no room on the disk.
-pub fn Registry.renew_fingerprint(self, log: io.File, start: Size, lock: ReadersLock) {
-  claim before Registry.save(_, path, _, _) { path == @fingerprint_path() }
-
-  fresh = Fingerprint.of_log(log, start)
-  if @fingerprint() is some(known) and (fresh == known or fresh.is_empty()) { return }
-  log.sync()  // Otherwise a power cut could take the sample, and the log would pass for another.
-  @save(@fingerprint_path(), json.encode(fresh), lock) catch io.Error { reason: :full, .. } {}
-}
-
-fn Registry.fingerprint(self) -> Fingerprint? {
-  path = @fingerprint_path()
-  damaged = Problem.not_a_fingerprint(@logs.name_of(path))
-  contents = try @read_file(path, damaged)
-  json.decode_saved<Fingerprint>(contents) catch _ { fail damaged }
 }
 
 // Returns every reader, by name. It fails if it can't tell where one of them is.
