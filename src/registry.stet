@@ -4,7 +4,7 @@
 //     .logtrim/LOG/readers/READER
 //
 // Beside them, .logtrim/LOG/fingerprint says which log those offsets are in.
-part registry/locks, registry/fingerprint
+part registry/start, registry/spare, registry/locks, registry/fingerprint
 
 import file_details
 import io
@@ -58,10 +58,6 @@ pub Problem is Shown {
   }
 }
 
-pub fn check_start(start: Size, size: Size) {
-  if size < start { fail Problem.shorter_than_start(size, start) }
-}
-
 pub data Reader { name: Text, position: Size }
 
 pub fn Reader.check_inside(self, start: Size, size: Size) {
@@ -81,8 +77,6 @@ fn Registry.readers_path(self) -> Text { "{@folder_path()}/readers" }
 pub fn Registry.reader_path(self, reader: Str) -> Text { "{@readers_path()}/{reader}" }
 
 fn Registry.has_readers_folder(self) -> Bool { @logs.exists(@readers_path()) }
-
-pub fn Registry.has_spare(self) -> Bool { @logs.exists(@spare_path()) }
 
 // Writes the start and the spare file, unless they're there. Root makes them for the log's owner.
 pub fn Registry.create_missing_files(self, log: io.File, lock: ReadersLock) {
@@ -114,63 +108,6 @@ pub fn Registry.make_folders(self) {
 
 fn Registry.log_metadata(self) -> Metadata {
   file_details.metadata_in(@logs, @log) else fail @logs.error(@log, :missing)
-}
-
-// Sets aside room for any start that `publish` may write. If there's none now, a later run tries
-// again.
-fn Registry.keep_spare(self, lock: ReadersLock) {
-  if @has_spare() { return }
-  longest = format_offset(largest_offset)
-  @save(@spare_path(), longest, lock) catch io.Error { reason: :full, .. } {}
-}
-
-// Returns the first surviving offset. A log may have a hole before one is published, as a restored
-// backup does.
-pub fn Registry.start(self, log: io.File) -> Size {
-  claim if succeeds {
-    @has_read(@start_path(), result)
-      or (@was_missing(@start_path()) and last erased_end returned end and end == result)
-  }
-
-  @read_offset(@start_path()) else erased_end(log)
-}
-
-// A full disk is when a trim is needed most, so then this writes into the spare file's block. The
-// old start becomes the next spare, since a log's writers would take a block that was given back.
-pub fn Registry.publish(self, start: Size, _turn: TrimLock, lock: ReadersLock) {
-  claim before Registry.save(_, path, _, _) { path == @start_path() }
-  claim if succeeds {
-    @has_saved(@start_path(), start) or @has_published_by_spare(start)
-  }
-
-  @save_offset(@start_path(), start, lock) catch io.Error(e) {
-    if e.reason is not :full or not @has_spare() { fail e }
-    spare = @logs.open_to_write(@spare_path(), create: false)
-    if not is_only_name(@logs, @spare_path(), spare) { fail e }
-    owners.prepare_to_replace(@logs.open(@start_path()), spare)
-
-    // After a run that was killed before it synced its swap, this file is still the start on disk.
-    @logs.sync(@folder_path())
-    contents = format_offset(start)
-    spare.write_at(0, contents)
-    spare.resize(contents.size)
-    spare.sync()
-    if not @logs.swap(@spare_path(), @start_path()) { @logs.rename(@spare_path(), @start_path()) }
-  }
-}
-
-spec fn Registry.has_published_by_spare(self, start: Size) -> Bool {
-  any io.File.write_at(spare, at, contents) returned _ {
-    spare.name == @logs.name_of(@spare_path())
-      and at == 0
-      and contents == format_offset(start).bytes
-  }
-    and (any io.Folder.swap(_, from, to, is_durable) returned true {
-      from == @spare_path() and to == @start_path() and is_durable
-    }
-      or any io.Folder.rename(_, from, to, is_durable, _) returned _ {
-        from == @spare_path() and to == @start_path() and is_durable
-      })
 }
 
 // Returns every reader, by name. It fails if it can't tell where one of them is.
