@@ -1,10 +1,13 @@
-// Keeps a log's first surviving offset and its readers' positions, each in a file of its own:
+// The files that are kept for one log, in .logtrim/LOG:
 //
-//     .logtrim/LOG/start
-//     .logtrim/LOG/readers/READER
+//     start           its first surviving offset
+//     readers/READER  a reader's position
+//     fingerprint     which log those offsets are in
+//     spare           room to write the start on a full disk
 //
-// Beside them, .logtrim/LOG/fingerprint says which log those offsets are in.
-part registry/start, registry/spare, registry/locks, registry/fingerprint
+// This file has their paths, and how they're created, read and saved. Each has its rules in a part,
+// and so do the locks.
+part registry/start, registry/positions, registry/fingerprint, registry/spare, registry/locks
 
 import file_details
 import io
@@ -58,13 +61,6 @@ pub Problem is Shown {
   }
 }
 
-pub data Reader { name: Text, position: Size }
-
-pub fn Reader.check_inside(self, start: Size, size: Size) {
-  if @position < start { fail Problem.before_start(@name, @position, start) }
-  if @position > size { fail Problem.past_end(@name, @position, size) }
-}
-
 pub type Registry { logs: read io.Folder, log: Name }
 
 pub fn Registry.new(logs: io.Folder, log: Name) -> Registry { Registry { logs, log } }
@@ -76,7 +72,14 @@ fn Registry.fingerprint_path(self) -> Text { "{@folder_path()}/fingerprint" }
 fn Registry.readers_path(self) -> Text { "{@folder_path()}/readers" }
 pub fn Registry.reader_path(self, reader: Str) -> Text { "{@readers_path()}/{reader}" }
 
-fn Registry.has_readers_folder(self) -> Bool { @logs.exists(@readers_path()) }
+// This comes before either lock, since those are on folders.
+pub fn Registry.make_folders(self) {
+  if not owners.is_root() { return @logs.make_folders(@readers_path()) }
+  log = @log_metadata()
+  top = owners.shared_subfolder(@logs, ".logtrim")
+  folder = owners.own_subfolder(top, @log, like: log)
+  _ = owners.own_subfolder(folder, "readers", like: log)
+}
 
 // Writes the start and the spare file, unless they're there. Root makes them for the log's owner.
 pub fn Registry.create_missing_files(self, log: io.File, lock: ReadersLock) {
@@ -95,121 +98,6 @@ pub fn Registry.create_missing_files(self, log: io.File, lock: ReadersLock) {
   }
 
   @keep_spare(lock)
-}
-
-// This comes before either lock, since those are on folders.
-pub fn Registry.make_folders(self) {
-  if not owners.is_root() { return @logs.make_folders(@readers_path()) }
-  log = @log_metadata()
-  top = owners.shared_subfolder(@logs, ".logtrim")
-  folder = owners.own_subfolder(top, @log, like: log)
-  _ = owners.own_subfolder(folder, "readers", like: log)
-}
-
-fn Registry.log_metadata(self) -> Metadata {
-  file_details.metadata_in(@logs, @log) else fail @logs.error(@log, :missing)
-}
-
-// Returns every reader, by name. It fails if it can't tell where one of them is.
-pub fn Registry.readers(self, _lock: ReadersLock) -> List<Reader> {
-  claim never uses files except [files.read]
-  claim if succeeds {
-    any io.Folder.list_names(folder, path) returned listed {
-      folder.name == @logs.name and path == @readers_path() and every name in listed {
-        name.starts_with(".") or any reader in result { reader.name == name }
-      }
-    }
-  }
-
-  claim if succeeds {
-    every reader in result { @has_read(@reader_path(reader.name), reader.position) }
-  }
-
-  @read_positions(@reader_names(), skips_missing: false)
-}
-
-// Returns the readers for a dry run. With no lock, one may be unregistered after it's been listed,
-// and is then left out.
-pub fn Registry.readers_without_lock(self) -> List<Reader> {
-  if not @has_readers_folder() { return [] }
-  loop {
-    names = @reader_names()
-    readers = @read_positions(names, skips_missing: true)
-
-    // If they've all left, others may have taken over, so the log needn't be without readers.
-    if names.is_empty() or not readers.is_empty() { return readers }
-  }
-}
-
-fn Registry.reader_names(self) -> List<Text> {
-  @logs.list_names(@readers_path()).filter(name => not name.starts_with("."))
-}
-
-fn Registry.read_positions(self, names: [Text], skips_missing: Bool) -> List<Reader> {
-  var readers = List<Reader>()
-  for at, name in names {
-    invariant skips_missing or every done in names[..at] {
-      any reader in readers { reader.name == done }
-    }
-
-    path = @reader_path(name)
-    match @read_offset(path) {
-      some(position) => readers.push(Reader { name, position })
-      none => if not skips_missing { fail @logs.error(path, :missing) }
-    }
-  }
-
-  readers
-}
-
-// A reader that writes its own file may not have synced it, and a power cut would then take the
-// reader back to records that are gone.
-pub fn Registry.sync_positions(self, readers: [Reader]) {
-  for reader in readers { @logs.sync(@reader_path(reader.name)) }
-  @sync_readers_folder()
-}
-
-pub fn Registry.sync_readers_folder(self) { @logs.sync(@readers_path()) }
-
-pub fn Registry.has_reader(self, reader: Str) -> Bool { @logs.exists(@reader_path(reader)) }
-
-// Returns none if the reader isn't registered.
-pub fn Registry.position_of(self, reader: Str) -> Size? { @read_offset(@reader_path(reader)) }
-
-pub fn Registry.write_position(self, reader: Reader, lock: ReadersLock) {
-  claim before Registry.save(_, path, contents, _) {
-    path == @reader_path(reader.name) and contents == format_offset(reader.position).bytes
-  }
-
-  @save_offset(@reader_path(reader.name), reader.position, lock)
-}
-
-pub fn Registry.remove_reader(self, reader: Str, _lock: ReadersLock) {
-  @logs.remove(@reader_path(reader))
-}
-
-// Whether this file has been read, and held this offset.
-pub spec fn Registry.has_read(self, path: Str, offset: Int) -> Bool {
-  any io.Folder.read(folder, name, _) returned contents {
-    folder.name == @logs.name
-      and name == path
-      and parse_offset(contents) is some(found)
-      and found == offset
-  }
-}
-
-pub spec fn Registry.has_saved(self, path: Str, offset: Size) -> Bool {
-  any Registry.save(_, name, contents, _) returned _ {
-    name == path and contents == format_offset(offset).bytes
-  }
-}
-
-pub spec fn Registry.has_synced_log(self) -> Bool {
-  any io.File.sync(synced) returned _ { synced.name == @logs.name_of(@log) }
-}
-
-pub spec fn Registry.was_missing(self, path: Str) -> Bool {
-  any io.Folder.read(_, name, _) failed io.Error { reason: :missing, .. } { name == path }
 }
 
 // Returns none if the file is missing.
@@ -238,4 +126,32 @@ fn Registry.save(self, path: Str, contents: [u8], _lock: ReadersLock) {
   @logs.with_parent(path, (folder, name) => {
     owners.save(folder, name, contents, like: @log_metadata())
   })
+}
+
+fn Registry.log_metadata(self) -> Metadata {
+  file_details.metadata_in(@logs, @log) else fail @logs.error(@log, :missing)
+}
+
+// Whether this file has been read, and held this offset.
+pub spec fn Registry.has_read(self, path: Str, offset: Int) -> Bool {
+  any io.Folder.read(folder, name, _) returned contents {
+    folder.name == @logs.name
+      and name == path
+      and parse_offset(contents) is some(found)
+      and found == offset
+  }
+}
+
+pub spec fn Registry.has_saved(self, path: Str, offset: Size) -> Bool {
+  any Registry.save(_, name, contents, _) returned _ {
+    name == path and contents == format_offset(offset).bytes
+  }
+}
+
+pub spec fn Registry.has_synced_log(self) -> Bool {
+  any io.File.sync(synced) returned _ { synced.name == @logs.name_of(@log) }
+}
+
+pub spec fn Registry.was_missing(self, path: Str) -> Bool {
+  any io.Folder.read(_, name, _) failed io.Error { reason: :missing, .. } { name == path }
 }
