@@ -79,13 +79,46 @@ fn next_blank(line: [u8], from: Size) -> Size {
   if line[from..].find_in(blank) is some(index) { from + index } else { line.size }
 }
 
-fn json_time(line: [u8], layout: Layout) -> Moment? {
-  if layout.time_path.size > usual_depth { return latest_json_time(line, layout) }
+// Nearly every record is strict JSON, which is quicker to read. Any other is read leniently, and so
+// is one whose path is too deep for the strict parser.
+inline fn json_time(line: [u8], layout: Layout) -> Moment? {
+  if layout.time_path.size > usual_depth { return lenient_json_time(line, layout) }
+  strict_json_time(line, layout) catch _ { lenient_json_time(line, layout) }
+}
 
-  // Nearly every record is strict JSON, where looking up one name is quicker than comparing all.
-  document = json.parse(line) catch _ { return latest_json_time(line, layout) }
+// Fails unless the line is strict JSON. That repeats no name, so one lookup finds a field.
+fn strict_json_time(line: [u8], layout: Layout) -> Moment? {
+  document = json.parse(line)
   if layout.time_path is [name] { return time_in(document.at(name), layout) }
   latest_time_at(document.root(), layout.time_path, layout)
+}
+
+// A record's time isn't spoiled by a repeated name, a NaN, or a chat message that was cut in the
+// middle of a character. The parser can't be told to accept NaN, so a line that it refuses gets one
+// more try, with every NaN and infinity replaced.
+fn lenient_json_time(line: [u8], layout: Layout) -> Moment? {
+  finite_json_time(line, layout) catch _ {
+    finite_json_time(try replace_non_finite(line), layout) catch _ { none }
+  }
+}
+
+// Reads leniently, but fails on NaN and the infinities, as on any other invalid JSON.
+fn finite_json_time(line: [u8], layout: Layout) -> Moment? {
+  max_depth = max(usual_depth, layout.time_path.size)
+  options = json.Options { max_depth, allow_duplicates: true, keep_deeper_raw: true }
+  document = json.parse_with(line.utf8_lossy(), options)
+  latest_time_at(document.root(), layout.time_path, layout)
+}
+
+// If a name on the path is repeated, the latest time keeps the record longest.
+fn latest_time_at(node: json.Node, path: [Text], layout: Layout) -> Moment? {
+  name = path.first() else return time_in(node, layout)
+  members = try node.as_object()
+  found = members.filter_map(member => {
+    if member.name == name { latest_time_at(member.value, path[1..], layout) } else { none }
+  })
+
+  found.max()
 }
 
 inline fn time_in(node: json.Node, layout: Layout) -> Moment? {
@@ -96,26 +129,4 @@ inline fn time_in(node: json.Node, layout: Layout) -> Moment? {
     :text(text) | :number(text) => times.parse(text, layout.time_format, layout.time_zone)
     else => none
   }
-}
-
-// A record's time isn't spoiled by a repeated name, a NaN, or a chat message that was cut in the
-// middle of a character. If a name on the path is repeated, the latest time keeps it longest.
-fn latest_json_time(line: [u8], layout: Layout) -> Moment? {
-  max_depth = max(usual_depth, layout.time_path.size)
-  options = json.Options { max_depth, allow_duplicates: true, keep_deeper_raw: true }
-  document = json.parse_with(line.utf8_lossy(), options) catch _ {
-    return latest_json_time(try replace_non_finite(line), layout)
-  }
-
-  latest_time_at(document.root(), layout.time_path, layout)
-}
-
-fn latest_time_at(node: json.Node, path: [Text], layout: Layout) -> Moment? {
-  name = path.first() else return time_in(node, layout)
-  members = try node.as_object()
-  found = members.filter_map(member => {
-    if member.name == name { latest_time_at(member.value, path[1..], layout) } else { none }
-  })
-
-  found.max()
 }
