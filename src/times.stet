@@ -76,35 +76,41 @@ fn parse_count(text: [u8], per_second: PerSecond) -> Moment? {
 
 const decimal_digit = ascii_set("0123456789")
 
+// A datetime is a clock's reading, then perhaps a fraction, then perhaps a zone of its own.
 fn parse_datetime(text: [u8], local: read Zone?, next_word: [u8]) -> Moment? {
+  (wall, is_leap_second) = try parse_clock(text)
+  (fraction, own_zone) = try cut_fraction(text[datetime_bytes..])
+  (alone, with_word): (Moment, Moment?) = if own_zone.is_empty() {
+    (latest_moment(wall, try local), moment_with_word(wall, next_word, try local))
+  } else {
+    (try moment_in_zone(wall, own_zone), none)
+  }
+
+  leap = if is_leap_second { try time_to_leap_second(alone) } else { 0s }
+
+  // The word may just begin the message, so the reading that keeps the record longest counts.
+  max(alone, with_word else alone) + leap + fraction
+}
+
+// Reads the date and the time of day that begin `text`, and says whether its second is 60. A
+// `LocalTime` has no such second, so it's then the beginning of that minute.
+fn parse_clock(text: [u8]) -> (LocalTime, Bool)? {
   if text.size < datetime_bytes or text[10] is not ' ' | 'T' { return none }
   is_leap_second = text[16..datetime_bytes] == ":60"
   clock = try time.TimeOfDay.parse(text[11..if is_leap_second { 16 } else { datetime_bytes }])
-  wall = LocalTime { date: try time.Date.parse(text[..10]), time: clock }
+  (LocalTime { date: try time.Date.parse(text[..10]), time: clock }, is_leap_second)
+}
 
-  var at = datetime_bytes, millionths = 0
-  if text.get(at) is some('.' | ',') {
-    at = text.skip(at + 1, decimal_digit)
-    millionths = try parse_millionths(text[datetime_bytes + 1..at])
-  }
+// Returns the fraction of a second that begins `text`, if any, and the rest of the text.
+fn cut_fraction(text: [u8]) -> (Duration, [u8])? {
+  if text is not ['.' | ',', ..] { return (0s, text) }
+  end = text.skip(1, decimal_digit)
+  (1us * try parse_millionths(text[1..end]), text[end..])
+}
 
-  var moment = if at == text.size {
-    latest_moment(wall, try local)
-  } else {
-    wall.date.at(wall.time) - try parse_offset(text[at..])
-  }
-
-  leap = if is_leap_second { 1m } else { 0s }
-  if is_leap_second and moment + leap != (moment + leap).round_down(24h) { return none }
-
-  // The word may just begin the message, so the reading that keeps the record longest counts.
-  if not next_word.is_empty()
-      and at == text.size
-      and moment_with_word(wall, next_word, try local) is some(other) {
-    moment = max(moment, other)
-  }
-
-  moment + leap + 1us * millionths
+// Returns none unless this minute is the last of a UTC day, since no other has a second 60.
+fn time_to_leap_second(minute: Moment) -> Duration? {
+  if minute + 1m == (minute + 1m).round_down(24h) { 1m } else { none }
 }
 
 // Returns the moment if `word` is part of the time, as a zone or PM. It's none for any other word.
@@ -113,7 +119,11 @@ fn moment_with_word(wall: LocalTime, word: [u8], local: Zone) -> Moment? {
     return latest_moment(LocalTime { ..wall, time: wall.time.plus(12h) }, local)
   }
 
-  ahead = try parse_offset(word)
+  moment_in_zone(wall, word)
+}
+
+fn moment_in_zone(wall: LocalTime, zone_text: [u8]) -> Moment? {
+  ahead = try parse_zone(zone_text)
   wall.date.at(wall.time) - ahead
 }
 
@@ -125,7 +135,7 @@ fn latest_moment(wall: LocalTime, local: Zone) -> Moment {
 }
 
 // Reads a zone such as Z, +01:00, -0800 or +01, and returns how far it's ahead of UTC.
-fn parse_offset(text: [u8]) -> Duration? {
+fn parse_zone(text: [u8]) -> Duration? {
   minute_digits = match text {
     ['Z'] => return 0s
     ['+' | '-', _, _] => "00".bytes
