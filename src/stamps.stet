@@ -2,6 +2,7 @@
 import json
 import time
 import zone { Zone }
+import ./blanks { blank, next_blank }
 import ./non_finite { replace_non_finite }
 import ./times { Format, datetime_bytes }
 
@@ -25,7 +26,6 @@ pub type Stamp =
 // JSON that's nested deeper than this is left unparsed, unless the path leads there.
 const usual_depth = json.Options {}.max_depth
 
-const blank = ascii_set(" \t\r")
 const byte_order_mark = "\u{feff}"
 
 // `line` comes without its newline. If it's a JSON object, its time is at the layout's path,
@@ -60,23 +60,10 @@ fn leading_time(line: [u8], layout: Layout) -> Moment? {
 
   if layout.time_format is :datetime and line.size >= datetime_bytes {
     end = next_blank(line, datetime_bytes)  // It may have a space inside it.
-    return times.parse(line[..end], :datetime, layout.time_zone, next_word(line[end..]))
+    return times.parse(line[..end], :datetime, layout.time_zone, line[end..])
   }
 
   times.parse(line[..next_blank(line, 0)], layout.time_format, layout.time_zone)
-}
-
-// Returns the word that follows exactly one space, and otherwise an empty one. To save time, so is
-// one that can't be a zone or PM.
-fn next_word(rest: [u8]) -> [u8] {
-  if rest is [' ', '+' | '-' | 'Z' | 'P' | 'p', ..] { rest[1..next_blank(rest, 1)] } else { "" }
-}
-
-// Returns the line's size if there's none.
-fn next_blank(line: [u8], from: Size) -> Size {
-  require from <= line.size
-
-  if line[from..].find_in(blank) is some(index) { from + index } else { line.size }
 }
 
 // Nearly every record is strict JSON, which is quicker to read. Any other is read leniently, and so

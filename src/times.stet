@@ -1,6 +1,7 @@
 // Reads a time in each of the formats that a log may use.
 import time
 import zone { LocalTime, Zone }
+import ./blanks { next_blank }
 
 pub type Format = rfc3339 | epoch_s | epoch_ms | epoch_us | epoch_ns | datetime
 
@@ -15,13 +16,8 @@ pub Format is Shown, FromText {
 pub const datetime_bytes = 19
 
 // All of `text` has to be the time. `local` is the zone of a datetime that has none of its own,
-// and `next_word` is what follows it in a line of text, which may say more about it.
-pub fn parse(
-  text: [u8],
-  format: Format,
-  local: read Zone? = none,
-  next_word: [u8] = "",
-) -> Moment? {
+// and `rest` is what follows it in a line of text, whose first word may say more about it.
+pub fn parse(text: [u8], format: Format, local: read Zone? = none, rest: [u8] = "") -> Moment? {
   claim if format is not :rfc3339 | :datetime and result is some(moment) {
     Moment.from_seconds(946_684_800) <= moment < Moment.from_seconds(7_258_118_400)
   }
@@ -35,7 +31,7 @@ pub fn parse(
     :epoch_ms => parse_count(text, 1000)
     :epoch_us => parse_count(text, 1_000_000)
     :epoch_ns => parse_count(text, 1_000_000_000)
-    :datetime => parse_datetime(text, local, next_word)
+    :datetime => parse_datetime(text, local, rest)
   }
 }
 
@@ -49,9 +45,9 @@ pub proof fn one_unit_reads(text: [u8], first: Format, second: Format) {
   claim first == second or parse(text, first) is none or parse(text, second) is none
 }
 
-// No word makes a time earlier, or changes whether it can be read.
-pub proof fn next_word_only_delays(text: [u8], format: Format, local: read Zone?, word: [u8]) {
-  claim match (parse(text, format, local), parse(text, format, local, word)) {
+// Nothing that follows a time makes it earlier, or changes whether it can be read.
+pub proof fn next_word_only_delays(text: [u8], format: Format, local: read Zone?, rest: [u8]) {
+  claim match (parse(text, format, local), parse(text, format, local, rest)) {
     (some(alone), some(followed)) => alone <= followed
     (none, none) => true
     else => false
@@ -77,11 +73,11 @@ fn parse_count(text: [u8], per_second: PerSecond) -> Moment? {
 const decimal_digit = ascii_set("0123456789")
 
 // A datetime is a clock's reading, then perhaps a fraction, then perhaps a zone of its own.
-fn parse_datetime(text: [u8], local: read Zone?, next_word: [u8]) -> Moment? {
+fn parse_datetime(text: [u8], local: read Zone?, rest: [u8]) -> Moment? {
   (wall, is_leap_second) = try parse_clock(text)
   (fraction, own_zone) = try cut_fraction(text[datetime_bytes..])
   (alone, with_word): (Moment, Moment?) = if own_zone.is_empty() {
-    (latest_moment(wall, try local), moment_with_word(wall, next_word, try local))
+    (latest_moment(wall, try local), moment_with_next_word(wall, rest, try local))
   } else {
     (try moment_in_zone(wall, own_zone), none)
   }
@@ -113,13 +109,21 @@ fn time_to_leap_second(minute: Moment) -> Duration? {
   if minute + 1m == (minute + 1m).round_down(24h) { 1m } else { none }
 }
 
-// Returns the moment if `word` is part of the time, as a zone or PM. It's none for any other word.
-fn moment_with_word(wall: LocalTime, word: [u8], local: Zone) -> Moment? {
-  if (word == "PM" or word == "pm") and 1 <= wall.time.hour <= 11 {
-    return latest_moment(LocalTime { ..wall, time: wall.time.plus(12h) }, local)
+// Returns the moment if `rest` begins with exactly one space and a word that's part of the time, as
+// a zone or PM. Most words are neither, and their first letter shows that.
+inline fn moment_with_next_word(wall: LocalTime, rest: [u8], local: Zone) -> Moment? {
+  match rest {
+    [' ', '+' | '-' | 'Z', ..] => moment_in_zone(wall, rest[1..next_blank(rest, 1)])
+    [' ', 'P', 'M', ..] | [' ', 'p', 'm', ..] if next_blank(rest, 1) == " PM".size =>
+      afternoon_moment(wall, local)
+    else => none
   }
+}
 
-  moment_in_zone(wall, word)
+// Returns none unless PM would make this hour a later one.
+fn afternoon_moment(wall: LocalTime, local: Zone) -> Moment? {
+  if not (1 <= wall.time.hour <= 11) { return none }
+  latest_moment(LocalTime { ..wall, time: wall.time.plus(12h) }, local)
 }
 
 fn moment_in_zone(wall: LocalTime, zone_text: [u8]) -> Moment? {
