@@ -70,12 +70,12 @@ fn leading_time(line: [u8], layout: Layout) -> Moment? {
 // is one whose path is too deep for the strict parser.
 inline fn json_time(line: [u8], layout: Layout) -> Moment? {
   if layout.time_path.size > usual_depth { return lenient_json_time(line, layout) }
-  strict_json_time(line, layout) catch _ { lenient_json_time(line, layout) }
+  document = json.parse(line) catch _ { return lenient_json_time(line, layout) }
+  strict_json_time(document, layout)
 }
 
-// Fails unless the line is strict JSON. That repeats no name, so one lookup finds a field.
-fn strict_json_time(line: [u8], layout: Layout) -> Moment? {
-  document = json.parse(line)
+// Strict JSON repeats no name, so one lookup finds a field.
+fn strict_json_time(document: json.Doc, layout: Layout) -> Moment? {
   if layout.time_path is [name] { return time_in(document.at(name), layout) }
   latest_time_at(document.root(), layout.time_path, layout)
 }
