@@ -138,7 +138,7 @@ fn trim_logs(logs: io.Folder, names: [Name], options: TrimOptions) -> u8 {
   var exit_code: u8 = 0
   for name in names {
     outcome = (if options.dry_run {
-      trimming.preview(logs, name, settings)
+      trimming.dry_run(logs, name, settings)
     } else {
       trimming.trim(logs, name, settings)
     }) catch e {

@@ -226,15 +226,19 @@ pub fn last_record_start(
     }
 
     at = max(end - chunk_bytes, from)
-    if last_first_line(file, at, end, limit, layout, chunk_bytes) is some(found) { return found }
+    if scan_for_last_record_start(file, at, end, limit, layout, chunk_bytes) is some(found) {
+      return found
+    }
+
     end = at
   }
 
   none
 }
 
-// Does the same by reading forward, which suits a short stretch.
-fn last_first_line(
+// Returns the last offset above `from`, and no higher than `to`, where a record of several lines
+// begins. It reads every line in between, so `last_record_start` gives it a chunk at a time.
+fn scan_for_last_record_start(
   file: io.File,
   from: Size,
   to: Size,

@@ -1,4 +1,6 @@
-// Trims one log.
+// Trims one log, or says what a trim would do. A trim has five steps: it takes its turn, scans for
+// the expired records, publishes a new start that no reader is below, erases what's below that, and
+// gets ready for a full disk.
 import file_details
 import io
 import ./erasing { StepBytes, erase, usual_step_bytes }
@@ -45,6 +47,7 @@ pub data Plan { old_start: Size, start: Size, expired: Expired, slow_readers: Li
 
 pub data Outcome { plan: Plan, freed_bytes: Int }
 
+// The claims say what each step relies on, and the steps follow them.
 pub fn trim(logs: io.Folder, name: Name, settings: Settings) -> Outcome {
   // Nothing is erased until a start at or past it has been published.
   claim before Holes.punch(_, end) {
@@ -132,7 +135,8 @@ pub fn trim(logs: io.Folder, name: Name, settings: Settings) -> Outcome {
     Registry.publish,
   ]
 
-  // Only `Holes` opens the log for writing. In a sticky folder, `io` wouldn't let root do that.
+  // 1. Take this log's turn. Only `Holes` opens the log for writing, since in a sticky folder `io`
+  // wouldn't let root do that.
   file = logs.open(name)
   id = identify(logs, name, file)
   if not Holes.may_punch(id) { fail file.error(:denied) }
@@ -143,13 +147,12 @@ pub fn trim(logs: io.Folder, name: Name, settings: Settings) -> Outcome {
   var wait_left = max_lock_wait
   registry.create_missing_files(file, wait_for_readers(registry, edit wait_left))
 
+  // 2. Scan. That may take minutes, so the readers aren't locked out yet.
   old_start = registry.start(file)
   expired = scan(file, id, old_start, settings.policy)
+  file.sync()  // Otherwise a power cut could shorten the log, and put new records below the start.
 
-  // Otherwise a power cut could shorten the log, and new records would land below the new start.
-  file.sync()
-
-  // The scan may take minutes, so the readers are only locked out after it.
+  // 3. Choose the new start and publish it, while no reader can join or move back.
   lock = wait_for_readers(registry, edit wait_left)
   registry.check_fingerprint(file, old_start)
   registry.renew_fingerprint_if_weak(file, old_start, lock)  // Even if the plan is then refused.
@@ -160,18 +163,24 @@ pub fn trim(logs: io.Folder, name: Name, settings: Settings) -> Outcome {
   registry.publish(plan.start, turn, lock)
   _ = take lock
 
+  // 4. Erase.
   freed_bytes = erase(file, id, plan.start, settings.policy.layout, settings.step_bytes) catch e {
     fail NotErased { start: plan.start, reason: "{e}" }
   }
 
-  // There may be room for a spare file now. If the readers are locked, the next trim makes it.
-  if not registry.has_spare() {
-    registry.make_folders()
-    last_lock = wait_for_readers(registry, edit wait_left) catch Refusal.readers_locked { none }
-    if last_lock is some(held) { registry.create_missing_files(file, held) }
-  }
+  // 5. Get ready for the next trim, which may find the disk full.
+  restore_spare(registry, file, edit wait_left)
 
   Outcome { plan, freed_bytes }
+}
+
+// A full disk may have had no room for a spare file, or a start may have used it up, and the hole
+// has just made room. If the readers stay locked, the next trim makes the spare.
+fn restore_spare(registry: Registry, file: io.File, edit wait_left: Duration) {
+  if registry.has_spare() { return }
+  registry.make_folders()
+  lock = wait_for_readers(registry, edit wait_left) catch Refusal.readers_locked { return }
+  registry.create_missing_files(file, lock)
 }
 
 // Takes the readers' lock, and takes the time that it waited off `wait_left`.
@@ -191,7 +200,7 @@ fn wait_for_readers(registry: Registry, edit wait_left: Duration) -> ReadersLock
 
 // Returns what `trim` would do, with an estimate of the space. It takes no lock, which would keep a
 // trim out, so it fails if one overlaps it.
-pub fn preview(logs: io.Folder, name: Name, settings: Settings) -> Outcome {
+pub fn dry_run(logs: io.Folder, name: Name, settings: Settings) -> Outcome {
   claim never uses files except [
     files.read,
     Holes.first_stored,
@@ -213,7 +222,7 @@ pub fn preview(logs: io.Folder, name: Name, settings: Settings) -> Outcome {
   old_start = registry.start(file)
   registry.check_undisturbed(file, old_start)
 
-  outcome = predict(file, id, registry, old_start, settings) catch e {
+  outcome = plan_and_estimate(file, id, registry, old_start, settings) catch e {
     registry.check_undisturbed(file, old_start)  // A trim's hole can look like damage.
     fail e
   }
@@ -222,7 +231,9 @@ pub fn preview(logs: io.Folder, name: Name, settings: Settings) -> Outcome {
   outcome
 }
 
-fn predict(
+// Follows a trim's steps as far as its plan, and counts the blocks that are stored below the new
+// start. The answer only holds if no trim ran meanwhile, which `dry_run` checks.
+fn plan_and_estimate(
   file: io.File,
   id: FileId,
   registry: Registry,
