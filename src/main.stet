@@ -2,7 +2,7 @@ import cli
 import io
 import system
 import tzdata
-import ./expiry { Expired, Policy }
+import ./expiry { Policy }
 import ./holes { Holes }
 import ./reader_commands
 import ./registry { Name, Reader, Registry, check_start }
@@ -147,17 +147,8 @@ fn trim_logs(logs: io.Folder, names: [Name], options: TrimOptions) -> u8 {
     }
 
     for line in report.lines(name, outcome, options.dry_run) { Console.print(line) }
-
-    // Time won't move such records out of the way, so someone has to look at them.
-    Expired { end, stop } = outcome.plan.expired
-    if stop is :undated and not options.drop_undated {
-      exit_code = io.report(1, "logtrim: {name}: the record at {end} has no readable time")
-    } else if stop is :all_undated {
-      field = settings.policy.layout.time_path.join(".")
-      exit_code = io.report(
-        1,
-        "logtrim: {name}: no record from offset {end} on has a readable time (the time field is {field})",
-      )
+    if report.failure(outcome, policy) is some(reason) {
+      exit_code = io.report(1, "logtrim: {name}: {reason}")
     }
   }
 

@@ -1,7 +1,7 @@
-// Words what a trim did.
+// Words what a trim did, and says whether that counts as a failure.
 import printf
 import time
-import ./expiry { Stop }
+import ./expiry { Expired, Policy, Stop }
 import ./trimming { Outcome }
 
 pub fn lines(log: Str, outcome: Outcome, is_dry_run: Bool) -> List<Text> {
@@ -20,6 +20,20 @@ pub fn lines(log: Str, outcome: Outcome, is_dry_run: Bool) -> List<Text> {
   }
 
   all
+}
+
+// Returns why a trim that finished has failed all the same, or none if it hasn't. Time won't move a
+// record that has no readable time out of the way, so someone has to look at it.
+pub fn failure(outcome: Outcome, policy: Policy) -> LogLine? {
+  Expired { end, stop } = outcome.plan.expired
+  match stop {
+    :undated if not policy.drops_undated => "the record at {end} has no readable time"
+    :all_undated => {
+      field = policy.layout.time_path.join(".")
+      "no record from offset {end} on has a readable time (the time field is {field})"
+    }
+    :undated | :unexpired(_) | :growing | :end_of_log => none
+  }
 }
 
 fn describe(stop: Stop) -> Text {
