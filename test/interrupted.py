@@ -7,37 +7,25 @@ import signal
 import subprocess
 from pathlib import Path
 
-TRIM = [os.environ["PROGRAM"], "logs", "trim", "chat", "--keep", "30d"]
-DRY_RUN = [*TRIM, "--dry-run"]
-LOG = Path("logs/chat")
-START = Path("logs/.logtrim/chat/start")
+from helpers import (
+    LOG, START, TRIM, add_reader, command_line, expect_trimmed, logtrim, make_log, records, run,
+    run_tests,
+)
+
+DRY_RUN = f"{TRIM} --dry-run"
 PAUSE = os.path.abspath("pause.so")
-
-
-def records(numbers, padding=0):
-    """Returns expired records, each of which has 50 bytes and its padding."""
-    line = b'{"time":"2020-01-01T00:00:00Z","id":"%010d' + b"x" * padding + b'"}\n'
-    return b"".join(line % number for number in numbers)
-
-
-def make_log(contents, position):
-    for folder in ["logs", "outside"]:
-        shutil.rmtree(folder, ignore_errors=True)
-        os.mkdir(folder)
-    LOG.write_bytes(contents)
-    for command in ["register chat ann", f"save chat ann {position}"]:
-        subprocess.run([*TRIM[:2], *command.split()], check=True, capture_output=True)
 
 
 def paused_trims(contents, position, command=TRIM, is_trimmed=False):
     """Yields a trim of a fresh log for each call, stopped just before it."""
     for call in itertools.count(1):
-        make_log(contents, position)
+        make_log(contents)
+        add_reader(position)
         if is_trimmed:
-            subprocess.run(TRIM, check=True, capture_output=True)
+            logtrim(TRIM)
         settings = {**os.environ, "LD_PRELOAD": PAUSE, "PAUSE_AT": str(call)}
         pipes = {"stdout": subprocess.PIPE, "stderr": subprocess.PIPE}
-        with subprocess.Popen(command, env=settings, text=True, **pipes) as trim:
+        with subprocess.Popen(command_line(command), env=settings, text=True, **pipes) as trim:
             try:
                 event = os.waitid(os.P_PID, trim.pid, os.WEXITED | os.WSTOPPED | os.WNOWAIT)
                 if event.si_code != os.CLD_STOPPED:
@@ -86,6 +74,7 @@ SWAPS = {
 def test_only_the_file_that_was_read_is_punched():
     for name, (swap, reasons) in SWAPS.items():
         for trim in paused_trims(records(range(1000)), 25000):
+            os.mkdir("outside")
             Path("outside/chat").write_bytes(records(range(1000, 2000)))
             LOG.rename("outside/moved")
             swap()
@@ -95,6 +84,7 @@ def test_only_the_file_that_was_read_is_punched():
             assert {path: path.read_bytes() for path in before} == before, name
             if os.path.islink("logs"):
                 os.remove("logs")
+            shutil.rmtree("outside")
 
 
 def traces(numbers):
@@ -116,9 +106,8 @@ def kill_between_steps(contents, command):
         assert START.read_text() in ["0\n", f"{start}\n"] and hole_end <= int(START.read_text())
         hole_ends.add(hole_end)
 
-        subprocess.run(command, check=True, capture_output=True)
-        assert START.read_text() == f"{start}\n"
-        assert LOG.read_bytes() == bytes(start) + contents[start:]
+        logtrim(command)
+        expect_trimmed(contents, start)
         with open(LOG, "rb") as log:
             assert os.lseek(log.fileno(), 0, os.SEEK_DATA) > start - LOG.stat().st_blksize
 
@@ -127,12 +116,12 @@ def kill_between_steps(contents, command):
 
 def test_a_kill_between_steps_leaves_whole_records():
     kill_between_steps(records(range(56_000), padding=951), TRIM)
-    kill_between_steps(traces(range(56_000)), [*TRIM, "--multiline"])
+    kill_between_steps(traces(range(56_000)), f"{TRIM} --multiline")
 
 
 def test_a_trim_can_run_while_a_dry_run_is_stopped():
     for dry_run in paused_trims(records(range(1000)), 25000, DRY_RUN):
-        subprocess.run(TRIM, check=True, capture_output=True)
+        logtrim(TRIM)
         error = resume_to_failure(dry_run)
         assert error == "logtrim: chat: a trim of this log ran during the dry run\n", error
 
@@ -142,11 +131,11 @@ def test_a_dry_run_tells_a_running_trim_from_a_killed_one():
     for trim in paused_trims(records(range(1000)), 25000):
         if START.read_text() == "25000\n":
             published += 1
-            error = subprocess.run(DRY_RUN, capture_output=True, text=True).stderr
+            error = run(DRY_RUN).stderr
             assert error == "logtrim: chat: another trim of this log is running\n", error
         trim.kill()
         trim.wait()
-        subprocess.run(DRY_RUN, check=True, capture_output=True)
+        logtrim(DRY_RUN)
 
     assert published > 0
 
@@ -177,6 +166,4 @@ def test_a_last_block_that_a_writer_keeps_or_takes_again_is_not_counted():
 compiler = os.environ.get("CC", "cc")
 source = Path(__file__).with_name("pause.c")
 subprocess.run([compiler, "-shared", "-fPIC", "-o", PAUSE, source], check=True)
-for name, test in list(globals().items()):
-    if name.startswith("test_"):
-        test()
+run_tests(globals())
