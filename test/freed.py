@@ -3,7 +3,26 @@
 import itertools
 import os
 
-from helpers import TRIM, disk_bytes, logtrim, make_log, run_tests, write_log
+from helpers import (
+    LOG, SAMPLE, TRIM, add_reader, disk_bytes, expect_trim_to, logtrim, make_log, run_tests, write_log,
+)
+
+
+def test_each_trim_frees_what_its_reader_has_finished():
+    make_log(SAMPLE)
+    assert logtrim("register chat ann") == "0\n"
+    for position, start in [(500_025, 500_000), (len(SAMPLE), 1_000_000)]:
+        logtrim(f"save chat ann {position}")
+        expect_trim_to(start)
+
+
+def test_a_log_gets_its_hole_back_if_a_copy_filled_it_with_zeros_or_the_old_records():
+    make_log(SAMPLE)
+    add_reader(len(SAMPLE))
+    expect_trim_to(1_000_000)
+    for contents in [LOG.read_bytes(), SAMPLE]:
+        write_log(contents)
+        expect_trim_to(1_000_000)
 
 
 def record(size):

@@ -31,6 +31,10 @@ def records(numbers, padding=0):
     return b"".join(line % number for number in numbers)
 
 
+# Its expired records end at 1,000,000, before an unexpired one that 1,000 old ones follow.
+SAMPLE = records(range(20_000)) + records([0]).replace(b"2020", b"2999") + records(range(1000))
+
+
 def write_log(*pieces, name="chat", mode="wb"):
     """Writes a log in place. It's synced, so that the disk's count of its blocks is final."""
     with open(Path("logs", name), mode) as log:
@@ -59,6 +63,22 @@ def expect_trimmed(contents, start):
     """Checks the start, and that LOG is zeros below it and `contents` from there on."""
     assert START.read_text() == f"{start}\n", START.read_text()
     assert LOG.read_bytes() == bytes(start) + contents[start:]
+
+
+def expect_trim_to(start):
+    """Trims SAMPLE, and checks the report and a dry run's estimate against the disk's own count."""
+    before = disk_bytes()
+    estimate, report = logtrim(f"{TRIM} --dry-run"), logtrim(TRIM)
+    expect_trimmed(SAMPLE, start)
+    freed = before - disk_bytes()
+    assert freed > 0
+    assert report.startswith(f"chat: freed {freed} bytes"), (report, freed)
+    assert estimate.startswith(f"chat: would free about {freed} bytes"), (estimate, freed)
+
+
+def expect_refusal(arguments, reason):
+    outcome = run(arguments)
+    assert outcome.returncode == 1 and reason in outcome.stderr, outcome
 
 
 def run_tests(names):

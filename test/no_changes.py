@@ -8,6 +8,7 @@ from helpers import logtrim, make_log, records, run, run_tests
 DRY_RUN = "trim chat --keep 30d --allow-no-readers --dry-run"
 COMMANDS = [
     DRY_RUN,
+    "trim chat --keep 30d --dry-run",
     "trim chat --keep 30d --allow-no-readers",
     "register chat ann",
     "save chat ann 30",
