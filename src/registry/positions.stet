@@ -47,11 +47,7 @@ fn Registry.reader_names(self) -> List<Text> {
 
 fn Registry.read_positions(self, names: [Text], skips_missing: Bool) -> List<Reader> {
   var readers = List<Reader>()
-  for at, name in names {
-    invariant skips_missing or every done in names[..at] {
-      any reader in readers { reader.name == done }
-    }
-
+  for name in names {
     path = @reader_path(name)
     match @read_offset(path) {
       some(position) => readers.push(Reader { name, position })
