@@ -57,7 +57,7 @@ These are the ones that neither SPEC.md nor README.md gives.
   lock, so what's appended meanwhile is ahead of the reader. If a trim passes that place meanwhile,
   the reader begins at the new first surviving offset.
 - A damaged fingerprint stops `trim`, `register` and `save`, but `unregister` works even on a log that
-  has been replaced. `register` compares the fingerprint before it checks any offset. A trim always
+  has been replaced. `register` compares the fingerprint before it checks any offset. A trim
   renews it. `register` and `save` do only if it's missing, is from before a copy, or has less than
   4 KiB of surviving records, and they then sync the log. On a full disk it isn't renewed, and the
   command goes on.
